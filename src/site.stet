@@ -1,0 +1,40 @@
+// A website as a graph, and what it means for a crawler to reach one of its pages.
+
+// The rules apply to addresses, and a page may have several. So one link to a page can be allowed
+// while another is blocked.
+pub data Link { to: Size, is_allowed: Bool }
+
+// `is_allowed` says whether crawlers may read the page at some address.
+pub data Page { is_allowed: Bool, links: List<Link> }
+
+// A page is known by its position in `pages`. A crawl begins by following `starts`.
+pub data Site { pages: List<Page>, starts: List<Link> }
+  where every link in starts { link.to < pages.size },
+    every page in pages {
+      every link in page.links { link.to < pages.size }
+    }
+
+// Whether a crawler may follow one of these links to a page. To open a page is to allow every link
+// to it, and no other.
+pub spec fn leads_to(links: [Link], page: Int, opened: Int?) -> Bool {
+  any link in links { link.to == page and (link.is_allowed or opened == page) }
+}
+
+// The number of links that a route follows after its start.
+pub spec data Length { links: Int }
+
+// Whether an allowed route of this length leads from a start to the page.
+pub spec fn Site.has_route(self, page: Int, opened: Int?, length: Int) -> Bool {
+  if length <= 0 { return leads_to(@starts, page, opened) }
+  any from in 0..@pages.size {
+    leads_to(@pages[from].links, page, opened) and @has_route(from, opened, length - 1)
+  }
+}
+
+pub spec fn Site.can_reach(self, page: Int, opened: Int?) -> Bool {
+  any length: Length { length.links >= 0 and @has_route(page, opened, length.links) }
+}
+
+pub spec fn Site.is_stranded(self, page: Int) -> Bool {
+  0 <= page < @pages.size and @pages[page].is_allowed and not @can_reach(page, none)
+}
