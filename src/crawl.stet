@@ -1,12 +1,16 @@
 // Finds the pages that a crawler reaches, and those that are stranded.
-import ./site { Length, Link, Site, leads_to }
+import ./site { Length, Link, Site, has_no_repeats, leads_to }
 
-part proofs/routes
+part proofs/openings, proofs/routes
 
-pub type Crawl { pub readonly site: Site, pub readonly is_reached: List<Bool> }
+pub type Crawl { pub readonly site: Site, pub readonly is_reached: List<Bool>, is_seen: List<Bool> }
   // A page is reached if, and only if, an allowed route leads to it.
   claim @is_reached.size == @site.pages.size
   claim every page in 0..@site.pages.size { @is_reached[page] == @site.can_reach(page, none) }
+
+  // A page is seen if the crawler comes across a link to it, whether or not it may follow that.
+  claim @is_seen.size == @site.pages.size
+  claim every page in 0..@site.pages.size { @is_seen[page] == is_linked(@site, @is_reached, page) }
 
 pub fn Crawl.of(take site: Site) -> Crawl {
   claim identical(result.site, old site)
@@ -15,7 +19,38 @@ pub fn Crawl.of(take site: Site) -> Crawl {
   proof starts_are_reached(site, none)
   _ = explore(site, site.starts, none, edit is_reached)
   proof closed_set_has_every_route(site, none, is_reached)
-  Crawl { site, is_reached }
+  is_seen = linked_pages(site, is_reached)
+  Crawl { site, is_reached, is_seen }
+}
+
+fn linked_pages(site: Site, is_reached: [Bool]) -> List<Bool> {
+  require is_reached.size == site.pages.size
+  claim result.size == site.pages.size
+  claim every page in 0..result.size { result[page] == is_linked(site, is_reached, page) }
+
+  var is_target = List.filled(site.pages.size, false)
+  mark_targets(site.starts, edit is_target)
+  for at, page in site.pages {
+    invariant is_target.size == site.pages.size
+    invariant every to in 0..is_target.size {
+      is_target[to]
+        == (has_link(site.starts, to)
+          or any from in 0..at { is_reached[from] and has_link(site.pages[from].links, to) })
+    }
+
+    if is_reached[at] { mark_targets(page.links, edit is_target) }
+  }
+
+  is_target
+}
+
+fn mark_targets(links: [Link], edit is_target: List<Bool>) {
+  claim is_target.size == old is_target.size
+  claim every page in 0..is_target.size {
+    is_target[page] == ((old is_target)[page] or has_link(links, page))
+  }
+
+  for link in links { is_target[link.to] = true }
 }
 
 // The pages that crawlers may read but can't reach, in order.
@@ -34,6 +69,28 @@ pub fn Crawl.stranded(self) -> List<Int> {
   }
 
   stranded
+}
+
+// The stranded pages that come back if this page alone is opened, nearest first.
+pub fn Crawl.brought_back(self, opened: Size) -> List<Size> {
+  require opened < @site.pages.size
+
+  // **Opening a page brings back exactly these pages,** and none is counted twice.
+  claim every page: Size { result.has(page) == @site.comes_back(page, opened) }
+  claim has_no_repeats(result)
+
+  if not @is_seen[opened] {
+    proof unseen_page_changes_nothing(self, opened)
+    return []
+  }
+
+  // Going on from the first crawl, and not starting again, keeps thousands of openings cheap.
+  var is_marked = @is_reached
+  proof seen_page_can_be_opened(self, opened)
+  found = explore(@site, [Link { to: opened, is_allowed: false }], opened, edit is_marked)
+  proof first_crawl_is_closed(self)
+  proof closed_set_has_every_route(@site, opened, is_marked)
+  found.filter(page => @site.pages[page].is_allowed)
 }
 
 // Follows `entrances`, and goes on from each page that isn't marked yet. It marks those pages, and

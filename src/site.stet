@@ -38,3 +38,13 @@ pub spec fn Site.can_reach(self, page: Int, opened: Int?) -> Bool {
 pub spec fn Site.is_stranded(self, page: Int) -> Bool {
   0 <= page < @pages.size and @pages[page].is_allowed and not @can_reach(page, none)
 }
+
+pub spec fn Site.comes_back(self, page: Int, opened: Int) -> Bool {
+  @is_stranded(page) and @can_reach(page, opened)
+}
+
+pub spec fn has_no_repeats(pages: [Size]) -> Bool {
+  every at in 0..pages.size {
+    every earlier in 0..at { pages[earlier] != pages[at] }
+  }
+}

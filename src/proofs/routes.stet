@@ -18,9 +18,7 @@ spec fn are_newly_marked(pages: [Size], before: [Bool], after: [Bool]) -> Bool {
   before.size == after.size
     and (every page in pages { page < after.size and not before[page] })
     and (every page in 0..after.size { after[page] == (before[page] or pages.has(page)) })
-    and every at in 0..pages.size {
-      every earlier in 0..at { pages[earlier] != pages[at] }
-    }
+    and has_no_repeats(pages)
 }
 
 // Whether a crawler could never leave the marked pages.

@@ -1,0 +1,34 @@
+// Ranks blocked pages by how many stranded pages come back if each is opened.
+import ./crawl { Crawl }
+
+// It has a count and not the pages, since a thousand tag pages may each bring back the whole site.
+pub data Suggestion { page: Size, count: Size }
+
+// Ties are in the order of the site's pages.
+pub fn suggestions(crawl: Crawl) -> List<Suggestion> {
+  // Each count is right, and nothing is suggested in vain.
+  claim every each in result {
+    each.page < crawl.site.pages.size
+      and each.count > 0
+      and each.count == crawl.brought_back(each.page).size
+  }
+
+  // Every page that would bring another back is suggested.
+  claim every page in 0..crawl.site.pages.size {
+    if crawl.brought_back(page).size > 0 {
+      any each in result { each.page == page }
+    }
+  }
+
+  // **The best suggestion is first.**
+  claim every at in 1..result.size { result[at - 1].count >= result[at].count }
+
+  var ranked = List<Suggestion>()
+  for page in 0..crawl.site.pages.size {
+    count = crawl.brought_back(page).size
+    if count > 0 { ranked.push(Suggestion { page, count }) }
+  }
+
+  ranked.sort_by(each => -each.count)
+  ranked
+}
