@@ -1,0 +1,48 @@
+fn links_in(page: [u8]) -> Text { HtmlLinks.find(page).references.join(" ") }
+
+test "each kind of link is found, once" {
+  expect links_in(`<A HREF=a>x</A><area href='b'><iframe src="c"></iframe><frame src=d><a href=a>`)
+    == "a b c d"
+  expect links_in(`<link rel="Next" href=a><link rel=stylesheet href=b><link rel=canonical href=c>`)
+    == "a c"
+  expect links_in(`<a rel=nofollow href=a><a name=top><img src=b><form action=c>`) == "a"
+}
+
+test "a refresh is a link" {
+  content = each("0; url=a.html", "5,URL = 'a.html' ", "0.5 a.html")
+  expect links_in("<meta http-equiv=Refresh content=\"{content}\">") == "a.html"
+  expect links_in("<meta http-equiv=refresh content=30>") == ""
+}
+
+test "text that only looks like a link isn't one" {
+  tag = each("script", "style", "textarea", "title")
+  expect links_in("<{tag}><a href=a></{tag}><!-- <a href=b> --><a href=c>") == "c"
+}
+
+test "odd markup doesn't hide the links after it" {
+  markup = each("<!-->", "<!--->", "<!-- x --!>", "<![odd]>", "<![ if x]>", "<p <b>", "a < b")
+  expect links_in("{markup}<a href=a><!-- -->") == "a"
+}
+
+test "the first base and the first of a repeated attribute count" {
+  expect HtmlLinks.find("<base target=x><base href=/a/><base href=/b/><a href=c href=d>")
+    == Found { base: "/a/", references: ["c"] }
+}
+
+test "character references are read as browsers read them" {
+  expect links_in(`<a href="?a=1&amp;b=2&region=3&copy=4&#x41;">`) == "?a=1&b=2&region=3&copy=4A"
+}
+
+test "a page is read in its own encoding" {
+  expect links_in("<a href=café>") == "café"
+  expect links_in(concat(["<a href=caf", [0xe9], ">"])) == "café"
+  expect links_in(concat(["<meta charset=koi8-r><a href=", [0xc4, 0xc1], ">"])) == "да"
+  expect links_in(concat([[0xff, 0xfe], "<a href=a>".bytes.flat_map(byte => [byte, 0])])) == "a"
+
+  wrong = each("nonsense", "utf-16", "hex", "idna")
+  expect links_in(concat(["<meta charset={wrong}><a href=caf", [0xe9], ">"])) == "café"
+}
+
+test "any bytes can be parsed" (before: List<u8>, after: List<u8>) {
+  _ = HtmlLinks.find(concat([before, "<a href=\"", after]))
+}
