@@ -5,3 +5,5 @@ limits src/main.stet
   may read args
 
 foreign src/html_links sandboxed
+
+foreign src/robot_parser sandboxed

@@ -1,0 +1,77 @@
+// Says which addresses a crawler may fetch, once the parser has passed its controls.
+import ./robot_parser { RobotParser }
+
+pub type ParserFault = failed_control(Text) | wrong_count | error(Text)
+
+ParserFault is Shown {
+  fn text(self) -> Text {
+    match self {
+      :failed_control(name) => "it gave the wrong answer for the control {name}"
+      :wrong_count => "it didn't give one answer for each address"
+      :error(message) => message
+    }
+  }
+}
+
+const folder_rules = "User-agent: *\nDisallow: /old/ # since May"
+const exception_rules = "User-agent: *\nAllow: /old/best\nDisallow: /old/"
+const named_rules = "User-agent: *\nDisallow: /a\n\nUser-agent: Ant\nUser-agent: Bee\nDisallow: /b"
+
+// RFC 9309 settles each of these, so every correct parser agrees on them.
+table Control      | rules: Str                        | crawler: Str | address: Str     | is_allowed: Bool {
+  no_rules         | ""                                | "Ant"        | "/a"             | true
+  empty_rule       | "User-agent: *\nDisallow:"        | "Ant"        | "/a"             | true
+  whole_site       | "User-agent: *\nDisallow: /"      | "Ant"        | "/"              | false
+  inside_folder    | folder_rules                      | "Ant"        | "/old/a.html"    | false
+  beside_folder    | folder_rules                      | "Ant"        | "/older.html"    | true
+  deeper_folder    | folder_rules                      | "Ant"        | "/a/old/"        | true
+  case_of_path     | folder_rules                      | "Ant"        | "/OLD/"          | true
+  exception        | exception_rules                   | "Ant"        | "/old/best.html" | true
+  beside_exception | exception_rules                   | "Ant"        | "/old/rest.html" | false
+  own_group        | named_rules                       | "bee"        | "/b"             | false
+  only_own_group   | named_rules                       | "Ant"        | "/a"             | true
+  default_group    | named_rules                       | "Moth"       | "/a"             | false
+  other_group      | named_rules                       | "Moth"       | "/b"             | true
+  query            | "User-agent: *\nDisallow: /a?b=1" | "Ant"        | "/a?b=1&c=2"     | false
+  without_query    | "User-agent: *\nDisallow: /a?b=1" | "Ant"        | "/a"             | true
+  accent           | "User-agent: *\nDisallow: /café"  | "Ant"        | "/caf%C3%A9"     | false
+}
+
+// Returns whether the crawler may fetch each address.
+pub fn ask(lines: [Text], crawler: Str, addresses: [Text]) -> List<Bool> {
+  // **The real rules are only tried after every control has been passed.**
+  claim before ask_about_site(_, _, _) {
+    every control in Control.all { passes(control) returned true }
+  }
+
+  claim never uses RobotParser except [passes, ask_about_site]
+  claim if succeeds { result.size == addresses.size }
+
+  for control in Control.all {
+    if not passes(control) { fail ParserFault.failed_control(control.name) }
+  }
+
+  ask_about_site(lines, crawler, addresses)
+}
+
+fn passes(control: Control) -> Bool {
+  claim if succeeds and result {
+    last RobotParser.can_fetch returned answers and answers == [control.is_allowed]
+  }
+
+  lines = control.rules.lines().map(line => Text(line))
+  answers = RobotParser.can_fetch(lines, control.crawler, [control.address]) catch e {
+    fail ParserFault.error(e.message)
+  }
+
+  answers == [control.is_allowed]
+}
+
+fn ask_about_site(lines: [Text], crawler: Str, addresses: [Text]) -> List<Bool> {
+  answers = RobotParser.can_fetch(lines, crawler, addresses) catch e {
+    fail ParserFault.error(e.message)
+  }
+
+  if answers.size != addresses.size { fail ParserFault.wrong_count }
+  answers
+}
