@@ -1,0 +1,57 @@
+const names: List<Text> = [
+  "/index.html",
+  "/about.html",
+  "/blog/index.html",
+  "/blog/index.html?page=2.html",
+  "/list.php?in=a%2Fb",
+  "/my café/50%.html",
+  "/?.html",
+]
+
+// The file that's sent for a link, and the address that it's sent from.
+fn served(reference: Str) -> Text {
+  address = Address {}.resolve(reference) else panic("the tests use web links")
+  located = Catalog.new(names, []).locate(address) else return "none"
+  "{names[located.page]} at {located.served_at.text()}"
+}
+
+test "a folder's address is its index" {
+  expect served("/") == "/index.html at /"
+  expect served("/blog/") == "/blog/index.html at /blog/"
+  expect served("/blog/index.html") == "/blog/index.html at /blog/index.html"
+}
+
+test "a missing or doubled slash is a redirect" {
+  expect served(each("/blog", "/blog///")) == "/blog/index.html at /blog/"
+}
+
+test "an address may leave out .html" { expect served("/about") == "/about.html at /about" }
+
+test "a query picks the file that was saved for it, and is otherwise ignored" {
+  expect served("/blog/?page=2") == "/blog/index.html?page=2.html at /blog/?page=2"
+  expect served("/blog/?page=3") == "/blog/index.html at /blog/?page=3"
+  expect served("/list.php?in=a/b") == "/list.php?in=a%2Fb at /list.php?in=a/b"
+  expect served("/blog/index.html%3Fpage=2.html").starts_with("/blog/index.html?page=2.html at")
+}
+
+test "an address that names no page isn't found" {
+  expect served(each("/About.html", "/about/", "/blog%2Findex.html", "/list.php")) == "none"
+}
+
+test "a file that isn't a page is told from a missing one" {
+  catalog = Catalog.new([], ["/a.png"])
+  expect catalog.has_other_file(Address { path: "/a.png", query: "v=2" })
+  expect not catalog.has_other_file(Address { path: "/b.png" })
+}
+
+test "a page is found at each of its own addresses" {
+  page = each(0..names.size)
+  for address in own_addresses(names[page]) {
+    expect Catalog.new(names, []).locate(address) == Located { page, served_at: address }
+  }
+}
+
+test "so is a page with any name" (bytes: List<u8>) {
+  name = "/{system.decode_file_name(bytes.filter(byte => byte != '/'))}.html"
+  expect Catalog.new([name], []).locate(own_addresses(name)[0])?.page == 0
+}
