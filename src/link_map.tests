@@ -1,0 +1,67 @@
+import ./crawl { Crawl }
+
+fn page(name: Str, references: Str = "", base: Str? = none) -> SavedPage {
+  found = Found {
+    base: base.map(text => Text(text)),
+    references: references.words().map(word => Text(word)),
+  }
+
+  SavedPage { name, found }
+}
+
+// The stranded pages, if the addresses that begin with `blocked` are blocked.
+fn stranded(
+  pages: [SavedPage],
+  blocked: Str = "none",
+  start: Str = "/",
+  hosts: [Text] = [],
+) -> Text {
+  map = LinkMap.of(SavedCopy { pages, other_files: [] }, [start], hosts)
+  site = map.site(map.addresses().map(address => not address.starts_with(blocked)))
+  Crawl.of(site).stranded().map(number => map.names[number]).join(" ")
+}
+
+test "the rules apply to the address that a link uses" {
+  rest = [page("/a/index.html", "#top ./ ../b.html"), page("/b.html")]
+  expect stranded([page("/index.html", "a/")] + rest, blocked: "/a/index") == ""
+  expect stranded([page("/index.html", "a/index.html")] + rest, blocked: "/a/index") == "/b.html"
+  expect stranded([page("/index.html", "a/index.html a/")] + rest, blocked: "/a/index") == ""
+}
+
+test "an allowed page is stranded if its only link has a blocked query" {
+  expect stranded([page("/index.html", "a.html?x"), page("/a.html")], blocked: "/a.html?")
+    == "/a.html"
+}
+
+test "both ends of a redirect have to be allowed, and links are read from its end" {
+  pages = [page("/index.html", "a"), page("/a/index.html", "../b/c.html"), page("/b/c.html")]
+  expect stranded(pages) == ""
+  expect stranded(pages, blocked: "/a/") == "/b/c.html"
+}
+
+test "a link that's only a query keeps the path that its page was reached at" {
+  rest = [page("/a/index.html", "?p=2"), page("/a/index.html?p=2", "/b.html"), page("/b.html")]
+  expect stranded([page("/index.html", "a/index.html")] + rest, blocked: "/a/?") == ""
+  expect stranded([page("/index.html", "a/")] + rest, blocked: "/a/?") == "/b.html"
+}
+
+test "a base changes where links lead" {
+  expect stranded([page("/index.html", "b.html", base: "a/"), page("/a/b.html"), page("/b.html")])
+    == "/b.html"
+  expect stranded([page("/index.html", "#top", base: "b.html"), page("/b.html")]) == ""
+}
+
+test "a link with a host is only followed if that's the site's own" {
+  pages = [page("/index.html", "https://example.com/a.html"), page("/a.html")]
+  expect stranded(pages) == "/a.html"
+  expect stranded(pages, hosts: ["example.com"]) == ""
+  expect stranded(pages, start: "http://example.com") == ""
+}
+
+test "links that could make ever longer addresses come to an end" {
+  expect stranded([page("/index.html", ".// ./%2e/ ?a ?b")]) == ""
+}
+
+test "a start has to be a saved page" {
+  expect stranded([page("/a.html")], start: each("/", "mailto:a")) fails UnknownStart { .. }
+}
