@@ -1,11 +1,8 @@
 // Joins a saved site's pages by their links, and then applies the parser's answers to those.
 import ./addresses { Address }
 import ./catalog { Catalog, own_addresses }
-import ./html_links { Found }
+import ./saved_copy { SavedCopy }
 import ./site { Link, Page, Site }
-
-pub data SavedPage { name: Text, found: Found }
-pub data SavedCopy { pages: List<SavedPage>, other_files: List<Text> }
 
 // A link before the rules are applied. `asked` and `served` are numbers of addresses, which differ
 // if the server redirects. The crawler has to be allowed both.

@@ -1,4 +1,6 @@
 import ./crawl { Crawl }
+import ./html_links { Found }
+import ./saved_copy { SavedPage }
 
 fn page(name: Str, references: Str = "", base: Str? = none) -> SavedPage {
   found = Found {

@@ -1,0 +1,75 @@
+// Reads a saved website from its folder. Each file is named by its path from there, as in
+// /a/b.html.
+import io
+import system { Stat }
+import ./html_links { Found, HtmlLinks }
+
+const page_extensions: List<Text> = ["html", "htm", "xhtml", "shtml"]
+const sniffed_bytes = 1024
+
+pub data SavedPage { name: Text, found: Found }
+
+// `skipped` has the symbolic links that lead nowhere, out of the folder or round in a circle.
+pub data SavedCopy {
+  pages: List<SavedPage> = [],
+  other_files: List<Text> = [],
+  skipped: List<Text> = [],
+}
+
+pub data UnreadablePage { name: Text, message: Text }
+
+// A page that can't be read fails the whole call, since it may hold the only route to another.
+pub fn SavedCopy.load(folder: Path) -> SavedCopy {
+  var saved = SavedCopy {}
+  top = io.stat(folder) else fail io.error(folder, :missing)
+  saved.add_folder(folder, "", [top])
+  saved
+}
+
+fn SavedCopy.add_folder(edit self, folder: Path, prefix: Str, ancestors: [Stat]) {
+  for entry in io.list(folder) {
+    name = "{prefix}/{entry.name}"
+    path: Path = "{folder}/{entry.name}"
+    target = if entry.stat.kind is :link { link_target(path) } else { entry.stat }
+    match target {
+      some(stat) if stat.kind is :file => @add_file(path, name)
+      some(stat) if stat.kind is not :folder => @other_files.push(name)
+      some(stat) if not ancestors.any(above => above.is_same_file(stat)) => {
+        @add_folder(path, name, ancestors + [stat])
+      }
+      else => @skipped.push(name)
+    }
+  }
+}
+
+fn link_target(link: Path) -> Stat? {
+  io.stat(link) catch io.Error { reason: :denied | :invalid, .. } { none }
+}
+
+fn SavedCopy.add_file(edit self, path: Path, name: Str) {
+  if not has_page_extension(name) and not looks_like_html(first_bytes(path)) {
+    @other_files.push(name)
+    return
+  }
+
+  contents = io.read(path)
+  found = HtmlLinks.find(contents) catch e { fail UnreadablePage { name, message: e.message } }
+  @pages.push(SavedPage { name, found })
+}
+
+fn first_bytes(path: Path) -> List<u8> {
+  var start = List.filled(sniffed_bytes, u8(0))
+  size = io.open(path).read_at(0, edit start)
+  start.truncate(size)
+  start
+}
+
+fn has_page_extension(name: Str) -> Bool {
+  name.cut_last('.').1 is some(extension) and page_extensions.has(extension.lower_ascii())
+}
+
+// A mirror of a dynamic site has pages with names such as /about and /index.php?page=2.
+fn looks_like_html(start: [u8]) -> Bool {
+  text = (start.strip_prefix("\u{feff}") else start).trim_start().lower_ascii()
+  text.starts_with("<") and ["<!doctype html", "<html", "<body"].any(tag => text.contains(tag))
+}
