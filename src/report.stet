@@ -1,0 +1,104 @@
+// Words the findings for a webmaster.
+import printf
+import ./findings { Findings }
+
+// The first `full_count` suggestions list all that they bring back. Later ones leave out the pages
+// that are listed above, since the lists could otherwise be far larger than the site.
+pub fn lines(found: Findings, full_count: Size) -> List<Text> {
+  suggestion_lines(found, full_count) + deep_lines(found) + orphan_lines(found)
+}
+
+pub fn summary(found: Findings, crawler: Str) -> Text {
+  reached = found.crawl.is_reached.count(is_reached => is_reached)
+  blocked = found.crawl.site.pages.count(page => not page.is_allowed)
+  counts = "{reached.with_commas()} reachable, {found.stranded.size.with_commas()} stranded"
+  "{pages(found.names.size)} for {crawler}: {counts}, {blocked.with_commas()} blocked"
+}
+
+// File names and rules come from outside, and mustn't be able to forge a line or drive a terminal.
+pub fn text(lines: [Text]) -> Text {
+  lines.map(line => "{printf.replace_control_chars(line)}\n").join("")
+}
+
+fn suggestion_lines(found: Findings, full_count: Size) -> List<Text> {
+  if found.suggestions.is_empty() { return [] }
+
+  var out: List<Text> = [
+    "",
+    "PAGES TO OPEN, BEST FIRST",
+    "Each count is for opening that page alone. A rule that opens others too may bring back more.",
+  ]
+
+  var is_listed = List.filled(found.names.size, false)
+  for rank, suggestion in found.suggestions {
+    barrier = suggestion.page
+    out.push("")
+    out.push("{rank + 1}. {found.names[barrier]} brings back {pages(suggestion.count)}")
+    out.extend(barrier_lines(found, barrier))
+
+    back = found.crawl.brought_back(barrier)
+    shown = back.filter(page => rank < full_count or not is_listed[page]).sorted()
+    for page in shown {
+      remark = if found.barriers.guards(barrier, page) { "" } else { " (has another way in)" }
+      out.push("     {found.names[page]}{remark}")
+      is_listed[page] = true
+    }
+
+    if shown.size < back.size {
+      out.push("     {pages(back.size - shown.size)} listed above")
+    }
+  }
+
+  out
+}
+
+fn barrier_lines(found: Findings, barrier: Size) -> List<Text> {
+  addresses = found.ways_in.get(barrier) else panic("a link leads to every barrier")
+  guarded = found.barriers.guarded_counts[barrier]
+  [
+    "   To open it, allow {addresses.join(" and ")}",
+    if guarded == 0 {
+      "   It isn't the only way in to any stranded page."
+    } else {
+      "   Every route to {guarded.with_noun("stranded page", "stranded pages")} crosses it."
+    },
+  ]
+}
+
+fn deep_lines(found: Findings) -> List<Text> {
+  groups = found.deep_groups()
+  if groups.is_empty() { return [] }
+
+  var out: List<Text> = [
+    "",
+    "BEHIND SEVERAL BARRIERS",
+    "No one page brings these back. Open the barrier that a page is under, and those before that.",
+  ]
+
+  for (barrier, behind) in groups {
+    after = found.barriers.crossings[barrier]?.after
+    place = if after is some(earlier) { ", after {found.names[earlier]}" } else { "" }
+    out.push("")
+    out.push("{found.names[barrier]} is barrier {found.depth(barrier)}{place}")
+    out.extend(barrier_lines(found, barrier))
+    for page in behind { out.push("     {found.names[page]}") }
+  }
+
+  out
+}
+
+fn orphan_lines(found: Findings) -> List<Text> {
+  orphans = found.orphans()
+  if orphans.is_empty() { return [] }
+
+  heading: List<Text> = [
+    "",
+    "ORPHANS",
+    "No route leads to these, even through blocked pages. They need a link, and not a new rule.",
+    "",
+  ]
+
+  heading + orphans.map(page => "     {found.names[page]}")
+}
+
+fn pages(count: Int) -> Text { count.with_noun("page", "pages") }

@@ -1,0 +1,79 @@
+import ./html_links { Found }
+import ./link_map { LinkMap }
+import ./saved_copy { SavedCopy, SavedPage }
+
+// Each page is its name and then its links. The first is the start.
+fn report_on(sketch: [Text], blocked: [Text], full_count: Size = 10) -> Text {
+  saved = sketch.map(line => {
+    words = line.split(' ').map(word => Text(word))
+    SavedPage { name: "/{words[0]}", found: Found { base: none, references: words[1..] } }
+  })
+
+  map = LinkMap.of(SavedCopy { pages: saved }, [saved[0].name], [])
+  answers = map.addresses().map(address => not blocked.any(prefix => address.starts_with(prefix)))
+  found = Findings.of(map, answers)
+  text([summary(found, "Ant")] + lines(found, full_count))
+}
+
+test "a site with nothing stranded has only a summary" {
+  expect report_on(["home a", "a"], ["/a"])
+    == "2 pages for Ant: 1 reachable, 0 stranded, 1 blocked\n"
+}
+
+test "every stranded page is under a suggestion, behind several barriers or an orphan" {
+  sketch: List<Text> = ["home x1 x2", "x1 a b x3", "x2 b", "x3 c", "a", "b", "c", "d"]
+  expect report_on(sketch, ["/x"]) == """
+    8 pages for Ant: 1 reachable, 4 stranded, 3 blocked
+
+    PAGES TO OPEN, BEST FIRST
+    Each count is for opening that page alone. A rule that opens others too may bring back more.
+
+    1. /x1 brings back 2 pages
+       To open it, allow /x1
+       Every route to 2 stranded pages crosses it.
+         /a
+         /b (has another way in)
+
+    2. /x2 brings back 1 page
+       To open it, allow /x2
+       It isn't the only way in to any stranded page.
+         /b (has another way in)
+
+    BEHIND SEVERAL BARRIERS
+    No one page brings these back. Open the barrier that a page is under, and those before that.
+
+    /x1 is barrier 1
+       To open it, allow /x1
+       Every route to 2 stranded pages crosses it.
+
+    /x3 is barrier 2, after /x1
+       To open it, allow /x3
+       Every route to 1 stranded page crosses it.
+         /c
+
+    ORPHANS
+    No route leads to these, even through blocked pages. They need a link, and not a new rule.
+
+         /d
+
+    """
+}
+
+test "later suggestions don't repeat pages, but still name new ones" {
+  sketch: List<Text> = ["home x1 x2", "x1 a b c", "x2 a b d", "a", "b", "c", "d"]
+  expect report_on(sketch, ["/x"], full_count: 1)
+    .ends_with("crosses it.\n     /d\n     2 pages listed above\n")
+}
+
+test "the address to allow is one that the crawler comes across" {
+  sketch: List<Text> = ["home x?long x?b", "orphan x", "x a", "a x"]
+  expect report_on(sketch, ["/x"]).contains("To open it, allow /x?b\n")
+}
+
+test "both ends of a blocked redirect have to be allowed" {
+  expect report_on(["home x", "x/index.html /a", "a"], ["/x"]).contains("allow /x and /x/\n")
+}
+
+test "a file's name can't forge a line" {
+  expect report_on(["home", "a\nb\u{1b}"], []).ends_with("     /a\u{fffd}b\u{fffd}\n")
+}
