@@ -12,6 +12,7 @@ import ./report
 import ./robot_parser { RobotParser }
 import ./robots_file
 import ./saved_copy { SavedCopy, UnreadablePage }
+import ./warnings
 
 // Nothing gets an answer from the parser without the controls.
 claim never uses RobotParser except [permissions.ask]
@@ -49,7 +50,9 @@ fn run(options: Options) -> Text {
   map = LinkMap.of(saved, options.starts, options.hosts.map(host => addresses.host_name(host)))
   answers = permissions.ask(rules, options.crawler, map.addresses())
   found = Findings.of(map, answers)
-  report.text([report.summary(found, options.crawler)] + report.lines(found, options.full))
+  summary = report.summary(found, options.crawler)
+  cautions = warnings.about_rules(rules, options.crawler)
+  report.text([summary] + cautions + report.lines(found, options.full))
 }
 
 fn stop(exit_code: u8, message: Str) -> u8 {

@@ -48,6 +48,19 @@ test "the crawler and every start count" with scenarios {
   })
 }
 
+test "a wildcard is warned of, even though nothing seems stranded" with scenarios {
+  with_blog(() => {
+    write_file("robots.txt", "User-agent: *\nDisallow: /*.pdf$\n")
+    expect run_command(command).stdout == """
+      4 pages for Ant: 4 reachable, 0 stranded, 0 blocked
+
+      WARNING: The parser reads * and $ as plain characters. Real crawlers read them as wildcards.
+           line 2: Disallow: /*.pdf$
+
+      """
+  })
+}
+
 fn expect_failure(arguments: Str, exit_code: Int, message: Str) {
   result = run_command(arguments)
   expect result.exit_code == exit_code and result.stdout == "" and result.stderr.contains(message)
