@@ -53,7 +53,11 @@ fn offer(
   barriers: Barriers,
 ) {
   crossing = barriers.crossings[hop.to] else return
-  if crossing.barrier != hop.to or crossing.after != behind { return }
+
+  // A page that the crawler sees now can be opened now, even if it also lies behind another
+  // barrier.
+  is_entrance = behind is none or (crossing.barrier == hop.to and crossing.after == behind)
+  if not is_entrance { return }
   edit best = chosen.get_or_insert(hop.to, hop)
   if awkwardness(hop, addresses) < awkwardness(best, addresses) { best = hop }
 }

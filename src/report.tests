@@ -70,6 +70,12 @@ test "the address to allow is one that the crawler comes across" {
   expect report_on(sketch, ["/x"]).contains("To open it, allow /x?b\n")
 }
 
+test "a page with a blocked link, and an allowed link from a blocked page, has both suggested" {
+  report = report_on(["home x a?x", "x a", "a"], ["/x", "/a?"])
+  expect report.contains("1. /x brings back 1 page\n   To open it, allow /x\n")
+  expect report.contains("2. /a brings back 1 page\n   To open it, allow /a?x\n")
+}
+
 test "both ends of a blocked redirect have to be allowed" {
   expect report_on(["home x", "x/index.html /a", "a"], ["/x"]).contains("allow /x and /x/\n")
 }
