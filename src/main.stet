@@ -48,10 +48,12 @@ fn run(options: Options) -> Text {
   rules = robots_file.lines(io.read(options.rules.path()))
   saved = SavedCopy.load(options.site.path())
   map = LinkMap.of(saved, options.starts, options.hosts.map(host => addresses.host_name(host)))
-  answers = permissions.ask(rules, options.crawler, map.addresses())
+  asked = map.addresses()
+  answers = permissions.ask(rules, options.crawler, asked)
   found = Findings.of(map, answers)
   summary = report.summary(found, options.crawler)
   cautions = warnings.about_rules(rules, options.crawler)
+    + warnings.about_answers(rules, options.crawler, asked, answers)
   report.text([summary] + cautions + report.lines(found, options.full))
 }
 

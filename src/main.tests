@@ -50,12 +50,15 @@ test "the crawler and every start count" with scenarios {
 
 test "a wildcard is warned of, even though nothing seems stranded" with scenarios {
   with_blog(() => {
-    write_file("robots.txt", "User-agent: *\nDisallow: /*.pdf$\n")
+    write_file("robots.txt", "User-agent: *\nDisallow: /*ive/$\n")
     expect run_command(command).stdout == """
       4 pages for Ant: 4 reachable, 0 stranded, 0 blocked
 
       WARNING: The parser reads * and $ as plain characters. Real crawlers read them as wildcards.
-           line 2: Disallow: /*.pdf$
+           line 2: Disallow: /*ive/$
+
+      WARNING: A crawler that follows RFC 9309 would give these addresses the opposite answer.
+           /archive/ is taken as allowed
 
       """
   })

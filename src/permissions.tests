@@ -1,3 +1,6 @@
+import ./robots_file
+import ./standard { Reading }
+
 const rules: List<Text> = ["User-agent: *", "Disallow: /private"]
 
 test "the real parser passes its controls, and answers for each address" {
@@ -7,6 +10,12 @@ test "the real parser passes its controls, and answers for each address" {
 
 test "a rule that the parser can't read is a fault" {
   expect ask(["User-agent: *", "Disallow: //[x"], "Ant", ["/"]) fails :error(_)
+}
+
+test "each control's answer is the standard's" {
+  control = each(Control.all)
+  reading = Reading.of(robots_file.lines(control.rules), control.crawler)
+  expect reading.allows(control.address) == control.is_allowed
 }
 
 // Knows the answers to the controls, but gets one of them wrong.
