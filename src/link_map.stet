@@ -16,6 +16,12 @@ pub type LinkMap {
   pub readonly hops: List<List<Hop>>,
   address_numbers: Map<Text, Size> = Map(),
   own_address_numbers: List<List<Size>> = [],
+
+  // Each linked address that isn't in the saved copy, and a page that links to it.
+  pub readonly missing: Map<Text, Size> = Map(),
+
+  // For each other host, the pages that its links would lead to if it were this site's.
+  pub readonly lookalikes: Map<Text, Set<Size>> = Map(),
 }
 
 // A page and one of the paths that it's served at. Its relative links depend on both.
@@ -75,9 +81,16 @@ fn Mapper.visit_waiting(edit self, saved: SavedCopy) {
 }
 
 fn Mapper.add_link(edit self, from: Size, address: Address) {
-  if address.host is some(host) and not @hosts.has(host) { return }
-  hop = @hop_to(address) else return
-  if hop.to != from { @map.hops[from].push(hop) }
+  if address.host is some(host) and not @hosts.has(host) {
+    // Every site has a home page, so a link to one suggests nothing.
+    if address.path != "/" and @catalog.locate(address) is some(located) and located.page != from {
+      @map.lookalikes.get_or_insert(host, Set()).add(located.page)
+    }
+  } else if @hop_to(address) is some(hop) {
+    if hop.to != from { @map.hops[from].push(hop) }
+  } else if not @catalog.has_other_file(address) {
+    _ = @map.missing.get_or_insert(address.text(), from)
+  }
 }
 
 fn Mapper.hop_to(edit self, address: Address) -> Hop? {

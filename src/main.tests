@@ -64,6 +64,27 @@ test "a wildcard is warned of, even though nothing seems stranded" with scenario
   })
 }
 
+test "a host that may be the site's own is pointed out, and followed once it's named"
+    with scenarios {
+  with_blog(() => {
+    write_file("site/index.html", "<a href=https://a.example/one.html><a href=https://b.example/>")
+    expect run_command(command).stdout
+      .contains("--host.\n     a.example, which has a link that would lead to /one.html\n\n")
+
+    named = run_command("{command} --host A.example").stdout
+    expect named.contains("2 reachable") and not named.contains("WARNING")
+  })
+}
+
+test "links to pages that weren't saved are pointed out, up to ten" with scenarios {
+  with_blog(() => {
+    write_file("site/a.png", "")
+    write_file("site/one.html", List.filled_by(12, at => "<a href=a.png><a href=x{at}>").join(""))
+    expect run_command(command).stdout
+      .contains("     /x9, linked from /one.html\n     and 2 more\n")
+  })
+}
+
 fn expect_failure(arguments: Str, exit_code: Int, message: Str) {
   result = run_command(arguments)
   expect result.exit_code == exit_code and result.stdout == "" and result.stderr.contains(message)

@@ -1,4 +1,5 @@
 // Words the reasons that real crawlers may not do as the report says.
+import ./link_map { LinkMap }
 import ./quirks { Quirk }
 import ./standard { Reading }
 
@@ -33,6 +34,28 @@ pub fn about_answers(
     "A crawler that follows RFC 9309 would give these addresses the opposite answer.",
     examples(disputed),
   )
+}
+
+// Routes that the real site may have, though they couldn't be followed in the copy.
+pub fn about_copy(map: LinkMap, is_reached: [Bool], skipped: [Text]) -> List<Text> {
+  hosts = map.lookalikes.filter_map((host, pages) => {
+    page = try pages.keys().first_where(page => not is_reached[page])
+    "{host}, which has a link that would lead to {map.names[page]}"
+  })
+
+  missing = map.missing.map((address, from) => "{address}, linked from {map.names[from]}")
+  warning(
+    "Links to these hosts weren't followed. If one is this site, name it with --host.",
+    examples(hosts),
+  )
+    + warning(
+      "These addresses aren't in the saved copy, so any routes through them are unknown.",
+      examples(missing),
+    )
+    + warning(
+      "These symbolic links are broken, circular or lead outside, and were skipped.",
+      examples(skipped),
+    )
 }
 
 fn examples(items: [Text]) -> List<Text> {

@@ -35,6 +35,7 @@ expect_exit 0 "$PROGRAM" site / --rules robots.txt --crawler Googlebot
 expect_text out '5 pages for Googlebot: 2 reachable, 1 stranded, 2 blocked'
 expect_text out '1. /archive/index.html brings back 1 page'
 expect_text out '     /café.html'
+for link in broken.html circle outside; do expect_text out "     /$link"; done
 
 expect_exit 2 "$PROGRAM" site / --rules missing --crawler Googlebot
 expect_text err 'no such file or folder'
