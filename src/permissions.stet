@@ -56,7 +56,11 @@ pub fn ask(lines: [Text], crawler: Str, addresses: [Text]) -> List<Bool> {
 
 fn passes(control: Control) -> Bool {
   claim if succeeds and result {
-    last RobotParser.can_fetch returned answers and answers == [control.is_allowed]
+    last RobotParser.can_fetch(_, crawler, addresses) returned answers
+      and crawler == control.crawler
+      and addresses.size == 1
+      and addresses[0] == control.address
+      and answers == [control.is_allowed]
   }
 
   lines = control.rules.lines().map(line => Text(line))
