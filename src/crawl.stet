@@ -16,7 +16,6 @@ pub fn Crawl.of(take site: Site) -> Crawl {
   claim identical(result.site, old site)
 
   var is_reached = List.filled(site.pages.size, false)
-  proof starts_are_reached(site, none)
   _ = explore(site, site.starts, none, edit is_reached)
   proof closed_set_has_every_route(site, none, is_reached)
   is_seen = linked_pages(site, is_reached)
@@ -31,7 +30,6 @@ fn linked_pages(site: Site, is_reached: [Bool]) -> List<Bool> {
   var is_target = List.filled(site.pages.size, false)
   mark_targets(site.starts, edit is_target)
   for at, page in site.pages {
-    invariant is_target.size == site.pages.size
     invariant every to in 0..is_target.size {
       is_target[to]
         == (has_link(site.starts, to)
@@ -107,10 +105,8 @@ fn explore(site: Site, entrances: [Link], opened: Int?, edit is_marked: List<Boo
   var found = List<Size>(), next = 0
   follow(entrances, opened, edit is_marked, edit found)
   while next < found.size {
-    invariant 0 <= next <= found.size and is_marked.size == site.pages.size
-    invariant are_newly_marked(found, old is_marked, is_marked)
+    // All that's found has a route, and the pages before `next` have had their links followed.
     invariant every page in found { site.can_reach(page, opened) }
-    invariant are_followed(entrances, opened, is_marked)
     invariant every at in 0..next { are_followed(site.pages[found[at]].links, opened, is_marked) }
 
     page = found[next]

@@ -32,14 +32,12 @@ pub proof fn opening_loses_nothing(site: Site, opened: Int, page: Int) {
     }
   } by {
     opening_keeps_routes(site, opened, length.links)
-    route_reaches(site, opened, page, length)
   }
 }
 
 proof fn first_crawl_is_closed(crawl: Crawl) {
   claim is_closed(crawl.site, none, crawl.is_reached)
 
-  starts_are_reached(crawl.site, none)
   prove every page in 0..crawl.site.pages.size {
     if crawl.is_reached[page] {
       are_followed(crawl.site.pages[page].links, none, crawl.is_reached)
@@ -61,7 +59,6 @@ proof fn seen_page_can_be_opened(crawl: Crawl, opened: Int) {
   require 0 <= opened < crawl.site.pages.size, crawl.is_seen[opened]
   claim crawl.site.can_reach(opened, opened)
 
-  starts_are_reached(crawl.site, opened)
   prove every from in 0..crawl.site.pages.size {
     if crawl.is_reached[from] and has_link(crawl.site.pages[from].links, opened) {
       crawl.site.can_reach(opened, opened)

@@ -35,16 +35,6 @@ proof fn route_reaches(site: Site, opened: Int?, page: Int, length: Length) {
   claim site.can_reach(page, opened)
 }
 
-proof fn starts_are_reached(site: Site, opened: Int?) {
-  claim are_reachable(site, site.starts, opened)
-
-  prove every link in site.starts {
-    if link.is_allowed or opened == link.to { site.can_reach(link.to, opened) }
-  } by {
-    route_reaches(site, opened, link.to, Length { links: 0 })
-  }
-}
-
 proof fn one_more_link(site: Site, opened: Int?, from: Int, to: Int) {
   require 0 <= from < site.pages.size, site.can_reach(from, opened)
   require leads_to(site.pages[from].links, to, opened)
