@@ -16,3 +16,26 @@
 4. When the report says that every route to a page crosses a blocked page, there's no way round it.
 5. The parser isn't asked about my rules until it has given the known answers for the control rules.
 6. A rule that the parser may read differently from real crawlers gets a visible warning.
+
+## Other rules
+- A page is a file that ends in .html, .htm, .xhtml or .shtml, or that begins like an HTML document.
+  The report names it by its path in the saved copy.
+- Links are `<a>`, `<area>`, frames, meta refreshes, and a `<link>` that's next, prev, canonical or
+  alternate. `<base>` is obeyed. Scripts, forms, sitemaps and robots meta tags play no part.
+- http and https are one site. `www.` makes a different host, so name both if links use both.
+- An address finds its file as on a static server: `/a/` is that folder's index, `/a` may be a.html,
+  and a missing or doubled slash is a redirect, whose two ends both have to be allowed. A query picks
+  a file that wget saved for it, or else is ignored.
+- The rules apply to the address that a link uses, with its query. A page is allowed if any link to it
+  is, or if all the addresses that its name implies are (`/a/` and `/a/index.html`).
+- A page that's linked at several addresses has the links that it would have at any of them.
+- To open a page is to allow its address and no other. A blocked page doesn't count among those that
+  it brings back. An allowed page whose links are all blocked, as by their queries, brings itself back.
+- Suggestions that tie are in the order of their files' names. A start that's blocked is a barrier like
+  any other, and one that isn't in the copy is an error.
+- A crawler's name can't have a slash, since the parser would read a whole User-Agent header as Mozilla.
+- Warnings about rules cover every group, and list every line. Other warnings list ten examples.
+- A linked address that isn't in the copy gets a warning, and is never a barrier. So save the copy
+  with the rules turned off, as by `wget -e robots=off`.
+- Symbolic links are followed inside the copy, and others get a warning. A file that can't be read
+  stops the run, since it may hold the only route to a page.

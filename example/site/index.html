@@ -1,0 +1,4 @@
+<!doctype html>
+<title>Home</title>
+<a href="archive/">archive/</a>
+<a href="tags/baking.html">tags/baking.html</a>

@@ -1,0 +1,3 @@
+<!doctype html>
+<title>Bread</title>
+<a href="/">/</a>

@@ -1,0 +1,3 @@
+<!doctype html>
+<title>Hello</title>
+<a href="/">/</a>

@@ -1,0 +1,3 @@
+<!doctype html>
+<title>Soup</title>
+<a href="/">/</a>

@@ -1,0 +1,3 @@
+<!doctype html>
+<title>Baking</title>
+<a href="../posts/bread.html">../posts/bread.html</a>

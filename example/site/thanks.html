@@ -1,0 +1,3 @@
+<!doctype html>
+<title>Thanks</title>
+<a href="/">/</a>
