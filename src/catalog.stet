@@ -60,6 +60,8 @@ fn candidates(address: Address) -> List<Text> {
 
 // The addresses that a file's name implies, with the usual one first.
 pub fn own_addresses(name: Str) -> List<Address> {
+  require name.starts_with("/")
+
   (folder, some(file)) = name.cut_last('/') else panic("a file's name begins with /")
   (stem, raw_query) = file.cut('?')
   query = raw_query.map(text => escaped(text))
