@@ -51,6 +51,9 @@ No route leads to these, even through blocked pages. They need a link, and not a
      /thanks.html
 ```
 
+A promise is for allowing that one address. `Allow: /archive/` would open all that's below it too.
+Real crawlers take `Allow: /archive/$` for the page alone, but the parser can't, so that gets a warning.
+
 Only the first ten suggestions repeat pages that are already listed, and `--full N` changes that. The
 exit code is 0 after any complete report, 1 if a Python parser failed or got a control wrong, 2 for
 bad input, and 3 if the report couldn't be written. NOTES.md says how links and addresses are read.
