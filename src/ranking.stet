@@ -1,10 +1,10 @@
 // Ranks blocked pages by how many stranded pages come back if each is opened.
 import ./crawl { Crawl }
+import ./site { has_no_repeats }
 
 // It has a count and not the pages, since a thousand tag pages may each bring back the whole site.
 pub data Suggestion { page: Size, count: Size }
 
-// Ties are in the order of the site's pages.
 pub fn suggestions(crawl: Crawl) -> List<Suggestion> {
   // Each count is right, and nothing is suggested in vain.
   claim every each in result {
@@ -20,11 +20,24 @@ pub fn suggestions(crawl: Crawl) -> List<Suggestion> {
     }
   }
 
-  // **The best suggestion is first.**
-  claim every at in 1..result.size { result[at - 1].count >= result[at].count }
+  // **The best suggestion is first,** and ties are in the order of the site's pages.
+  claim every at in 0..result.size {
+    every earlier in 0..at {
+      result[earlier].count > result[at].count
+        or (result[earlier].count == result[at].count and result[earlier].page < result[at].page)
+    }
+  }
+
+  // No page is suggested twice.
+  claim has_no_repeats(result.map(each => each.page))
 
   var ranked = List<Suggestion>()
   for page in 0..crawl.site.pages.size {
+    invariant every each in ranked { each.page < page }
+    invariant every at in 0..ranked.size {
+      every earlier in 0..at { ranked[earlier].page < ranked[at].page }
+    }
+
     count = crawl.brought_back(page).size
     if count > 0 { ranked.push(Suggestion { page, count }) }
   }
