@@ -48,6 +48,16 @@ test "the crawler and every start count" with scenarios {
   })
 }
 
+test "suggestions that tie are in the order of their names, across folders" with scenarios {
+  with_blog(() => {
+    write_file("robots.txt", "User-agent: Ant\nDisallow: /archive\n")
+    write_file("site/index.html", "<a href=archive/> <a href=archive.html>")
+    write_file("site/archive.html", "<a href=one.html> <a href=two.html>")
+    expect run_command(command).stdout.lines().filter(line => line.contains(" brings back "))
+      == ["1. /archive.html brings back 2 pages", "2. /archive/index.html brings back 2 pages"]
+  })
+}
+
 test "a wildcard is warned of, even though nothing seems stranded" with scenarios {
   with_blog(() => {
     write_file("robots.txt", "User-agent: *\nDisallow: /*ive/$\n")

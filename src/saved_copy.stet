@@ -20,9 +20,15 @@ pub data UnreadablePage { name: Text, message: Text }
 
 // A page that can't be read fails the whole call, since it may hold the only route to another.
 pub fn SavedCopy.load(folder: Path) -> SavedCopy {
+  // Suggestions that tie are in this order. The walk alone would put /a/b.html before /a.html.
+  claim if succeeds {
+    every at in 1..result.pages.size { result.pages[at - 1].name <= result.pages[at].name }
+  }
+
   var saved = SavedCopy {}
   top = io.stat(folder) else fail io.error(folder, :missing)
   saved.add_folder(folder, "", [top])
+  saved.pages.sort_by(page => page.name[..])
   saved
 }
 
