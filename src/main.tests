@@ -1,6 +1,8 @@
 // These tests run the real main and the real Python on a simulated machine.
 import server/scenarios { CommandResult, run_command, write_file }
+import ./audit { audit }
 import ./sketches { RandomSite, model_stranded }
+import ./websites { Website, files }
 
 const command = "site / --rules robots.txt --crawler Ant"
 
@@ -152,4 +154,31 @@ test "taking any advice in a report brings back just what it promised" (random: 
       expect stranded.filter(page => not still_stranded.has(page)) == listed(paragraph)
     }
   })
+}
+
+fn run_on(website: Website) -> Text {
+  write_file("robots.txt", website.rules())
+  starts = website.starts.map(url => url.text).join(" ")
+  result = run_command("site {starts} --rules robots.txt --crawler Ant")
+  expect result.exit_code == 0
+  result.stdout
+}
+
+test "the advice holds with folders and redirects, and behind several barriers" (seed: u64)
+    with scenarios {
+  set_time_limit(120s)
+  website = Website.generated(seed)
+  scenarios.run(
+    main,
+    autostart: false,
+    files: [("site/b/d/notes.txt", ""), ("site/a/a.png", "")],
+    () => {
+      for file in files() {
+        links = website.references(file).map(reference => "<a href='{reference}'>")
+        write_file("site{file}", "<html>{links.join("")}")
+      }
+
+      audit(website, run_on)
+    },
+  )
 }

@@ -1,6 +1,8 @@
+import ./audit { audit }
 import ./html_links { Found }
 import ./link_map { LinkMap }
 import ./saved_copy { SavedCopy, SavedPage }
+import ./websites { Website, files }
 
 // Each page is its name and then its links. The first is the start.
 fn report_on(sketch: [Text], blocked: [Text], full_count: Size = 10) -> Text {
@@ -82,4 +84,30 @@ test "both ends of a blocked redirect have to be allowed" {
 
 test "a file's name can't forge a line" {
   expect report_on(["home", "a\nb\u{1b}"], []).ends_with("     /a\u{fffd}b\u{fffd}\n")
+}
+
+fn report_on_website(website: Website) -> Text {
+  saved = files().map(name => {
+    SavedPage { name, found: Found { base: none, references: website.references(name) } }
+  })
+
+  starts = website.starts.map(url => Text(url.text))
+  map = LinkMap.of(SavedCopy { pages: saved }, starts, []) catch _ { panic("each start is saved") }
+  found = Findings.of(map, map.addresses().map(address => not website.blocked.has(address)))
+  text([summary(found, "Ant")] + lines(found, 10))
+}
+
+test "all that a report says is true of a site with folders and redirects" (seed: u64) {
+  audit(Website.generated(seed), report_on_website)
+}
+
+test "the generated sites often have the hard cases, and those reports are true" {
+  set_time_limit(120s)
+  websites = List.filled_by(300, seed => Website.generated(u64(seed)))
+  for website in websites { audit(website, report_on_website) }
+
+  reports = websites.map(report_on_website)
+  for words in ["2. /", "another way in", " and /", "is barrier 2", "is barrier 3", "ORPHANS"] {
+    expect reports.count(report => report.contains(words)) >= 20
+  }
 }
