@@ -45,6 +45,18 @@ Options is cli.Cli {
 }
 
 fn run(options: Options) -> Text {
+  // **The findings rest on the parser's answers,** for the lines of the rules file, the crawler
+  // that was named and the addresses of this map.
+  claim before Findings.of(map, answers) {
+    last RobotParser.can_fetch(lines, crawler, paths) returned given
+      and given == answers
+      and crawler == options.crawler
+      and paths == map.addresses()
+      and any io.read(path, _) returned contents {
+        path == options.rules.path() and lines == robots_file.lines(contents)
+      }
+  }
+
   rules = robots_file.lines(io.read(options.rules.path()))
   saved = SavedCopy.load(options.site.path())
   map = LinkMap.of(saved, options.starts, options.hosts.map(host => addresses.host_name(host)))

@@ -47,6 +47,15 @@ pub fn ask(lines: [Text], crawler: Str, addresses: [Text]) -> List<Bool> {
   claim never uses RobotParser except [passes, ask_about_site]
   claim if succeeds { result.size == addresses.size }
 
+  // The answers are the parser's, unchanged, for these rules, this crawler and these addresses.
+  claim if succeeds {
+    last RobotParser.can_fetch(given_lines, given_crawler, given_addresses) returned answers
+      and given_lines == lines
+      and given_crawler == crawler
+      and given_addresses == addresses
+      and answers == result
+  }
+
   for control in Control.all {
     if not passes(control) { fail ParserFault.failed_control(control.name) }
   }
@@ -55,16 +64,21 @@ pub fn ask(lines: [Text], crawler: Str, addresses: [Text]) -> List<Bool> {
 }
 
 fn passes(control: Control) -> Bool {
-  claim if succeeds and result {
-    last RobotParser.can_fetch(_, crawler, addresses) returned answers
+  // The parser is only asked this control's own question, with its own rules.
+  claim before RobotParser.can_fetch(lines, crawler, addresses) {
+    lines.size == control.rules.lines().size
+      and (every at, line in control.rules.lines() { lines[at] == line })
       and crawler == control.crawler
       and addresses.size == 1
       and addresses[0] == control.address
-      and answers == [control.is_allowed]
   }
 
-  lines = control.rules.lines().map(line => Text(line))
-  answers = RobotParser.can_fetch(lines, control.crawler, [control.address]) catch e {
+  claim if succeeds {
+    last RobotParser.can_fetch returned answers and result == (answers == [control.is_allowed])
+  }
+
+  rules = control.rules.lines().map(line => Text(line))
+  answers = RobotParser.can_fetch(rules, control.crawler, [control.address]) catch e {
     fail ParserFault.error(e.message)
   }
 
