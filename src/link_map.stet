@@ -23,6 +23,10 @@ pub type LinkMap {
   // For each other host, the pages that its links would lead to if it were this site's.
   pub readonly lookalikes: Map<Text, Set<Size>> = Map(),
 }
+  claim @hops.size == @names.size
+
+  // An address's number is its position among those that the parser is asked about.
+  claim every at, entry in @address_numbers.entry_list() { entry.value == at }
 
 // A page and one of the paths that it's served at. Its relative links depend on both.
 data Visit { page: Size, path: Text }
@@ -94,6 +98,15 @@ fn Mapper.add_link(edit self, from: Size, address: Address) {
 }
 
 fn Mapper.hop_to(edit self, address: Address) -> Hop? {
+  // The hop has the numbers of the address that the link uses, and of the one that it's served at.
+  claim match @catalog.locate(address) {
+    none => result is none
+    some(located) => result is some(hop)
+      and hop.to == located.page
+      and @map.addresses().get(hop.asked) == address.text()
+      and @map.addresses().get(hop.served) == located.served_at.text()
+  }
+
   located = try @catalog.locate(address)
   @plan_visit(located.page, located.served_at)
   Hop {
@@ -111,6 +124,9 @@ fn Mapper.plan_visit(edit self, page: Size, address: Address) {
 }
 
 fn LinkMap.number_of(edit self, address: Address) -> Size {
+  claim @addresses().get(result) == address.text()
+  claim (old self).addresses().is_prefix_of(@addresses())
+
   next = @address_numbers.size
   @address_numbers.get_or_insert(address.text(), next)
 }
@@ -118,25 +134,77 @@ fn LinkMap.number_of(edit self, address: Address) -> Size {
 // The addresses to ask the parser about, in the order of their numbers.
 pub fn LinkMap.addresses(self) -> List<Text> { @address_numbers.keys() }
 
-// `answers` says whether each address is allowed. A page is allowed if any link to it is, or if all
-// the addresses that its name implies are.
+pub spec fn Hop.is_open(self, answers: [Bool]) -> Bool {
+  answers.get(@asked) == true and answers.get(@served) == true
+}
+
+pub spec fn are_links_for(links: [Link], hops: [Hop], answers: [Bool]) -> Bool {
+  links.size == hops.size and every at, hop in hops {
+    links[at].to == hop.to and links[at].is_allowed == hop.is_open(answers)
+  }
+}
+
+// Whether the site has a link for each hop and no others, and allows just those whose two addresses
+// are both allowed.
+pub spec fn LinkMap.has_graph(self, site: Site, answers: [Bool]) -> Bool {
+  site.pages.size == @names.size
+    and @hops.size == @names.size
+    and are_links_for(site.starts, @starts, answers)
+    and every page, hops in @hops { are_links_for(site.pages[page].links, hops, answers) }
+}
+
+spec fn LinkMap.has_open_name(self, page: Int, answers: [Bool]) -> Bool {
+  @own_address_numbers.get(page) is some(numbers)
+    and every number in numbers { answers.get(number) == true }
+}
+
+spec fn has_open_hop(hops: [Hop], page: Int, answers: [Bool]) -> Bool {
+  any hop in hops { hop.to == page and hop.is_open(answers) }
+}
+
+// `answers` says whether each address is allowed.
 pub fn LinkMap.site(self, answers: [Bool]) -> Site {
-  var pages = List.filled_by(@names.size, page => Page {
-    is_allowed: @own_address_numbers[page].all(number => answers[number]),
+  // **A link is allowed just when both of its addresses are.**
+  claim @has_graph(result, answers)
+
+  // A page is allowed if any link to it is, or if all the addresses that its name implies are.
+  claim every page in 0..result.pages.size {
+    result.pages[page].is_allowed
+      == (@has_open_name(page, answers)
+        or has_open_hop(@starts, page, answers)
+        or any hops in @hops { has_open_hop(hops, page, answers) })
+  }
+
+  var is_allowed = @own_address_numbers.map(numbers => numbers.all(number => answers[number]))
+  mark_open(@starts, answers, edit is_allowed)
+  for at, hops in @hops {
+    invariant every page in 0..is_allowed.size {
+      is_allowed[page]
+        == (@has_open_name(page, answers)
+          or has_open_hop(@starts, page, answers)
+          or any from in 0..at { has_open_hop(@hops[from], page, answers) })
+    }
+
+    mark_open(hops, answers, edit is_allowed)
+  }
+
+  pages = List.filled_by(@names.size, page => Page {
+    is_allowed: is_allowed[page],
     links: @hops[page].map(hop => hop.link(answers)),
   })
 
-  for hop in @starts {
-    if hop.link(answers).is_allowed { pages[hop.to].is_allowed = true }
-  }
-
-  for hops in @hops {
-    for hop in hops {
-      if hop.link(answers).is_allowed { pages[hop.to].is_allowed = true }
-    }
-  }
-
   Site { pages, starts: @starts.map(hop => hop.link(answers)) }
+}
+
+fn mark_open(hops: [Hop], answers: [Bool], edit is_allowed: List<Bool>) {
+  claim is_allowed.size == old is_allowed.size
+  claim every page in 0..is_allowed.size {
+    is_allowed[page] == ((old is_allowed)[page] or has_open_hop(hops, page, answers))
+  }
+
+  for hop in hops {
+    if hop.link(answers).is_allowed { is_allowed[hop.to] = true }
+  }
 }
 
 fn Hop.link(self, answers: [Bool]) -> Link {
