@@ -69,6 +69,33 @@ pub fn Crawl.stranded(self) -> List<Int> {
   stranded
 }
 
+pub data Counts { pages: Size, reached: Size, stranded: Size, blocked: Size }
+
+pub fn Crawl.counts(self) -> Counts {
+  spec numbers = range_list(0, @site.pages.size)
+  claim result.pages == @site.pages.size
+  claim result.reached == numbers.count(page => @site.can_reach(page, none))
+  claim result.stranded == numbers.count(page => @site.is_stranded(page))
+  claim result.blocked == numbers.count(page => not @site.pages[page].is_allowed)
+
+  // **Every page is counted once,** since a page that's reached is an allowed one.
+  claim result.reached + result.stranded + result.blocked == result.pages
+
+  var counts = Counts { pages: @site.pages.size, reached: 0, stranded: 0, blocked: 0 }
+  for at, page in @site.pages {
+    if @is_reached[at] {
+      proof reached_page_is_allowed(@site, at)
+      counts.reached += 1
+    } else if page.is_allowed {
+      counts.stranded += 1
+    } else {
+      counts.blocked += 1
+    }
+  }
+
+  counts
+}
+
 // The stranded pages that come back if this page alone is opened, nearest first.
 pub fn Crawl.brought_back(self, opened: Size) -> List<Size> {
   require opened < @site.pages.size

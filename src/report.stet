@@ -9,10 +9,9 @@ pub fn lines(found: Findings, full_count: Size) -> List<Text> {
 }
 
 pub fn summary(found: Findings, crawler: Str) -> Text {
-  reached = found.crawl.is_reached.count(is_reached => is_reached)
-  blocked = found.crawl.site.pages.count(page => not page.is_allowed)
-  counts = "{reached.with_commas()} reachable, {found.stranded.size.with_commas()} stranded"
-  "{pages(found.names.size)} for {crawler}: {counts}, {blocked.with_commas()} blocked"
+  counts = found.crawl.counts()
+  allowed = "{counts.reached.with_commas()} reachable, {counts.stranded.with_commas()} stranded"
+  "{pages(counts.pages)} for {crawler}: {allowed}, {counts.blocked.with_commas()} blocked"
 }
 
 // File names and rules come from outside, and mustn't be able to forge a line or drive a terminal.

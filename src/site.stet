@@ -7,11 +7,16 @@ pub data Link { to: Size, is_allowed: Bool }
 // `is_allowed` says whether crawlers may read the page at some address.
 pub data Page { is_allowed: Bool, links: List<Link> }
 
-// A page is known by its position in `pages`. A crawl begins by following `starts`.
+// A page is known by its position in `pages`. A crawl begins by following `starts`. An allowed link
+// always leads to an allowed page.
 pub data Site { pages: List<Page>, starts: List<Link> }
   where every link in starts { link.to < pages.size },
     every page in pages {
       every link in page.links { link.to < pages.size }
+    },
+    every link in starts { not link.is_allowed or pages[link.to].is_allowed },
+    every page in pages {
+      every link in page.links { not link.is_allowed or pages[link.to].is_allowed }
     }
 
 // Whether a crawler may follow one of these links to a page. To open a page is to allow every link

@@ -85,3 +85,11 @@ proof fn closed_set_has_every_route(site: Site, opened: Int?, is_marked: [Bool])
     route_stays_inside(site, opened, is_marked, length.links)
   }
 }
+
+// **A crawler never reaches a blocked page.**
+pub proof fn reached_page_is_allowed(site: Site, page: Int) {
+  require 0 <= page < site.pages.size, site.can_reach(page, none)
+  claim site.pages[page].is_allowed
+
+  closed_set_has_every_route(site, none, site.pages.map(each => each.is_allowed))
+}
