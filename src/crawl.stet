@@ -1,12 +1,13 @@
 // Finds the pages that a crawler reaches, and those that are stranded.
-import ./site { Length, Link, Site, has_no_repeats, leads_to }
+import ./search { are_followed, closed_set_has_every_route, explore, is_closed, way_into }
+import ./site { Link, Site, has_link, has_no_repeats }
 
-part proofs/openings, proofs/routes
+part proofs/openings
 
 pub type Crawl { pub readonly site: Site, pub readonly is_reached: List<Bool>, is_seen: List<Bool> }
   // A page is reached if, and only if, an allowed route leads to it.
   claim @is_reached.size == @site.pages.size
-  claim every page in 0..@site.pages.size { @is_reached[page] == @site.can_reach(page, none) }
+  claim every page in 0..@site.pages.size { @is_reached[page] == @site.can_reach(page, []) }
 
   // A page is seen if the crawler comes across a link to it, whether or not it may follow that.
   claim @is_seen.size == @site.pages.size
@@ -16,8 +17,8 @@ pub fn Crawl.of(take site: Site) -> Crawl {
   claim identical(result.site, old site)
 
   var is_reached = List.filled(site.pages.size, false)
-  _ = explore(site, site.starts, none, edit is_reached)
-  proof closed_set_has_every_route(site, none, is_reached)
+  _ = explore(site, site.starts, edit is_reached)
+  proof closed_set_has_every_route(site, site.starts, [], is_reached)
   is_seen = linked_pages(site, is_reached)
   Crawl { site, is_reached, is_seen }
 }
@@ -74,7 +75,7 @@ pub data Counts { pages: Size, reached: Size, stranded: Size, blocked: Size }
 pub fn Crawl.counts(self) -> Counts {
   spec numbers = range_list(0, @site.pages.size)
   claim result.pages == @site.pages.size
-  claim result.reached == numbers.count(page => @site.can_reach(page, none))
+  claim result.reached == numbers.count(page => @site.can_reach(page, []))
   claim result.stranded == numbers.count(page => @site.is_stranded(page))
   claim result.blocked == numbers.count(page => not @site.pages[page].is_allowed)
 
@@ -84,7 +85,7 @@ pub fn Crawl.counts(self) -> Counts {
   var counts = Counts { pages: @site.pages.size, reached: 0, stranded: 0, blocked: 0 }
   for at, page in @site.pages {
     if @is_reached[at] {
-      proof reached_page_is_allowed(@site, at)
+      proof search.reached_page_is_allowed(@site, at)
       counts.reached += 1
     } else if page.is_allowed {
       counts.stranded += 1
@@ -111,53 +112,11 @@ pub fn Crawl.brought_back(self, opened: Size) -> List<Size> {
 
   // Going on from the first crawl, and not starting again, keeps thousands of openings cheap.
   var is_marked = @is_reached
+  found = explore(@site, way_into(opened), edit is_marked)
   proof seen_page_can_be_opened(self, opened)
-  found = explore(@site, [Link { to: opened, is_allowed: false }], opened, edit is_marked)
+  proof search.routes_go_on(@site, opened, [opened])
+  proof search.opening_loses_nothing(@site, [], [opened])
   proof first_crawl_is_closed(self)
-  proof closed_set_has_every_route(@site, opened, is_marked)
+  proof closed_set_has_every_route(@site, @site.starts, [opened], is_marked)
   found.filter(page => @site.pages[page].is_allowed)
-}
-
-// Follows `entrances`, and goes on from each page that isn't marked yet. It marks those pages, and
-// returns them.
-fn explore(site: Site, entrances: [Link], opened: Int?, edit is_marked: List<Bool>) -> List<Size> {
-  require is_marked.size == site.pages.size, every link in entrances { link.to < site.pages.size }
-  proved require are_reachable(site, entrances, opened)
-  claim is_marked.size == site.pages.size
-  claim are_newly_marked(result, old is_marked, is_marked)
-  claim every page in result { site.can_reach(page, opened) }
-  claim are_followed(entrances, opened, is_marked)
-  claim every page in result { are_followed(site.pages[page].links, opened, is_marked) }
-
-  var found = List<Size>(), next = 0
-  follow(entrances, opened, edit is_marked, edit found)
-  while next < found.size {
-    // All that's found has a route, and the pages before `next` have had their links followed.
-    invariant every page in found { site.can_reach(page, opened) }
-    invariant every at in 0..next { are_followed(site.pages[found[at]].links, opened, is_marked) }
-
-    page = found[next]
-    proof links_are_reached(site, opened, page)
-    follow(site.pages[page].links, opened, edit is_marked, edit found)
-    next += 1
-  }
-
-  found
-}
-
-fn follow(links: [Link], opened: Int?, edit is_marked: List<Bool>, edit found: List<Size>) {
-  claim is_marked.size == old is_marked.size
-  claim every page in 0..is_marked.size {
-    if (old is_marked)[page] { is_marked[page] }
-  }
-
-  claim found.size >= old found.size and found[..old found.size] == old found
-  claim are_followed(links, opened, is_marked)
-
-  for link in links {
-    if (link.is_allowed or opened == link.to) and not is_marked[link.to] {
-      is_marked[link.to] = true
-      found.push(link.to)
-    }
-  }
 }

@@ -19,33 +19,43 @@ pub data Site { pages: List<Page>, starts: List<Link> }
       every link in page.links { not link.is_allowed or pages[link.to].is_allowed }
     }
 
-// Whether a crawler may follow one of these links to a page. To open a page is to allow every link
-// to it, and no other.
-pub spec fn leads_to(links: [Link], page: Int, opened: Int?) -> Bool {
-  any link in links { link.to == page and (link.is_allowed or opened == page) }
+pub spec fn has_link(links: [Link], page: Int) -> Bool {
+  any link in links { link.to == page }
 }
 
-// The number of links that a route follows after its start.
+// Whether a crawler may follow one of these links to a page. To open a page is to allow every link
+// to it, and no other.
+pub spec fn leads_to(links: [Link], page: Int, opened: [Int]) -> Bool {
+  any link in links { link.to == page and (link.is_allowed or opened.has(page)) }
+}
+
+// The number of links that a route follows after its entrance.
 pub spec data Length { links: Int }
 
-// Whether an allowed route of this length leads from a start to the page.
-pub spec fn Site.has_route(self, page: Int, opened: Int?, length: Int) -> Bool {
-  if length <= 0 { return leads_to(@starts, page, opened) }
+// Whether an allowed route of this length leads from one of the entrances to the page.
+pub spec fn Site.has_route(self, entrances: [Link], page: Int, opened: [Int], length: Int) -> Bool {
+  if length <= 0 { return leads_to(entrances, page, opened) }
   any from in 0..@pages.size {
-    leads_to(@pages[from].links, page, opened) and @has_route(from, opened, length - 1)
+    leads_to(@pages[from].links, page, opened) and @has_route(entrances, from, opened, length - 1)
   }
 }
 
-pub spec fn Site.can_reach(self, page: Int, opened: Int?) -> Bool {
-  any length: Length { length.links >= 0 and @has_route(page, opened, length.links) }
+pub spec fn Site.can_reach_from(self, entrances: [Link], page: Int, opened: [Int]) -> Bool {
+  any length: Length {
+    length.links >= 0 and @has_route(entrances, page, opened, length.links)
+  }
+}
+
+pub spec fn Site.can_reach(self, page: Int, opened: [Int]) -> Bool {
+  @can_reach_from(@starts, page, opened)
 }
 
 pub spec fn Site.is_stranded(self, page: Int) -> Bool {
-  0 <= page < @pages.size and @pages[page].is_allowed and not @can_reach(page, none)
+  0 <= page < @pages.size and @pages[page].is_allowed and not @can_reach(page, [])
 }
 
 pub spec fn Site.comes_back(self, page: Int, opened: Int) -> Bool {
-  @is_stranded(page) and @can_reach(page, opened)
+  @is_stranded(page) and @can_reach(page, [opened])
 }
 
 pub spec fn has_no_repeats(pages: [Size]) -> Bool {

@@ -1,10 +1,6 @@
 // Why going on from the first crawl finds the same pages as a new crawl with one page opened.
 part of crawl
 
-spec fn has_link(links: [Link], page: Int) -> Bool {
-  any link in links { link.to == page }
-}
-
 spec fn is_linked(site: Site, is_reached: [Bool], page: Int) -> Bool {
   is_reached.size == site.pages.size
     and (has_link(site.starts, page) or any from in 0..site.pages.size {
@@ -12,39 +8,11 @@ spec fn is_linked(site: Site, is_reached: [Bool], page: Int) -> Bool {
     })
 }
 
-proof fn opening_keeps_routes(site: Site, opened: Int, length: Int) {
-  require length >= 0
-  claim every page in 0..site.pages.size {
-    if site.has_route(page, none, length) { site.has_route(page, opened, length) }
-  }
+pub proof fn first_crawl_is_closed(crawl: Crawl) {
+  claim are_followed(crawl.site.starts, [], crawl.is_reached)
+  claim is_closed(crawl.site, [], crawl.is_reached)
 
-  if length > 0 { opening_keeps_routes(site, opened, length - 1) }
-}
-
-// **Opening a page never loses another.**
-pub proof fn opening_loses_nothing(site: Site, opened: Int, page: Int) {
-  require 0 <= page < site.pages.size, site.can_reach(page, none)
-  claim site.can_reach(page, opened)
-
-  prove every length: Length {
-    if length.links >= 0 and site.has_route(page, none, length.links) {
-      site.can_reach(page, opened)
-    }
-  } by {
-    opening_keeps_routes(site, opened, length.links)
-  }
-}
-
-proof fn first_crawl_is_closed(crawl: Crawl) {
-  claim is_closed(crawl.site, none, crawl.is_reached)
-
-  prove every page in 0..crawl.site.pages.size {
-    if crawl.is_reached[page] {
-      are_followed(crawl.site.pages[page].links, none, crawl.is_reached)
-    }
-  } by {
-    links_are_reached(crawl.site, none, page)
-  }
+  search.reachable_is_closed(crawl.site, [])
 }
 
 proof fn unseen_page_changes_nothing(crawl: Crawl, opened: Int) {
@@ -52,19 +20,13 @@ proof fn unseen_page_changes_nothing(crawl: Crawl, opened: Int) {
   claim every page: Int { not crawl.site.comes_back(page, opened) }
 
   first_crawl_is_closed(crawl)
-  closed_set_has_every_route(crawl.site, opened, crawl.is_reached)
+  closed_set_has_every_route(crawl.site, crawl.site.starts, [opened], crawl.is_reached)
 }
 
 proof fn seen_page_can_be_opened(crawl: Crawl, opened: Int) {
   require 0 <= opened < crawl.site.pages.size, crawl.is_seen[opened]
-  claim crawl.site.can_reach(opened, opened)
+  claim crawl.site.can_reach(opened, [opened])
 
-  prove every from in 0..crawl.site.pages.size {
-    if crawl.is_reached[from] and has_link(crawl.site.pages[from].links, opened) {
-      crawl.site.can_reach(opened, opened)
-    }
-  } by {
-    opening_loses_nothing(crawl.site, opened, from)
-    one_more_link(crawl.site, opened, from, opened)
-  }
+  search.opening_loses_nothing(crawl.site, [], [opened])
+  search.reachable_is_closed(crawl.site, [opened])
 }

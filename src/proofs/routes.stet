@@ -1,95 +1,148 @@
 // Why a search marks exactly the pages that have a route.
-part of crawl
+part of search
 
-spec fn are_reachable(site: Site, links: [Link], opened: Int?) -> Bool {
+pub spec fn are_reachable(site: Site, entrances: [Link], links: [Link], opened: [Int]) -> Bool {
   every link in links {
-    if link.is_allowed or opened == link.to { site.can_reach(link.to, opened) }
+    if link.is_allowed or opened.has(link.to) { site.can_reach_from(entrances, link.to, opened) }
   }
-}
-
-spec fn are_followed(links: [Link], opened: Int?, is_marked: [Bool]) -> Bool {
-  every link in links {
-    if link.is_allowed or opened == link.to { link.to < is_marked.size and is_marked[link.to] }
-  }
-}
-
-// Whether `pages` lists the marks that were added, each once, and no mark was removed.
-spec fn are_newly_marked(pages: [Size], before: [Bool], after: [Bool]) -> Bool {
-  before.size == after.size
-    and (every page in pages { page < after.size and not before[page] })
-    and (every page in 0..after.size { after[page] == (before[page] or pages.has(page)) })
-    and has_no_repeats(pages)
 }
 
 // Whether a crawler could never leave the marked pages.
-spec fn is_closed(site: Site, opened: Int?, is_marked: [Bool]) -> Bool {
-  is_marked.size == site.pages.size
-    and are_followed(site.starts, opened, is_marked)
-    and every page in 0..site.pages.size {
-      if is_marked[page] { are_followed(site.pages[page].links, opened, is_marked) }
-    }
+pub spec fn is_closed(site: Site, opened: [Int], is_marked: [Bool]) -> Bool {
+  is_marked.size == site.pages.size and every page in 0..site.pages.size {
+    if is_marked[page] { are_followed(site.pages[page].links, opened, is_marked) }
+  }
 }
 
-proof fn route_reaches(site: Site, opened: Int?, page: Int, length: Length) {
-  require length.links >= 0, site.has_route(page, opened, length.links)
-  claim site.can_reach(page, opened)
+// A mark for each page that a crawler reaches.
+pub spec fn reachable(site: Site, opened: [Int]) -> [Bool] {
+  claim result.size == site.pages.size
+  claim every page in 0..result.size { result[page] == site.can_reach(page, opened) }
+
+  range_list(0, site.pages.size).map(page => site.can_reach(page, opened))
 }
 
-proof fn one_more_link(site: Site, opened: Int?, from: Int, to: Int) {
-  require 0 <= from < site.pages.size, site.can_reach(from, opened)
+proof fn route_reaches(site: Site, entrances: [Link], opened: [Int], page: Int, length: Length) {
+  require length.links >= 0, site.has_route(entrances, page, opened, length.links)
+  claim site.can_reach_from(entrances, page, opened)
+}
+
+pub proof fn entrances_are_reached(site: Site, entrances: [Link], opened: [Int]) {
+  claim are_reachable(site, entrances, entrances, opened)
+
+  prove every link in entrances {
+    if link.is_allowed or opened.has(link.to) { site.can_reach_from(entrances, link.to, opened) }
+  } by {
+    route_reaches(site, entrances, opened, link.to, Length { links: 0 })
+  }
+}
+
+proof fn one_more_link(site: Site, entrances: [Link], opened: [Int], from: Int, to: Int) {
+  require 0 <= from < site.pages.size, site.can_reach_from(entrances, from, opened)
   require leads_to(site.pages[from].links, to, opened)
-  claim site.can_reach(to, opened)
+  claim site.can_reach_from(entrances, to, opened)
 
   prove every length: Length {
-    if length.links >= 0 and site.has_route(from, opened, length.links) {
-      site.can_reach(to, opened)
+    if length.links >= 0 and site.has_route(entrances, from, opened, length.links) {
+      site.can_reach_from(entrances, to, opened)
     }
   } by {
-    route_reaches(site, opened, to, Length { links: length.links + 1 })
+    route_reaches(site, entrances, opened, to, Length { links: length.links + 1 })
   }
 }
 
-proof fn links_are_reached(site: Site, opened: Int?, page: Int) {
-  require 0 <= page < site.pages.size, site.can_reach(page, opened)
-  claim are_reachable(site, site.pages[page].links, opened)
+proof fn links_are_reached(site: Site, entrances: [Link], opened: [Int], page: Int) {
+  require 0 <= page < site.pages.size, site.can_reach_from(entrances, page, opened)
+  claim are_reachable(site, entrances, site.pages[page].links, opened)
 
   prove every link in site.pages[page].links {
-    if link.is_allowed or opened == link.to { site.can_reach(link.to, opened) }
+    if link.is_allowed or opened.has(link.to) { site.can_reach_from(entrances, link.to, opened) }
   } by {
-    one_more_link(site, opened, page, link.to)
+    one_more_link(site, entrances, opened, page, link.to)
   }
 }
 
-proof fn route_stays_inside(site: Site, opened: Int?, is_marked: [Bool], length: Int) {
-  require is_closed(site, opened, is_marked), length >= 0
-  claim every page in 0..site.pages.size {
-    if site.has_route(page, opened, length) { is_marked[page] }
-  }
+pub proof fn reachable_is_closed(site: Site, opened: [Int]) {
+  claim are_followed(site.starts, opened, reachable(site, opened))
+  claim is_closed(site, opened, reachable(site, opened))
 
-  if length > 0 { route_stays_inside(site, opened, is_marked, length - 1) }
+  entrances_are_reached(site, site.starts, opened)
+  prove every page in 0..site.pages.size {
+    if site.can_reach(page, opened) {
+      are_followed(site.pages[page].links, opened, reachable(site, opened))
+    }
+  } by {
+    links_are_reached(site, site.starts, opened, page)
+  }
 }
 
-proof fn closed_set_has_every_route(site: Site, opened: Int?, is_marked: [Bool]) {
-  require is_closed(site, opened, is_marked)
+proof fn route_stays_inside(
+  site: Site,
+  entrances: [Link],
+  opened: [Int],
+  is_marked: [Bool],
+  length: Int,
+) {
+  require are_followed(entrances, opened, is_marked),
+    is_closed(site, opened, is_marked),
+    length >= 0
   claim every page in 0..site.pages.size {
-    if site.can_reach(page, opened) { is_marked[page] }
+    if site.has_route(entrances, page, opened, length) { is_marked[page] }
+  }
+
+  if length > 0 {
+    route_stays_inside(site, entrances, opened, is_marked, length - 1)
+  }
+}
+
+pub proof fn closed_set_has_every_route(
+  site: Site,
+  entrances: [Link],
+  opened: [Int],
+  is_marked: [Bool],
+) {
+  require are_followed(entrances, opened, is_marked), is_closed(site, opened, is_marked)
+  claim every page in 0..site.pages.size {
+    if site.can_reach_from(entrances, page, opened) { is_marked[page] }
   }
 
   prove every length: Length {
     if length.links >= 0 {
       every page in 0..site.pages.size {
-        if site.has_route(page, opened, length.links) { is_marked[page] }
+        if site.has_route(entrances, page, opened, length.links) { is_marked[page] }
       }
     }
   } by {
-    route_stays_inside(site, opened, is_marked, length.links)
+    route_stays_inside(site, entrances, opened, is_marked, length.links)
   }
+}
+
+// A crawler that reaches a page gets all that a search from there finds.
+pub proof fn routes_go_on(site: Site, from: Size, opened: [Int]) {
+  require from < site.pages.size, site.can_reach(from, opened)
+  claim every page in 0..site.pages.size {
+    if site.can_reach_from(way_into(from), page, []) { site.can_reach(page, opened) }
+  }
+
+  reachable_is_closed(site, opened)
+  closed_set_has_every_route(site, way_into(from), [], reachable(site, opened))
+}
+
+// **Opening more pages never loses one.**
+pub proof fn opening_loses_nothing(site: Site, fewer: [Int], opened: [Int]) {
+  require every page in fewer { opened.has(page) }
+  claim every page in 0..site.pages.size {
+    if site.can_reach(page, fewer) { site.can_reach(page, opened) }
+  }
+
+  reachable_is_closed(site, opened)
+  closed_set_has_every_route(site, site.starts, fewer, reachable(site, opened))
 }
 
 // **A crawler never reaches a blocked page.**
 pub proof fn reached_page_is_allowed(site: Site, page: Int) {
-  require 0 <= page < site.pages.size, site.can_reach(page, none)
+  require 0 <= page < site.pages.size, site.can_reach(page, [])
   claim site.pages[page].is_allowed
 
-  closed_set_has_every_route(site, none, site.pages.map(each => each.is_allowed))
+  closed_set_has_every_route(site, site.starts, [], site.pages.map(each => each.is_allowed))
 }
