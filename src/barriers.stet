@@ -5,11 +5,8 @@
 // So a blocked page is on every route to another if its gate dominates the other.
 import graph { Dominators, Graph }
 import ./crawl { Crawl }
+import ./crossings { Crossing, last_crossings }
 import ./site { Link, Site }
-
-// The last of the blocked pages on a route that has as few of them as possible. `depth` counts
-// them, and `after` is the one before it.
-pub data Crossing { barrier: Size, depth: Size, after: Size? }
 
 pub type Barriers {
   dominators: Dominators,
@@ -26,7 +23,7 @@ pub fn Barriers.of(crawl: Crawl) -> Barriers {
   routes = graph_with_gates(crawl.site)
   dominators = routes.dominators(root(page_count))
   guarded_counts = count_guarded(dominators.tree, crawl.stranded(), page_count)
-  Barriers { dominators, guarded_counts, crossings: last_crossings(routes, page_count) }
+  Barriers { dominators, guarded_counts, crossings: last_crossings(crawl) }
 }
 
 // Whether some route leads to the page, and all of them follow a blocked link to the barrier.
@@ -71,29 +68,4 @@ fn count_guarded(tree: Graph, stranded: [Int], page_count: Size) -> List<Size> {
   }
 
   copy below[page_count..root(page_count)]
-}
-
-// Passes the gates in breadth-first order, and explores all that's open behind each.
-fn last_crossings(routes: Graph, page_count: Size) -> List<Crossing?> {
-  var crossings = List<Crossing?>.filled(page_count, none)
-  var is_marked = List.filled(routes.node_count, false), waiting = Deque<Crossing?>()
-  waiting.push_back(none)
-  while waiting.pop_front() is some(crossing) {
-    entrance = crossing?.barrier else root(page_count)
-    if is_marked[entrance] { continue }
-
-    for node in routes.mark_reached(edit is_marked, [entrance], (_, to) => to < page_count) {
-      if node < page_count { crossings[node] = crossing }
-      for to in routes.successors(node) {
-        if is_marked[to] { continue }
-
-        // Only a gate can be left unmarked.
-        is_marked[to] = true
-        depth = (crossing?.depth else 0) + 1
-        waiting.push_back(Crossing { barrier: to - page_count, depth, after: crossing?.barrier })
-      }
-    }
-  }
-
-  crossings
 }
