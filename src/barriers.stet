@@ -5,7 +5,7 @@
 // So a blocked page is on every route to another if its gate dominates the other.
 import graph { Dominators, Graph }
 import ./crawl { Crawl }
-import ./crossings { Crossing, last_crossings }
+import ./crossings { Crossing, are_last_crossings, last_crossings }
 import ./site { Link, Site }
 
 pub type Barriers {
@@ -19,6 +19,8 @@ pub type Barriers {
 }
 
 pub fn Barriers.of(crawl: Crawl) -> Barriers {
+  claim are_last_crossings(crawl, result.crossings)
+
   page_count = crawl.site.pages.size
   routes = graph_with_gates(crawl.site)
   dominators = routes.dominators(root(page_count))

@@ -73,6 +73,18 @@ pub proof fn no_shorter_way(crawl: Crawl, crossings: [Crossing?], page: Int, ope
   search.closed_set_has_every_route(crawl.site, crawl.site.starts, opened, is_marked)
 }
 
+// What a crossing, or the lack of one, says about each page.
+pub proof fn crossings_sort_pages(crawl: Crawl, crossings: [Crossing?]) {
+  require are_last_crossings(crawl, crossings)
+  claim every page in 0..crossings.size {
+    crawl.site.has_any_route(page) == is_found(crawl, crossings, page)
+      and crawl.site.is_behind_several(page)
+        == (crawl.site.is_stranded(page) and depth_of(crossings, page) >= 2)
+  } by {
+    crossing_sorts_page(crawl, crossings, page)
+  }
+}
+
 // The unmarked pages that the newest ones link to, each with the barrier that its link is behind.
 fn next_barriers(
   crawl: Crawl,

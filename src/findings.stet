@@ -1,22 +1,38 @@
 // Everything that's known about a site under its rules, ready to be reported.
 import ./barriers { Barriers }
 import ./crawl { Crawl }
+import ./crossings {
+  Crossing, are_last_crossings, barrier_of, crossings_sort_pages, depth_of, earlier_of,
+}
 import ./link_map { Hop, LinkMap }
 import ./ranking { Suggestion }
 
-pub data Findings {
-  names: List<Text>,
-  crawl: Crawl,
-  barriers: Barriers,
-  stranded: List<Int>,
-  suggestions: List<Suggestion>,
+pub type Findings {
+  pub readonly names: List<Text>,
+  pub readonly crawl: Crawl,
+  pub readonly barriers: Barriers,
+  pub readonly stranded: List<Int>,
+  pub readonly suggestions: List<Suggestion>,
 
   // For each barrier, the addresses that have to be allowed to get past it.
-  ways_in: Map<Size, List<Text>>,
+  pub readonly ways_in: Map<Size, List<Text>>,
 }
+  claim are_last_crossings(@crawl, @barriers.crossings)
+  claim every page: Int { @stranded.has(page) == @crawl.site.is_stranded(page) }
+
+  // **No stranded page is left out:** it's an orphan, it's behind several barriers, or a
+  // suggestion brings it back.
+  claim every page in @stranded {
+    @crawl.site.is_orphan(page)
+      or @crawl.site.is_behind_several(page)
+      or any each in @suggestions { @crawl.site.comes_back(page, each.page) }
+  }
 
 // `answers` says whether each of the map's addresses is allowed.
 pub fn Findings.of(map: LinkMap, answers: [Bool]) -> Findings {
+  claim map.has_graph(result.crawl.site, answers) and result.names == map.names
+  claim result.suggestions == ranking.suggestions(result.crawl)
+
   crawl = Crawl.of(map.site(answers))
   barriers = Barriers.of(crawl)
   addresses = map.addresses()
@@ -69,28 +85,84 @@ fn awkwardness(hop: Hop, addresses: [Text]) -> (Bool, Int) {
 
 // The stranded pages that no route leads to, even through blocked pages.
 pub fn Findings.orphans(self) -> List<Int> {
+  claim every page: Int { result.has(page) == @crawl.site.is_orphan(page) }
+
+  proof crossings_sort_pages(@crawl, @barriers.crossings)
   @stranded.filter(page => @barriers.crossings[page] is none)
 }
 
 // The barriers on the way to the pages that no one opening brings back, nearest first. Each has the
 // pages that it's the last barrier for.
 pub fn Findings.deep_groups(self) -> List<(Size, List<Int>)> {
+  claim every page: Int {
+    @crawl.site.is_behind_several(page) == any group in result { group.1.has(page) }
+  }
+
+  claim every group in result {
+    every page in group.1 { barrier_of(@barriers.crossings, page) == group.0 }
+  }
+
+  // The barriers before each one are listed too.
+  claim every group in result {
+    if earlier_of(@barriers.crossings, group.0) is some(earlier) {
+      any other in result { other.0 == earlier }
+    }
+  }
+
+  proof crossings_sort_pages(@crawl, @barriers.crossings)
+  pages_by_barrier(@stranded, @barriers.crossings)
+    .map((barrier, pages) => (barrier, pages))
+    .sorted_by(((barrier, _)) => (@depth(barrier), -@barriers.guarded_counts[barrier], barrier))
+}
+
+fn pages_by_barrier(stranded: [Int], crossings: [Crossing?]) -> Map<Size, List<Int>> {
+  claim are_grouped(stranded, crossings, result)
+  claim has_earlier_barriers(result, crossings, none)
+
   var groups = Map<Size, List<Int>>()
-  for page in @stranded {
-    last = @barriers.crossings[page] else continue
+  for at, page in stranded {
+    invariant are_grouped(stranded[..at], crossings, groups)
+    invariant has_earlier_barriers(groups, crossings, none)
+
+    last = crossings[page] else continue
     if last.depth < 2 { continue }
     groups.get_or_insert(last.barrier, []).push(page)
 
-    var earlier = last.after
+    var earlier = crossings[last.barrier]?.after
     while earlier is some(barrier) and not groups.has(barrier) {
+      invariant are_grouped(stranded[..at + 1], crossings, groups)
+      invariant has_earlier_barriers(groups, crossings, earlier)
+
       groups[barrier] = []
-      earlier = @barriers.crossings[barrier]?.after
+      earlier = crossings[barrier]?.after
     }
   }
 
   groups
-    .map((barrier, pages) => (barrier, pages))
-    .sorted_by(((barrier, _)) => (@depth(barrier), -@barriers.guarded_counts[barrier], barrier))
+}
+
+// Whether the groups hold just the pages that are two or more deep, each under its last barrier.
+spec fn are_grouped(pages: [Int], crossings: [Crossing?], groups: Map<Size, List<Int>>) -> Bool {
+  (every barrier, group in groups {
+    every page in group {
+      pages.has(page) and depth_of(crossings, page) >= 2 and barrier_of(crossings, page) == barrier
+    }
+  })
+    and every page in pages {
+      if depth_of(crossings, page) >= 2 and barrier_of(crossings, page) is some(barrier) {
+        groups.has(barrier) and groups[barrier].has(page)
+      }
+    }
+}
+
+spec fn has_earlier_barriers(
+  groups: Map<Size, List<Int>>,
+  crossings: [Crossing?],
+  pending: Size?,
+) -> Bool {
+  every barrier, _ in groups {
+    if earlier_of(crossings, barrier) is some(earlier) { groups.has(earlier) or pending == earlier }
+  }
 }
 
 pub fn Findings.depth(self, page: Size) -> Int { @barriers.crossings[page]?.depth else 0 }

@@ -5,6 +5,16 @@ import ./site { has_no_repeats }
 // It has a count and not the pages, since a thousand tag pages may each bring back the whole site.
 pub data Suggestion { page: Size, count: Size }
 
+pub spec fn are_suggested(crawl: Crawl, page_count: Int, ranked: [Suggestion]) -> Bool {
+  every opened in 0..page_count {
+    every page in 0..crawl.site.pages.size {
+      if crawl.site.comes_back(page, opened) {
+        any each in ranked { each.page == opened }
+      }
+    }
+  }
+}
+
 pub fn suggestions(crawl: Crawl) -> List<Suggestion> {
   // Each count is right, and nothing is suggested in vain.
   claim every each in result {
@@ -14,11 +24,7 @@ pub fn suggestions(crawl: Crawl) -> List<Suggestion> {
   }
 
   // Every page that would bring another back is suggested.
-  claim every page in 0..crawl.site.pages.size {
-    if crawl.brought_back(page).size > 0 {
-      any each in result { each.page == page }
-    }
-  }
+  claim are_suggested(crawl, crawl.site.pages.size, result)
 
   // **The best suggestion is first,** and ties are in the order of the site's pages.
   claim every at in 0..result.size {
@@ -33,6 +39,7 @@ pub fn suggestions(crawl: Crawl) -> List<Suggestion> {
 
   var ranked = List<Suggestion>()
   for page in 0..crawl.site.pages.size {
+    invariant are_suggested(crawl, page, ranked)
     invariant every each in ranked { each.page < page }
     invariant every at in 0..ranked.size {
       every earlier in 0..at { ranked[earlier].page < ranked[at].page }

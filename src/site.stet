@@ -58,6 +58,21 @@ pub spec fn Site.comes_back(self, page: Int, opened: Int) -> Bool {
   @is_stranded(page) and @can_reach(page, [opened])
 }
 
+// Whether some route leads to the page, even if that's through blocked pages.
+pub spec fn Site.has_any_route(self, page: Int) -> Bool {
+  @can_reach(page, range_list(0, @pages.size))
+}
+
+pub spec fn Site.is_orphan(self, page: Int) -> Bool {
+  @is_stranded(page) and not @has_any_route(page)
+}
+
+pub spec fn Site.is_behind_several(self, page: Int) -> Bool {
+  @is_stranded(page)
+    and @has_any_route(page)
+    and every opened in 0..@pages.size { not @comes_back(page, opened) }
+}
+
 pub spec fn has_no_repeats(pages: [Size]) -> Bool {
   every at in 0..pages.size {
     every earlier in 0..at { pages[earlier] != pages[at] }

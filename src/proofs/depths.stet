@@ -9,6 +9,10 @@ pub spec fn barrier_of(crossings: [Crossing?], page: Int) -> Size? {
   if 0 <= page < crossings.size and crossings[page] is some(last) { last.barrier } else { none }
 }
 
+pub spec fn earlier_of(crossings: [Crossing?], page: Int) -> Size? {
+  if 0 <= page < crossings.size and crossings[page] is some(last) { last.after } else { none }
+}
+
 // Whether the page is reached, or has a crossing.
 pub spec fn is_found(crawl: Crawl, crossings: [Crossing?], page: Int) -> Bool {
   0 <= page < crawl.site.pages.size
@@ -139,6 +143,7 @@ proof fn way_is_enough(crawl: Crawl, crossings: [Crossing?], page: Int, opened: 
   require every barrier in way_to(crossings, page) { opened.has(barrier) }
   claim crawl.site.can_reach(page, opened)
   claim way_to(crossings, page).size == depth_of(crossings, page)
+  claim every barrier in way_to(crossings, page) { 0 <= barrier < crossings.size }
   decreases depth_of(crossings, page)
 
   search.opening_loses_nothing(crawl.site, [], opened)
@@ -170,5 +175,31 @@ proof fn opens_a_page_at(
     is_above = range_list(0, crossings.size)
       .map(each => is_found(crawl, crossings, each) and depth_of(crossings, each) < depth)
     search.closed_set_has_every_route(crawl.site, crawl.site.starts, opened, is_above)
+  }
+}
+
+proof fn crossing_sorts_page(crawl: Crawl, crossings: [Crossing?], page: Int) {
+  require are_last_crossings(crawl, crossings), 0 <= page < crossings.size
+  claim crawl.site.has_any_route(page) == is_found(crawl, crossings, page)
+  claim crawl.site.is_behind_several(page)
+    == (crawl.site.is_stranded(page) and depth_of(crossings, page) >= 2)
+
+  all = range_list(0, crawl.site.pages.size)
+  prove every each in 0..all.size { all[each] == each and all.has(each) }
+  if crawl.site.has_any_route(page) { no_shorter_way(crawl, crossings, page, all) }
+  if is_found(crawl, crossings, page) {
+    way_is_enough(crawl, crossings, page, way_to(crossings, page))
+    search.opening_loses_nothing(crawl.site, way_to(crossings, page), all)
+  }
+
+  prove every opened in 0..crossings.size {
+    if crawl.site.comes_back(page, opened) { depth_of(crossings, page) <= 1 }
+  } by {
+    no_shorter_way(crawl, crossings, page, [opened])
+  }
+
+  if crossings[page] is some(last) and last.depth < 2 {
+    way_is_enough(crawl, crossings, page, [last.barrier])
+    prove crawl.site.is_stranded(page) == crawl.site.comes_back(page, last.barrier)
   }
 }
