@@ -2,14 +2,16 @@
 //
 // The graph here has three kinds of node: the pages, a gate for each page, and one root that leads
 // to the starts. An allowed link leads to its page, and a blocked link leads to that page's gate.
-// So a blocked page is on every route to another if its gate dominates the other.
-import graph { Dominators, Graph }
+// So a blocked page is on every route to another if its gate dominates the other. The library's
+// dominators aren't proved, so they're checked against the site's links on every run.
+import graph { Graph }
 import ./crawl { Crawl }
 import ./crossings { Crossing, are_last_crossings, last_crossings }
+import ./guards { Guards }
 import ./site { Link, Site }
 
 pub type Barriers {
-  dominators: Dominators,
+  pub readonly guards: Guards,
 
   // For each page, how many stranded pages have it on every route.
   pub readonly guarded_counts: List<Size>,
@@ -20,19 +22,37 @@ pub type Barriers {
 
 pub fn Barriers.of(crawl: Crawl) -> Barriers {
   claim are_last_crossings(crawl, result.crossings)
+  claim result.guards.hold_on(crawl.site)
+    and result.guards.are_counted(crawl.site, result.guarded_counts)
 
-  page_count = crawl.site.pages.size
-  routes = graph_with_gates(crawl.site)
-  dominators = routes.dominators(root(page_count))
-  guarded_counts = count_guarded(dominators.tree, crawl.stranded(), page_count)
-  Barriers { dominators, guarded_counts, crossings: last_crossings(crawl) }
+  (order, ends) = dominator_order(crawl.site)
+  checked = Guards.checked(crawl.site, order, ends) else panic("a route goes round a dominator")
+  Barriers {
+    guards: checked,
+    guarded_counts: checked.stranded_counts(crawl),
+    crossings: last_crossings(crawl),
+  }
 }
 
-// Whether some route leads to the page, and all of them follow a blocked link to the barrier.
-pub fn Barriers.guards(self, barrier: Size, page: Size) -> Bool {
-  require barrier < @crossings.size, page < @crossings.size
+// The pages that have a route, each before those that it dominates. For each, it also gives the
+// place where the pages below its gate end.
+fn dominator_order(site: Site) -> (List<Size>, List<Size>) {
+  page_count = site.pages.size
+  tree = graph_with_gates(site).dominators(root(page_count)).tree
+  var order = List<Size>(), pages_below = List<Size>.filled(tree.node_count, 0)
 
-  @crossings[page] is not none and @dominators.dominates(gate(barrier, @crossings.size), page)
+  // allow(slow-guard): the list that's checked has one item.
+  for node in tree.postorder([root(page_count)]) {
+    for child in tree.successors(node) { pages_below[node] += pages_below[child] }
+    if node < page_count {
+      pages_below[node] += 1
+      order.push(node)
+    }
+  }
+
+  order.reverse()
+  ends = List<Size>.filled_by(order.size, at => at + pages_below[gate(order[at], page_count)])
+  (order, ends)
 }
 
 fn gate(page: Size, page_count: Size) -> Size { page_count + page }
@@ -57,17 +77,4 @@ fn add_node(edit routes: Graph, links: [Link], page_count: Size) {
   }
 
   routes.end_node()
-}
-
-// Counts the stranded pages below each gate in the dominator tree.
-fn count_guarded(tree: Graph, stranded: [Int], page_count: Size) -> List<Size> {
-  var below = List<Size>.filled(tree.node_count, 0)
-  for page in stranded { below[page] = 1 }
-
-  // allow(slow-guard): the list that's checked has one item.
-  for node in tree.postorder([root(page_count)]) {
-    for child in tree.successors(node) { below[node] += below[child] }
-  }
-
-  copy below[page_count..root(page_count)]
 }

@@ -6,14 +6,14 @@ fn barriers_in(site: Site) -> Barriers { Barriers.of(Crawl.of(site)) }
 test "both of two barriers in a row are on every route" {
   barriers = barriers_in(sketch(5, "ab bc bd de", blocked: "bd"))
   expect barriers.guarded_counts == [0, 2, 0, 1, 0]
-  expect barriers.guards(1, 4) and barriers.guards(3, 4) and not barriers.guards(3, 2)
+  expect barriers.guards.has(1, 4) and barriers.guards.has(3, 4) and not barriers.guards.has(3, 2)
   expect barriers.crossings[4] == Crossing { barrier: 3, depth: 2, after: 1 }
 }
 
 test "neither of two barriers side by side is on every route" {
   barriers = barriers_in(sketch(4, "ab ac bd cd", blocked: "bc"))
   expect barriers.guarded_counts == [0, 0, 0, 0]
-  expect not barriers.guards(1, 3) and not barriers.guards(2, 3)
+  expect not barriers.guards.has(1, 3) and not barriers.guards.has(2, 3)
 }
 
 test "the route with the fewest barriers wins over the shortest" {
@@ -35,7 +35,7 @@ test "a page is guarded if opening all the others doesn't bring it back" (random
     around = model_reached(site, every_page.filter(page => page != barrier))
     guarded = model_stranded(site)
       .filter(page => model_reached(site, every_page).has(page) and not around.has(page))
-    expect model_stranded(site).filter(page => barriers.guards(barrier, page)) == guarded
+    expect model_stranded(site).filter(page => barriers.guards.has(barrier, page)) == guarded
     expect barriers.guarded_counts[barrier] == guarded.size
   }
 }

@@ -18,6 +18,8 @@ pub type Findings {
   pub readonly ways_in: Map<Size, List<Text>>,
 }
   claim are_last_crossings(@crawl, @barriers.crossings)
+  claim @barriers.guards.hold_on(@crawl.site)
+  claim @barriers.guards.are_counted(@crawl.site, @barriers.guarded_counts)
   claim every page: Int { @stranded.has(page) == @crawl.site.is_stranded(page) }
 
   // **No stranded page is left out:** it's an orphan, it's behind several barriers, or a

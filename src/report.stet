@@ -38,7 +38,7 @@ fn suggestion_lines(found: Findings, full_count: Size) -> List<Text> {
     back = found.crawl.brought_back(barrier)
     shown = back.filter(page => rank < full_count or not is_listed[page]).sorted()
     for page in shown {
-      remark = if found.barriers.guards(barrier, page) { "" } else { " (has another way in)" }
+      remark = if found.barriers.guards.has(barrier, page) { "" } else { " (has another way in)" }
       out.push("     {found.names[page]}{remark}")
       is_listed[page] = true
     }

@@ -73,6 +73,11 @@ pub spec fn Site.is_behind_several(self, page: Int) -> Bool {
     and every opened in 0..@pages.size { not @comes_back(page, opened) }
 }
 
+// Whether the page stays out of reach for as long as the barrier is shut, whatever else is opened.
+pub spec fn Site.must_cross(self, barrier: Int, page: Int) -> Bool {
+  every opened: List<Int> { opened.has(barrier) or not @can_reach(page, opened) }
+}
+
 pub spec fn has_no_repeats(pages: [Size]) -> Bool {
   every at in 0..pages.size {
     every earlier in 0..at { pages[earlier] != pages[at] }
