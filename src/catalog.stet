@@ -65,9 +65,10 @@ pub fn own_addresses(name: Str) -> List<Address> {
   (folder, some(file)) = name.cut_last('/') else panic("a file's name begins with /")
   (stem, raw_query) = file.cut('?')
   query = raw_query.map(text => escaped(text))
-  exact = Address { path: escaped("{folder}/{stem}"), query }
+  folder_path = escaped("{folder}/").replace("?", "%3F")
+  exact = Address { path: folder_path + escaped(stem), query }
   if not index_names.has(stem) { return [exact] }
-  [Address { path: escaped("{folder}/"), query }, exact]
+  [Address { path: folder_path, query }, exact]
 }
 
 // In a file's name, % is an ordinary character.

@@ -55,3 +55,9 @@ test "so is a page with any name" (bytes: List<u8>) {
   name = "/{system.decode_file_name(bytes.filter(byte => byte != '/'))}.html"
   expect Catalog.new([name], []).locate(own_addresses(name)[0])?.page == 0
 }
+
+test "a question mark in a folder's name doesn't begin a query" {
+  expect own_addresses("/a?b/c.html").map(address => address.text()) == ["/a%3Fb/c.html"]
+  expect own_addresses("/a?b/index.html?c").map(address => address.text())
+    == ["/a%3Fb/?c", "/a%3Fb/index.html?c"]
+}
