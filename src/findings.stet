@@ -1,10 +1,11 @@
 // Everything that's known about a site under its rules, ready to be reported.
+import ./advice
 import ./barriers { Barriers }
 import ./crawl { Crawl }
 import ./crossings {
   Crossing, are_last_crossings, barrier_of, crossings_sort_pages, depth_of, earlier_of,
 }
-import ./link_map { Hop, LinkMap }
+import ./link_map { LinkMap }
 import ./ranking { Suggestion }
 
 pub type Findings {
@@ -34,55 +35,14 @@ pub type Findings {
 pub fn Findings.of(map: LinkMap, answers: [Bool]) -> Findings {
   claim map.has_graph(result.crawl.site, answers) and result.names == map.names
   claim result.suggestions == ranking.suggestions(result.crawl)
+  claim advice.are_ways_in(result.ways_in, map, answers, result.crawl, result.barriers.crossings)
 
   crawl = Crawl.of(map.site(answers))
   barriers = Barriers.of(crawl)
-  addresses = map.addresses()
-  var ways_in = Map<Size, List<Text>>()
-  for page, hop in entrances(map, addresses, crawl, barriers) {
-    blocked = Set.of([hop.asked, hop.served]).keys().filter(number => not answers[number])
-    ways_in[page] = blocked.map(number => addresses[number])
-  }
-
+  ways_in = advice.ways_in(map, answers, crawl, barriers.crossings)
   stranded = crawl.stranded()
   suggestions = ranking.suggestions(crawl)
   Findings { names: map.names, crawl, barriers, stranded, suggestions, ways_in }
-}
-
-// Picks a link to each barrier, from a page that the crawler has by the time it gets there.
-// Allowing an address that only an orphan uses would bring nothing back.
-fn entrances(map: LinkMap, addresses: [Text], crawl: Crawl, barriers: Barriers) -> Map<Size, Hop> {
-  var chosen = Map<Size, Hop>()
-  for hop in map.starts { offer(edit chosen, hop, none, addresses, barriers) }
-  for from, hops in map.hops {
-    behind = barriers.crossings[from]?.barrier
-    if behind is none and not crawl.is_reached[from] { continue }
-    for hop in hops { offer(edit chosen, hop, behind, addresses, barriers) }
-  }
-
-  chosen
-}
-
-fn offer(
-  edit chosen: Map<Size, Hop>,
-  hop: Hop,
-  behind: Size?,
-  addresses: [Text],
-  barriers: Barriers,
-) {
-  crossing = barriers.crossings[hop.to] else return
-
-  // A page that the crawler sees now can be opened now, even if it also lies behind another
-  // barrier.
-  is_entrance = behind is none or (crossing.barrier == hop.to and crossing.after == behind)
-  if not is_entrance { return }
-  edit best = chosen.get_or_insert(hop.to, hop)
-  if awkwardness(hop, addresses) < awkwardness(best, addresses) { best = hop }
-}
-
-// A short address that isn't redirected is the likeliest to be the page's usual one.
-fn awkwardness(hop: Hop, addresses: [Text]) -> (Bool, Int) {
-  (hop.asked != hop.served, addresses[hop.asked].size)
 }
 
 // The stranded pages that no route leads to, even through blocked pages.

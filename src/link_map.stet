@@ -134,6 +134,8 @@ fn LinkMap.number_of(edit self, address: Address) -> Size {
 // The addresses to ask the parser about, in the order of their numbers.
 pub fn LinkMap.addresses(self) -> List<Text> { @address_numbers.keys() }
 
+pub spec fn Hop.has_address(self, number: Int) -> Bool { @asked == number or @served == number }
+
 pub spec fn Hop.is_open(self, answers: [Bool]) -> Bool {
   answers.get(@asked) == true and answers.get(@served) == true
 }
