@@ -1,10 +1,11 @@
 // Picks the addresses to allow for each barrier.
 import ./crawl { Crawl }
 import ./crossings {
-  Crossing, are_last_crossings, barrier_of, depth_of, earlier_of, is_found, way_to,
+  Crossing, are_last_crossings, barrier_of, can_come_to, depth_of, earlier_of, is_found,
 }
 import ./link_map { Hop, LinkMap }
-import ./search
+import ./search { are_followed, is_closed, reachable }
+import ./site { Link, Site }
 
 part proofs/promises
 
@@ -44,6 +45,23 @@ pub spec fn are_ways_in(
   })
     and every hop: Hop {
       if is_entrance(map, crawl, crossings, hop) { ways.has(hop.to) }
+    }
+}
+
+// Whether `changed` are the answers once the advice for these barriers is taken, and no other.
+pub spec fn is_taken(
+  ways: Map<Size, List<Text>>,
+  barriers: [Int],
+  map: LinkMap,
+  answers: [Bool],
+  changed: [Bool],
+) -> Bool {
+  changed.size == map.addresses().size
+    and answers.size == changed.size
+    and every number, address in map.addresses() {
+      changed[number]
+        == (answers[number]
+          or any barrier, advice in ways { barriers.has(barrier) and advice.has(address) })
     }
 }
 

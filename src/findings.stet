@@ -33,16 +33,20 @@ pub type Findings {
 
 // `answers` says whether each of the map's addresses is allowed.
 pub fn Findings.of(map: LinkMap, answers: [Bool]) -> Findings {
-  claim map.has_graph(result.crawl.site, answers) and result.names == map.names
+  claim result.is_about(map, answers)
   claim result.suggestions == ranking.suggestions(result.crawl)
-  claim advice.are_ways_in(result.ways_in, map, answers, result.crawl, result.barriers.crossings)
 
+  map.check_addresses()
   crawl = Crawl.of(map.site(answers))
   barriers = Barriers.of(crawl)
   ways_in = advice.ways_in(map, answers, crawl, barriers.crossings)
   stranded = crawl.stranded()
   suggestions = ranking.suggestions(crawl)
   Findings { names: map.names, crawl, barriers, stranded, suggestions, ways_in }
+}
+
+pub spec fn Findings.is_about(self, map: LinkMap, answers: [Bool]) -> Bool {
+  @names == map.names and advice.is_advice(@ways_in, map, answers, @crawl, @barriers.crossings)
 }
 
 // The stranded pages that no route leads to, even through blocked pages.

@@ -164,6 +164,61 @@ spec fn has_open_hop(hops: [Hop], page: Int, answers: [Bool]) -> Bool {
   any hop in hops { hop.to == page and hop.is_open(answers) }
 }
 
+pub spec fn LinkMap.has_hop(self, hop: Hop) -> Bool {
+  @starts.has(hop) or any hops in @hops { hops.has(hop) }
+}
+
+pub spec fn LinkMap.has_one_page_per_address(self) -> Bool {
+  every one: Hop {
+    every other: Hop {
+      if @has_hop(one)
+          and @has_hop(other)
+          and (other.has_address(one.asked) or other.has_address(one.served)) {
+        one.to == other.to
+      }
+    }
+  }
+}
+
+// If an address led to two pages, allowing it would open both, and bring back more than was
+// promised.
+pub fn LinkMap.check_addresses(self) {
+  claim @has_one_page_per_address()
+
+  var page_at = List<Size?>.filled(@address_numbers.size, none)
+  record_pages(@starts, edit page_at)
+  for at, hops in @hops {
+    invariant are_recorded(@starts, page_at)
+    invariant every from in 0..at { are_recorded(@hops[from], page_at) }
+
+    record_pages(hops, edit page_at)
+  }
+}
+
+spec fn are_recorded(hops: [Hop], page_at: [Size?]) -> Bool {
+  every hop in hops {
+    hop.asked < page_at.size
+      and page_at[hop.asked] == hop.to
+      and hop.served < page_at.size
+      and page_at[hop.served] == hop.to
+  }
+}
+
+fn record_pages(hops: [Hop], edit page_at: List<Size?>) {
+  claim page_at.size == old page_at.size and are_recorded(hops, page_at)
+  claim every number, page in old page_at { page is none or page_at[number] == page }
+
+  for hop in hops {
+    record_page(hop.asked, hop.to, edit page_at)
+    record_page(hop.served, hop.to, edit page_at)
+  }
+}
+
+fn record_page(number: Size, page: Size, edit page_at: List<Size?>) {
+  if page_at[number] is some(other) and other != page { panic("an address leads to two pages") }
+  page_at[number] = page
+}
+
 // `answers` says whether each address is allowed.
 pub fn LinkMap.site(self, answers: [Bool]) -> Site {
   // **A link is allowed just when both of its addresses are.**
