@@ -1,12 +1,17 @@
 // Everything that's known about a site under its rules, ready to be reported.
 import ./advice
 import ./barriers { Barriers }
-import ./crawl { Crawl }
+import ./crawl { Crawl, first_crawl_is_closed }
 import ./crossings {
-  Crossing, are_last_crossings, barrier_of, crossings_sort_pages, depth_of, earlier_of,
+  Crossing, are_last_crossings, barrier_of, can_come_to, crossings_sort_pages, depth_of, earlier_of,
+  way_leads_to_page, way_to,
 }
 import ./link_map { LinkMap }
 import ./ranking { Suggestion }
+import ./search
+import ./site { Site }
+
+part proofs/outcomes
 
 pub type Findings {
   pub readonly names: List<Text>,
@@ -22,6 +27,7 @@ pub type Findings {
   claim @barriers.guards.hold_on(@crawl.site)
   claim @barriers.guards.are_counted(@crawl.site, @barriers.guarded_counts)
   claim every page: Int { @stranded.has(page) == @crawl.site.is_stranded(page) }
+  claim ranking.are_useful(@crawl, @suggestions)
 
   // **No stranded page is left out:** it's an orphan, it's behind several barriers, or a
   // suggestion brings it back.

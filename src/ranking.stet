@@ -15,8 +15,16 @@ pub spec fn are_suggested(crawl: Crawl, page_count: Int, ranked: [Suggestion]) -
   }
 }
 
+pub spec fn are_useful(crawl: Crawl, ranked: [Suggestion]) -> Bool {
+  every each in ranked {
+    each.page < crawl.site.pages.size
+      and any page in 0..crawl.site.pages.size { crawl.site.comes_back(page, each.page) }
+  }
+}
+
 pub fn suggestions(crawl: Crawl) -> List<Suggestion> {
   // Each count is right, and nothing is suggested in vain.
+  claim are_useful(crawl, result)
   claim every each in result {
     each.page < crawl.site.pages.size
       and each.count > 0
@@ -39,7 +47,7 @@ pub fn suggestions(crawl: Crawl) -> List<Suggestion> {
 
   var ranked = List<Suggestion>()
   for page in 0..crawl.site.pages.size {
-    invariant are_suggested(crawl, page, ranked)
+    invariant are_useful(crawl, ranked) and are_suggested(crawl, page, ranked)
     invariant every each in ranked { each.page < page }
     invariant every at in 0..ranked.size {
       every earlier in 0..at { ranked[earlier].page < ranked[at].page }
