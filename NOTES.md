@@ -1,6 +1,10 @@
 # Notes
 
 ## Open questions about the spec
+- **Should a page that has several addresses be one page in the graph?** Here it is, with the links
+  that it has at any of them. But `?p=2` leads to `/a/?p=2` from `/a/`, and to `/a/index.html?p=2` from
+  `/a/index.html`. If one of those is blocked, and the crawler has only one of the page's addresses, a
+  stranded page can be missed or a promise be too large. The report warns wherever that could happen.
 - **Does a `nofollow` link count as a route?** Here it does. The spec only speaks of the crawl rules,
   and crawlers treat `nofollow` as a hint, so following it never calls a reachable page stranded.
 - **What if either of two blocked pages would bring a page back?** Then no blocked page is on every
@@ -28,7 +32,8 @@
   a file that wget saved for it, or else is ignored.
 - The rules apply to the address that a link uses, with its query. A page is allowed if any link to it
   is, or if all the addresses that its name implies are (`/a/` and `/a/index.html`).
-- A page that's linked at several addresses has the links that it would have at any of them.
+- A page that's linked at several addresses has the links that it would have at any of them. It gets
+  a warning if one address lacks another's link, and has no allowed link to the same page.
 - To open a page is to allow its address and no other. A blocked page doesn't count among those that
   it brings back. An allowed page whose links are all blocked, as by their queries, brings itself back.
 - Suggestions that tie are in the order of their files' names. A start that's blocked is a barrier like

@@ -17,6 +17,9 @@ pub type LinkMap {
   address_numbers: Map<Text, Size> = Map(),
   own_address_numbers: List<List<Size>> = [],
 
+  // For each page, where the hops from each of its visits end.
+  visit_ends: List<List<Size>>,
+
   // Each linked address that isn't in the saved copy, and a page that links to it.
   pub readonly missing: Map<Text, Size> = Map(),
 
@@ -43,7 +46,11 @@ type Mapper {
 pub fn LinkMap.of(saved: SavedCopy, starts: [Text], hosts: [Text]) -> LinkMap {
   names = saved.pages.map(page => page.name)
   var mapper = Mapper {
-    map: LinkMap { names, hops: List.filled(names.size, List<Hop>()) },
+    map: LinkMap {
+      names,
+      hops: List.filled(names.size, List<Hop>()),
+      visit_ends: List.filled(names.size, List<Size>()),
+    },
     catalog: Catalog.new(names, saved.other_files),
     hosts: Set.of(hosts),
   }
@@ -81,6 +88,8 @@ fn Mapper.visit_waiting(edit self, saved: SavedCopy) {
       if found.base is none and (reference.is_empty() or reference.starts_with("#")) { continue }
       if base.resolve(reference) is some(address) { @add_link(visit.page, address) }
     }
+
+    @map.visit_ends[visit.page].push(@map.hops[visit.page].size)
   }
 }
 
@@ -133,6 +142,23 @@ fn LinkMap.number_of(edit self, address: Address) -> Size {
 
 // The addresses to ask the parser about, in the order of their numbers.
 pub fn LinkMap.addresses(self) -> List<Text> { @address_numbers.keys() }
+
+// The graph gives a page the links that it has at any of its addresses. This says whether a crawler
+// that has just one of those could miss a page, or need another address allowed to get there.
+pub fn LinkMap.has_uneven_links(self, page: Size, answers: [Bool]) -> Bool {
+  if @visit_ends[page].size < 2 { return false }
+
+  var first = 0
+  for end in @visit_ends[page] {
+    visit = @hops[page][first..end]
+    own = Set.of(visit)
+    reached = Set.of(visit.filter(hop => hop.link(answers).is_allowed).map(hop => hop.to))
+    if @hops[page].any(hop => not own.has(hop) and not reached.has(hop.to)) { return true }
+    first = end
+  }
+
+  false
+}
 
 pub spec fn Hop.has_address(self, number: Int) -> Bool { @asked == number or @served == number }
 
