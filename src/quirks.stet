@@ -49,7 +49,8 @@ fn note(edit found: List<Sighting>, quirk: Quirk, line: Directive, applies: Bool
   if applies { found.push(Sighting { quirk, index: line.index }) }
 }
 
-// The parser takes a group as the crawler's if its agent is any part of the crawler's name.
+// The parser takes a group as the crawler's if its agent is any part of the crawler's name. It
+// first decodes the agent, and trims some control characters from it.
 fn is_read_differently(agent: Str, crawler: Str) -> Bool {
   if agent == "*" { return false }
   is_part = crawler.lower_ascii().contains(agent.lower_ascii())
@@ -57,6 +58,7 @@ fn is_read_differently(agent: Str, crawler: Str) -> Bool {
     or robots_file.names(agent, "*")
     or agent.has('%')
     or not agent.is_ascii()
+    or agent.bytes.any(byte => byte < ' ')
 }
 
 fn check_gaps(edit found: List<Sighting>, group: Group, lines: [Text], delays: Set<Size>) {

@@ -40,6 +40,11 @@ test "agents that only one of the two takes for this crawler" {
   expect quirks_in("User-agent: Ant|Allow: /", crawler: "Ant-News") == "agent_name:1"
 }
 
+test "an agent with a control character that the parser trims" {
+  expect quirks_in("User-agent: {each("\u{b}Ant", "An\u{1c}", "\u{1f}*")}|Allow: /")
+    == "agent_name:1"
+}
+
 test "odd paths" {
   path = each("a", "http://a/b", "//a", "/?", "/a;", "/a%2Fb", "/a%23", "/%E9", "/a /b", "/a\u{a0}")
   expect quirks_in("User-agent: *|Disallow: {path}") == "odd_path:2"

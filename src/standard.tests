@@ -80,3 +80,40 @@ test "if the real parser departs from the standard, some line is warned of" (
     if seen.any(each => each.quirk is not :empty_group) { _ = file.pop() }
   }
 }
+
+// They're separated by |, and the first is empty.
+const odd_pieces = "|a|/|?|;|=|:|[|~|+|.|\\|*|$|#|%|é|%2F|%3f|%61|%25|%20|%C3%A9|%E9|%09"
+const odd_spaces = " |\t|\u{b}|\u{c}|\u{1c}|\u{85}|\u{a0}"
+
+fn pieces() -> List<Text> {
+  "{odd_pieces}|{odd_spaces}".split('|').map(piece => Text(piece))
+}
+
+fn expect_warning_or_agreement(file: [Text], probes: [Text]) {
+  if not quirks.find(file, "Ant").is_empty() { return }
+  reading = Reading.of(file, "Ant")
+  expect permissions.ask(file, "Ant", probes) == probes.map(probe => reading.allows(probe))
+}
+
+test "an oddly spelled path is warned of, or is read as the standard says" {
+  set_time_limit(120s)
+  for first in pieces() {
+    for second in pieces() {
+      path = "/a{first}{second}"
+      probes: List<Text> = ["/", "/a", "/aa", "/a/", "/a/a", "/a?a", canonical("{path}a")]
+      expect_warning_or_agreement(["User-agent: *", "Disallow: {path}"], probes)
+    }
+  }
+}
+
+test "so is an oddly spelled agent or field" {
+  piece = each(pieces())
+  agent = each("Ant", "An", "*", "")
+  for line in [
+    "User-agent: {agent}{piece}",
+    "User-agent: {piece}{agent}",
+    "{piece}User-agent: {agent}",
+  ] {
+    expect_warning_or_agreement([line, "Disallow: /a"], ["/", "/a"])
+  }
+}
