@@ -44,6 +44,8 @@ type Mapper {
 
 // `hosts` are the site's own, and so is any host that a start names.
 pub fn LinkMap.of(saved: SavedCopy, starts: [Text], hosts: [Text]) -> LinkMap {
+  claim if succeeds { result.names == saved.pages.map(page => page.name) }
+
   names = saved.pages.map(page => page.name)
   var mapper = Mapper {
     map: LinkMap {
