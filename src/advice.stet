@@ -118,13 +118,6 @@ fn entrances(
       hop.to == page and is_entrance(map, crawl, crossings, hop)
     }
 
-    invariant are_offered(map.starts, none, crossings, chosen)
-    invariant every done in 0..from {
-      if is_found(crawl, crossings, done) {
-        are_offered(map.hops[done], barrier_of(crossings, done), crossings, chosen)
-      }
-    }
-
     behind = crossings[from]?.barrier
     if behind is none and not crawl.is_reached[from] { continue }
     offer(edit chosen, hops, behind, addresses, crossings)

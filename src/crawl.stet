@@ -115,7 +115,6 @@ pub fn Crawl.brought_back(self, opened: Size) -> List<Size> {
   found = explore(@site, way_into(opened), edit is_marked)
   proof seen_page_can_be_opened(self, opened)
   proof search.routes_go_on(@site, opened, [opened])
-  proof search.opening_loses_nothing(@site, [], [opened])
   proof first_crawl_is_closed(self)
   proof closed_set_has_every_route(@site, @site.starts, [opened], is_marked)
   found.filter(page => @site.pages[page].is_allowed)

@@ -101,16 +101,7 @@ fn next_barriers(
 
   var barriers = Map<Size, Size?>()
   if depth == 0 { note(crawl.site.starts, none, is_marked, edit barriers) }
-  for at, page in newest {
-    invariant every barrier, after in barriers {
-      can_come_to(crawl, crossings, barrier, depth + 1, after)
-    }
-
-    invariant are_noted(crawl.site.starts, is_marked, barriers) or depth > 0
-    invariant every done in 0..at {
-      are_noted(crawl.site.pages[newest[done]].links, is_marked, barriers)
-    }
-
+  for page in newest {
     note(crawl.site.pages[page].links, crossings[page]?.barrier, is_marked, edit barriers)
   }
 
@@ -150,10 +141,7 @@ fn pass_all(
 
   var newest = List<Size>()
   for barrier, after in barriers {
-    invariant is_explored(crawl, crossings, is_marked, depth)
     invariant is_layer(newest, crossings, is_marked, depth)
-    invariant adds_to(old crossings, crossings, depth)
-    invariant every done, _ in barriers { _rest.has(done) or is_marked[done] }
 
     newest.extend(pass(crawl, Crossing { barrier, depth, after }, edit crossings, edit is_marked))
   }

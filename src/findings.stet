@@ -1,7 +1,7 @@
 // Everything that's known about a site under its rules, ready to be reported.
 import ./advice
 import ./barriers { Barriers }
-import ./crawl { Crawl, first_crawl_is_closed }
+import ./crawl { Crawl }
 import ./crossings {
   Crossing, are_last_crossings, barrier_of, can_come_to, crossings_sort_pages, depth_of, earlier_of,
   way_leads_to_page, way_to,

@@ -55,8 +55,6 @@ pub fn Guards.checked(site: Site, take order: List<Size>, take ends: List<Size>)
   spans = enclosing_spans(guards.ends)
   if not guards.admit(site.starts, outside, spans) { return none }
   for at, page in guards.order {
-    invariant every done in 0..at { guards.keep_out(site.pages[guards.order[done]].links, done) }
-
     if not guards.admit(site.pages[page].links, at, spans) { return none }
   }
 
@@ -98,8 +96,6 @@ fn places_in(order: [Size], page_count: Size) -> List<Size?>? {
 
   var places = List<Size?>.filled(page_count, none)
   for at, page in order {
-    invariant are_places(places, order[..at])
-
     if page >= page_count or places[page] is not none { return none }
     places[page] = at
   }
@@ -127,10 +123,9 @@ fn enclosing_spans(ends: [Size]) -> List<Span> {
 
   var spans = List<Span>()
   for at in 0..ends.size {
-    invariant spans.size == at and are_enclosed(spans, ends)
-
     var first = at - 1
     while first != outside and ends[first] <= at {
+      // No barrier that's jumped over guards this place.
       invariant outside <= first < at and every passed in first + 1..at { ends[passed] <= at }
 
       first = spans[first].first

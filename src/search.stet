@@ -31,7 +31,6 @@ pub fn explore(site: Site, entrances: [Link], edit is_marked: List<Bool>) -> Lis
   claim every page in result { are_followed(site.pages[page].links, [], is_marked) }
 
   var found = List<Size>(), next = 0
-  proof entrances_are_reached(site, entrances, [])
   follow(entrances, edit is_marked, edit found)
   while next < found.size {
     // All that's found has a route, and the pages before `next` have had their links followed.

@@ -154,7 +154,6 @@ proof fn way_is_enough(crawl: Crawl, crossings: [Crossing?], page: Int, opened: 
       search.routes_go_on(crawl.site, earlier, opened)
     }
 
-    prove crawl.site.can_reach(last.barrier, opened)
     search.routes_go_on(crawl.site, last.barrier, opened)
   }
 }
@@ -200,6 +199,5 @@ proof fn crossing_sorts_page(crawl: Crawl, crossings: [Crossing?], page: Int) {
 
   if crossings[page] is some(last) and last.depth < 2 {
     way_is_enough(crawl, crossings, page, [last.barrier])
-    prove crawl.site.is_stranded(page) == crawl.site.comes_back(page, last.barrier)
   }
 }

@@ -8,7 +8,7 @@ spec fn is_linked(site: Site, is_reached: [Bool], page: Int) -> Bool {
     })
 }
 
-pub proof fn first_crawl_is_closed(crawl: Crawl) {
+proof fn first_crawl_is_closed(crawl: Crawl) {
   claim are_followed(crawl.site.starts, [], crawl.is_reached)
   claim is_closed(crawl.site, [], crawl.is_reached)
 

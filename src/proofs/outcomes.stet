@@ -75,7 +75,6 @@ proof fn useful_page_is_in_reach(crawl: Crawl, crossings: [Crossing?], opened: S
   require any page in 0..crossings.size { crawl.site.comes_back(page, opened) }
   claim advice.are_in_reach([opened], crawl, crossings), earlier_of(crossings, opened) is none
 
-  first_crawl_is_closed(crawl)
   if crawl.is_reached[opened] or not can_come_to(crawl, crossings, opened, 1, none) {
     search.closed_set_has_every_route(crawl.site, crawl.site.starts, [opened], crawl.is_reached)
   }

@@ -68,12 +68,6 @@ pub proof fn barrier_has_advice(
   )
   claim ways.has(barrier)
 
-  prove every at, link in crawl.site.starts {
-    if link.to == barrier and earlier_of(crossings, barrier) is none {
-      is_entrance(map, crawl, crossings, map.starts[at])
-    }
-  }
-
   prove every from, page in crawl.site.pages {
     every at, link in page.links {
       if link.to == barrier
@@ -100,23 +94,6 @@ spec fn site_opens_only(before: Site, after: Site, opened: [Int]) -> Bool {
     and every at, page in before.pages { opens_only(page.links, after.pages[at].links, opened) }
 }
 
-proof fn advice_opens_one_page(
-  ways: Map<Size, List<Text>>,
-  map: LinkMap,
-  answers: [Bool],
-  crawl: Crawl,
-  crossings: [Crossing?],
-  opened: [Int],
-  changed: [Bool],
-  hop: Hop,
-) {
-  require is_advice(ways, map, answers, crawl, crossings),
-    is_taken(ways, opened, map, answers, changed)
-  require map.has_hop(hop)
-  claim hop.is_open(changed) == hop.is_open(answers)
-    or (hop.is_open(changed) and opened.has(hop.to))
-}
-
 proof fn advice_opens_only_its_barriers(
   ways: Map<Size, List<Text>>,
   map: LinkMap,
@@ -136,8 +113,6 @@ proof fn advice_opens_only_its_barriers(
     if map.has_hop(hop) {
       hop.is_open(changed) == hop.is_open(answers) or (hop.is_open(changed) and opened.has(hop.to))
     }
-  } by {
-    advice_opens_one_page(ways, map, answers, crawl, crossings, opened, changed, hop)
   }
 }
 

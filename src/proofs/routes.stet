@@ -1,7 +1,7 @@
 // Why a search marks exactly the pages that have a route.
 part of search
 
-pub spec fn are_reachable(site: Site, entrances: [Link], links: [Link], opened: [Int]) -> Bool {
+spec fn are_reachable(site: Site, entrances: [Link], links: [Link], opened: [Int]) -> Bool {
   every link in links {
     if link.is_allowed or opened.has(link.to) { site.can_reach_from(entrances, link.to, opened) }
   }
@@ -25,16 +25,6 @@ pub spec fn reachable(site: Site, opened: [Int]) -> [Bool] {
 proof fn route_reaches(site: Site, entrances: [Link], opened: [Int], page: Int, length: Length) {
   require length.links >= 0, site.has_route(entrances, page, opened, length.links)
   claim site.can_reach_from(entrances, page, opened)
-}
-
-pub proof fn entrances_are_reached(site: Site, entrances: [Link], opened: [Int]) {
-  claim are_reachable(site, entrances, entrances, opened)
-
-  prove every link in entrances {
-    if link.is_allowed or opened.has(link.to) { site.can_reach_from(entrances, link.to, opened) }
-  } by {
-    route_reaches(site, entrances, opened, link.to, Length { links: 0 })
-  }
 }
 
 proof fn one_more_link(site: Site, entrances: [Link], opened: [Int], from: Int, to: Int) {
@@ -66,7 +56,6 @@ pub proof fn reachable_is_closed(site: Site, opened: [Int]) {
   claim are_followed(site.starts, opened, reachable(site, opened))
   claim is_closed(site, opened, reachable(site, opened))
 
-  entrances_are_reached(site, site.starts, opened)
   prove every page in 0..site.pages.size {
     if site.can_reach(page, opened) {
       are_followed(site.pages[page].links, opened, reachable(site, opened))
@@ -143,6 +132,4 @@ pub proof fn opening_loses_nothing(site: Site, fewer: [Int], opened: [Int]) {
 pub proof fn reached_page_is_allowed(site: Site, page: Int) {
   require 0 <= page < site.pages.size, site.can_reach(page, [])
   claim site.pages[page].is_allowed
-
-  closed_set_has_every_route(site, site.starts, [], site.pages.map(each => each.is_allowed))
 }
