@@ -20,6 +20,10 @@
 4. When the report says that every route to a page crosses a blocked page, there's no way round it.
 5. The parser isn't asked about my rules until it has given the known answers for the control rules.
 6. A rule that the parser may read differently from real crawlers gets a visible warning.
+7. The answers used are the parser's, for my rules, my crawler and the addresses that links use.
+8. Every page is counted once, as reachable, stranded or blocked, and none is suggested twice.
+9. An orphan has no route at all. A page behind several barriers has one, no one page brings it back,
+   and taking the advice for its barriers does.
 
 ## Other rules
 - A page is a file that ends in .html, .htm, .xhtml or .shtml, or that begins like an HTML document.
@@ -36,8 +40,8 @@
   a warning if one address lacks another's link, and has no allowed link to the same page.
 - To open a page is to allow its address and no other. A blocked page doesn't count among those that
   it brings back. An allowed page whose links are all blocked, as by their queries, brings itself back.
-- Suggestions that tie are in the order of their files' names. A start that's blocked is a barrier like
-  any other, and one that isn't in the copy is an error.
+- Suggestions that tie are in the order of their files' whole names, so /a.html is before /a/b.html.
+- A start that's blocked is a barrier like any other, and one that isn't in the copy is an error.
 - A crawler's name can't have a slash, since the parser would read a whole User-Agent header as Mozilla.
 - Warnings about rules cover every group, and list every line. Other warnings list ten examples.
 - A linked address that isn't in the copy gets a warning, and is never a barrier. So save the copy

@@ -61,21 +61,52 @@ bad input, and 3 if the report couldn't be written. NOTES.md says how links and 
 Most of the time goes in html.parser: a site of 48,000 pages and 780 MB took a minute and a half.
 
 ## What's proved
-For any link graph, and any answers about which links are allowed:
-- The pages found to be stranded are exactly the allowed pages that have no allowed route from a start.
-- Opening a suggested page brings back exactly the pages found for it, and loses none.
-- Every page that would bring another back is suggested, with the right count, and the highest count
-  is first.
+The proofs start from the map of the site, which has its pages and the two addresses of each link: the
+one that's asked for, and the one that a redirect ends at. They end at the findings, before those are
+put into words. They hold for any map and any answers from the parser, and don't say that a run ends.
 
-It's also proved that the parser isn't asked about your rules until it has given the known answer to
-every control. The controls are checked on every run.
+**The parser**
+- It isn't asked about your rules until it has given the known answer to every control, each asked
+  with its own rules, crawler and address.
+- The findings use its answers, unchanged, for the lines of your rules file, your crawler and the map's
+  addresses.
+- A link is allowed just when both of its addresses are. A page is allowed just when a link to it is,
+  or all the addresses that its name implies are.
+
+**Stranded pages**
+- They're exactly the allowed pages that have no allowed route from a start.
+- The summary's three counts are right, and add up, since a page that's reached is an allowed one.
+- The orphans are exactly those that no route leads to, even through blocked pages. The pages behind
+  several barriers are exactly those that have a route, but that no one page brings back. A suggestion
+  brings back each of the rest.
+
+**The advice**
+- Allowing the addresses given for a suggestion, and no others, brings back exactly the pages found for
+  it, and loses none.
+- Every page that would bring another back is suggested once, with the right count, and no other is.
+  The highest count is first, and ties are in the order of their names.
+- A page behind several barriers is under the last of them, and the earlier ones are listed. Allowing
+  the addresses given for them all brings it back, and no fewer barriers would.
+
+## What's checked on every run
+A failed control stops the run with exit code 1. The others would be bugs, and stop it with 101.
+- The parser's answers to the controls.
+- That there's no way round a blocked page that's said to be on every route. The dominators come from a
+  library that isn't proved, so they're checked against the links. It's proved that a wrong one can't
+  pass, and that the stranded pages behind each are counted rightly.
+- That no address leads to two pages, and that an allowed link leads to an allowed page. The proofs of
+  the advice rest on the first, and the counts on the second.
 
 ## What's only tested
-- Reading the saved copy, finding links, resolving them to files and applying the parser's answers.
-  These make the graph that the proofs start from.
-- Which blocked pages are on every route, and the barriers before a page that needs several opened.
-  Both are compared with brute force on generated sites.
-- The report's text, and the address that it says to allow. A test takes each piece of advice on
-  generated sites, runs the command again, and compares what came back with the promise.
-- The warnings. On generated rules, a test checks that some line is warned of whenever the parser
-  departs from RFC 9309. Real crawlers have habits of their own that no warning knows.
+- Making the map: reading the saved copy, finding links, and resolving them to addresses and files.
+  Splitting the rules into lines, and the Python on both sides, are only tested too.
+- That the dominators miss nothing, so that "has another way in" is true and "Every route to N pages"
+  isn't too low. They're compared with brute force on generated sites.
+- The report's text. On generated sites with folders, index pages, queries and redirects, a test checks
+  its counts and lists against a model crawler. It takes each piece of advice, including that behind
+  several barriers, and runs the command again.
+- The warnings. On generated rules and odd spellings, tests check that some line is warned of whenever
+  the parser departs from RFC 9309. Real crawlers have habits of their own that no warning knows.
+
+The map gives a page the links that it has at any of its addresses, so a real crawler may have fewer.
+The report warns when that could matter, and the first question in NOTES.md explains it.
