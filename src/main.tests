@@ -195,3 +195,11 @@ test "the advice holds with folders and redirects, and behind several barriers" 
     },
   )
 }
+
+test "a page with no .html is read, though a long comment comes first" with scenarios {
+  with_blog(() => {
+    write_file("site/index.html", "<a href=list.php>")
+    write_file("site/list.php", "<!-- {"licence ".repeat(200)}--><!DOCTYPE html><a href=one.html>")
+    expect not run_command(command).stdout.contains("/one.html")
+  })
+}
