@@ -38,3 +38,45 @@ BrokenParser is HtmlLinks {
 test "a page that can't be parsed is named" with HtmlLinks = BrokenParser {} {
   expect SavedCopy.load("site") fails UnreadablePage { name: "/blog/OLD.HTM", message: "broken" }
 }
+
+fn is_taken_for_page(name: Str, contents: [u8]) -> Bool {
+  Fs.files["one/{name}"] = copy contents
+  saved = SavedCopy.load("one")
+  expect saved.pages.size + saved.other_files.size == 1
+  saved.pages.size == 1
+}
+
+fn utf16(text: Str) -> List<u8> {
+  concat([[0xff, 0xfe], text.bytes.flat_map(byte => [byte, 0])])
+}
+
+test "a whole HTML document is a page, whatever its name and whatever comes first" {
+  name = each("about", "list.php?p=2", "Node.js", "v1.2")
+  before = each("", "\r\n".repeat(2000), "<!--{" x".repeat(2000)}-->", "<?xml version='1.0'?>")
+  text = "{before}{each("<!DOCTYPE\nhtml>", "<HTML lang=en>", "<head>", "<body>")}<a href=a>"
+  expect is_taken_for_page(name, if each(false, true) { utf16(text) } else { copy text.bytes })
+}
+
+test "so is sloppy HTML, under a name that a server makes pages for" {
+  name = each("about", "list.PHP", "a.aspx?file=b.png", "index.html?p=2")
+  start = each("<title>A</title>", "<div>", "<br />\n<b>Notice</b>", "Notice: x\n<!doctype html>")
+  expect is_taken_for_page(name, "{start}<a href=a>")
+}
+
+test "feeds, pictures, scripts and data aren't pages, even with HTML inside" {
+  contents = each(
+    "<?xml version='1.0'?><rss><![CDATA[<p><body><a href=a>]]>",
+    "<feed><link rel=alternate href=a>",
+    "<svg><a href=a>",
+    "\{\"text\": \"<p><a href=a>\"}",
+    "if (a<b) show('<html>')",
+    "<?php echo $a;",
+    "GIF89a\0",
+    "",
+  )
+  expect not is_taken_for_page(each("feed", "load.php?a", "a.xml"), contents)
+}
+
+test "nor is a text that begins with a tag" {
+  expect not is_taken_for_page("README.md", "<p align=center><a href=a>")
+}
