@@ -26,8 +26,9 @@
    and taking the advice for its barriers does.
 
 ## Other rules
-- A page is a file that ends in .html, .htm, .xhtml or .shtml, or that begins like an HTML document.
-  The report names it by its path in the saved copy.
+- A page is a file that ends in .html, .htm, .xhtml or .shtml, or whose first 16 KiB look like an HTML
+  document. Under a name such as /about, /a.php or /a.html?p=2, any markup but XML will do. The report
+  names a page by its path in the saved copy.
 - Links are `<a>`, `<area>`, frames, meta refreshes, and a `<link>` that's next, prev, canonical or
   alternate. `<base>` is obeyed. Scripts, forms, sitemaps and robots meta tags play no part.
 - http and https are one site. `www.` makes a different host, so name both if links use both.

@@ -3,9 +3,7 @@
 import io
 import system { Stat }
 import ./html_links { Found, HtmlLinks }
-
-const page_extensions: List<Text> = ["html", "htm", "xhtml", "shtml"]
-const sniffed_bytes = 1024
+import ./page_files { has_page_extension, looks_like_page, sniffed_bytes }
 
 pub data SavedPage { name: Text, found: Found }
 
@@ -53,7 +51,8 @@ fn link_target(link: Path) -> Stat? {
 }
 
 fn SavedCopy.add_file(edit self, path: Path, name: Str) {
-  if not has_page_extension(name) and not looks_like_html(first_bytes(path)) {
+  file = name.cut_last('/').1 else panic("a file's name begins with /")
+  if not has_page_extension(file) and not looks_like_page(file, first_bytes(path)) {
     @other_files.push(name)
     return
   }
@@ -68,14 +67,4 @@ fn first_bytes(path: Path) -> List<u8> {
   size = io.open(path).read_at(0, edit start)
   start.truncate(size)
   start
-}
-
-fn has_page_extension(name: Str) -> Bool {
-  name.cut_last('.').1 is some(extension) and page_extensions.has(extension.lower_ascii())
-}
-
-// A mirror of a dynamic site has pages with names such as /about and /index.php?page=2.
-fn looks_like_html(start: [u8]) -> Bool {
-  text = (start.strip_prefix("\u{feff}") else start).trim_start().lower_ascii()
-  text.starts_with("<") and ["<!doctype html", "<html", "<body"].any(tag => text.contains(tag))
 }
