@@ -87,3 +87,9 @@ test "links that could make ever longer addresses come to an end" {
 test "a start has to be a saved page" {
   expect stranded([page("/a.html")], start: each("/", "mailto:a")) fails UnknownStart { .. }
 }
+
+test "a link to a saved picture isn't a link to the page whose script made it" {
+  pages = [page("/gallery.php"), page("/index.html", "gallery.php?photo=1")]
+  map = LinkMap.of(SavedCopy { pages, other_files: ["/gallery.php?photo=1"] }, ["/"], [])
+  expect map.hops[1].is_empty() and map.missing.is_empty()
+}
