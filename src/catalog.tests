@@ -61,3 +61,25 @@ test "a question mark in a folder's name doesn't begin a query" {
   expect own_addresses("/a?b/index.html?c").map(address => address.text())
     == ["/a%3Fb/?c", "/a%3Fb/index.html?c"]
 }
+
+const related_names: List<Text> = [
+  "/a", "/a.html", "/a?x", "/a?x.html", "/a.html?x", "/a/index.html", "/a/index.html?x",
+]
+
+test "which file is sent doesn't depend on whether it's a page" (kinds: [Bool?; 7]) {
+  var pages = List<Text>(), others = List<Text>()
+  for at, name in related_names {
+    if kinds[at] == true { pages.push(name) }
+    if kinds[at] == false { others.push(name) }
+  }
+
+  files = pages + others
+  query: Text? = each(none, "x", "y")
+  for path in ["/a", "/a.html", "/a/", "//a", "/a//"] {
+    address = Address { path, query }
+    sent = Catalog.new(files, []).locate(address)
+    is_page = sent is some(file) and file.page < pages.size
+    expect Catalog.new(pages, others).locate(address) == if is_page { sent } else { none }
+    expect Catalog.new(pages, others).has_other_file(address) == (sent is not none and not is_page)
+  }
+}
