@@ -7,35 +7,44 @@ const index_names: List<Text> = [
   "index.html", "index.htm", "index.xhtml", "index.shtml", "index.php",
 ]
 
-pub type Catalog { pages: Map<Text, Size>, other_files: Set<Text> }
+// A file that isn't a page, such as a picture, has no number.
+data File { page: Size? }
+
+pub type Catalog { files: Map<Text, File> }
 
 // A page is `served_at` a different address if the server would redirect there.
 pub data Located { page: Size, served_at: Address }
 
 pub fn Catalog.new(page_names: [Text], other_files: [Text]) -> Catalog {
-  var pages = Map<Text, Size>()
-  for page, name in page_names { pages[name] = page }
-  Catalog { pages, other_files: Set.of(other_files) }
+  var files = Map<Text, File>()
+  for name in other_files { files[name] = File { page: none } }
+  for page, name in page_names { files[name] = File { page } }
+  Catalog { files }
 }
 
 pub fn Catalog.locate(self, address: Address) -> Located? {
+  (file, served_at) = try @serve(address)
+  Located { page: try file.page, served_at }
+}
+
+// Whether the address gets a saved file that isn't a page.
+pub fn Catalog.has_other_file(self, address: Address) -> Bool {
+  @serve(address) is some((file, _)) and file.page is none
+}
+
+fn Catalog.serve(self, address: Address) -> (File, Address)? {
   var served_at = address
   while served_at.path.contains("//") { served_at.path = served_at.path.replace("//", "/") }
-  if @page_at(served_at) is some(page) { return Located { page, served_at } }
+  if @file_at(served_at) is some(file) { return (file, served_at) }
   if served_at.path.ends_with("/") { return none }
 
   served_at.path.push('/')
-  Located { page: try @page_at(served_at), served_at }
+  (try @file_at(served_at), served_at)
 }
 
-// Whether the address names a saved file that isn't a page, such as a picture.
-pub fn Catalog.has_other_file(self, address: Address) -> Bool {
-  candidates(address).any(name => @other_files.has(name))
-}
-
-fn Catalog.page_at(self, address: Address) -> Size? {
+fn Catalog.file_at(self, address: Address) -> File? {
   for name in candidates(address) {
-    if @pages.get(name) is some(page) { return page }
+    if @files.get(name) is some(file) { return file }
   }
 
   none
