@@ -93,3 +93,12 @@ test "a link to a saved picture isn't a link to the page whose script made it" {
   map = LinkMap.of(SavedCopy { pages, other_files: ["/gallery.php?photo=1"] }, ["/"], [])
   expect map.hops[1].is_empty() and map.missing.is_empty()
 }
+
+test "a page that wget saved with an escaped slash is found by its link" {
+  expect stranded([page("/AC%2FDC.html"), page("/index.html", "AC%2FDC")]) == ""
+}
+
+test "a blocked page isn't called stranded for the escaped slash in its name" {
+  pages = [page("/index.html", "login?next=/a"), page("/login?next=%2Fa")]
+  expect stranded(pages, blocked: "/login?next=/") == ""
+}
