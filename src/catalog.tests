@@ -83,3 +83,30 @@ test "which file is sent doesn't depend on whether it's a page" (kinds: [Bool?; 
     expect Catalog.new(pages, others).has_other_file(address) == (sent is not none and not is_page)
   }
 }
+
+// How wget 1.21 spells a piece of an address in a file's name.
+table Piece | in_path: Str | in_query: Str | saved: Str {
+  letter    | "a"          | "a"           | "a"
+  slash     | "%2F"        | "/"           | "%2F"
+  tab       | "%09"        | "%09"         | "%09"
+  newline   | "%0A"        | "%0A"         | "%0A"
+  delete    | "%7F"        | "%7F"         | "%7F"
+  space     | "%20"        | "%20"         | " "
+  percent   | "%25"        | "%25"         | "%"
+  hash      | "%23"        | "%23"         | "#"
+  accent    | "%C3%A9"     | "%C3%A9"      | "é"
+}
+
+test "an address finds the file that wget saves for it, whose name gives it back" (
+  folder: [Piece; 2],
+  file: [Piece; 2],
+  query: [Piece; 2]?,
+) {
+  path = "/{[folder, file].map(part => part.map(piece => piece.in_path).join("")).join("/")}"
+  address = Address { path, query: query.map(part => part.map(piece => piece.in_query).join("")) }
+  var name = "/{[folder, file].map(part => part.map(piece => piece.saved).join("")).join("/")}"
+  if query is some(part) { name.add("?{part.map(piece => piece.saved).join("")}") }
+
+  expect Catalog.new([name], []).locate(address) == Located { page: 0, served_at: address }
+  expect own_addresses(name) == [address]
+}
