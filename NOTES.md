@@ -34,7 +34,8 @@
 - http and https are one site. `www.` makes a different host, so name both if links use both.
 - An address finds its file as on a static server: `/a/` is that folder's index, `/a` may be a.html,
   and a missing or doubled slash is a redirect, whose two ends both have to be allowed. A query picks
-  a file that wget saved for it, or else is ignored.
+  a file that wget saved for it, or else is ignored. In a file's name, `%2F` and escaped control
+  characters are read as wget writes them.
 - The rules apply to the address that a link uses, with its query. A page is allowed if any link to it
   is, or if all the addresses that its name implies are (`/a/` and `/a/index.html`).
 - A page that's linked at several addresses has the links that it would have at any of them. It gets

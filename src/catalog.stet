@@ -10,6 +10,7 @@ const index_names: List<Text> = [
 // A file that isn't a page, such as a picture, has no number.
 data File { page: Size? }
 
+// The files are under the names that wget would give them.
 pub type Catalog { files: Map<Text, File> }
 
 // A page is `served_at` a different address if the server would redirect there.
@@ -17,8 +18,8 @@ pub data Located { page: Size, served_at: Address }
 
 pub fn Catalog.new(page_names: [Text], other_files: [Text]) -> Catalog {
   var files = Map<Text, File>()
-  for name in other_files { files[name] = File { page: none } }
-  for page, name in page_names { files[name] = File { page } }
+  for name in other_files { files[with_controls_escaped(name)] = File { page: none } }
+  for page, name in page_names { files[with_controls_escaped(name)] = File { page } }
   Catalog { files }
 }
 
@@ -53,9 +54,7 @@ fn Catalog.file_at(self, address: Address) -> File? {
 // The files that may hold an address, best first. wget saves /list?page=2 under that very name, and
 // may add .html. If there's no such file, the query is ignored, as a static server ignores it.
 fn candidates(address: Address) -> List<Text> {
-  if address.path.contains("%2F") { return [] }
-
-  path = system.decode_file_name(decoded(address.path))
+  path = address.path.split('/').map(part => saved_as(part)).join("/")
   plain: List<Text> = if path.ends_with("/") {
     index_names.map(index => path + index) + [path]
   } else {
@@ -63,8 +62,26 @@ fn candidates(address: Address) -> List<Text> {
   }
 
   query = address.query else return plain
-  suffix = system.decode_file_name(decoded(query)).replace("/", "%2F")
+  suffix = saved_as(query)
   plain.flat_map(name => ["{name}?{suffix}", "{name}?{suffix}.html"]) + plain
+}
+
+// wget decodes a query or a part of a path, apart from slashes and control characters.
+fn saved_as(part: [u8]) -> Text {
+  with_controls_escaped(system.decode_file_name(decoded(part))).replace("/", "%2F")
+}
+
+fn with_controls_escaped(name: Str) -> Text {
+  var spelled = ""
+  for char in name.chars {
+    if char < ' ' or char == '\u{7f}' {
+      spelled.add("{char}".percent_encode())
+    } else {
+      spelled.push_char(char)
+    }
+  }
+
+  spelled
 }
 
 // The addresses that a file's name implies, with the usual one first.
@@ -73,14 +90,25 @@ pub fn own_addresses(name: Str) -> List<Address> {
 
   (folder, some(file)) = name.cut_last('/') else panic("a file's name begins with /")
   (stem, raw_query) = file.cut('?')
-  query = raw_query.map(text => escaped(text))
+  query = raw_query.map(text => escaped(text).replace("%2F", "/"))
   folder_path = escaped("{folder}/").replace("?", "%3F")
   exact = Address { path: folder_path + escaped(stem), query }
   if not index_names.has(stem) { return [exact] }
   [Address { path: folder_path, query }, exact]
 }
 
-// In a file's name, % is an ordinary character.
+// In a file's name, % is an ordinary character, unless it begins an escape that `saved_as` leaves.
 fn escaped(name: Str) -> Text {
-  addresses.canonical(system.raw_name_bytes(name).replace("%", "%25"))
+  var bytes = List<u8>()
+  raw = system.raw_name_bytes(name)
+  for at, byte in raw {
+    bytes.push(byte)
+    if byte == '%' and not is_saved_escape(raw[at..].first_items(3)) { bytes.extend("25") }
+  }
+
+  addresses.canonical(bytes)
+}
+
+fn is_saved_escape(code: [u8]) -> Bool {
+  code.size == 3 and decoded(code).size == 1 and saved_as(code).bytes == code
 }
