@@ -203,3 +203,12 @@ test "a page with no .html is read, though a long comment comes first" with scen
     expect not run_command(command).stdout.contains("/one.html")
   })
 }
+
+test "a host is pointed out though its links are all like /?p=1" with scenarios {
+  with_blog(() => {
+    write_file("site/index.html", "<a href=https://a.example/?p=1>")
+    write_file("site/index.html?p=1", "<html>")
+    expect run_command(command).stdout
+      .contains("     a.example, which has a link that would lead to /index.html?p=1\n")
+  })
+}
