@@ -1,4 +1,7 @@
+import ./crawl { Crawl }
+import ./html_links { Found }
 import ./robots_file
+import ./saved_copy { SavedCopy, SavedPage }
 
 fn warned(file: Str) -> List<Text> {
   about_rules(robots_file.lines(file.replace("|", "\n")), "Ant")
@@ -41,4 +44,37 @@ test "each address on which the parser and the standard differ is shown" {
     ["/a1", "/a2", "/b1", "/b2"],
     [true, false, true, false],
   )[2..] == ["     /a1 is taken as allowed", "     /b2 is taken as blocked"]
+}
+
+const names: List<Text> = ["/a.html", "/en/index.html", "/index.html", "/index.html?p=1"]
+
+table Target | path: Str {
+  home       | "/"
+  home_file  | "/index.html"
+  post       | "/?p=1"
+  unsaved    | "/?p=2"
+  folder     | "/en"
+  file       | "/a.html"
+}
+
+data Anchor { to: Target, has_host: Bool }
+
+fn reached(map: LinkMap) -> List<Bool> {
+  Crawl.of(map.site(map.addresses().map(_ => true))).is_reached
+}
+
+test "if naming a host would reach more pages, that host is pointed out" (
+  anchors: [[Anchor; 2]; 4],
+  start: Target,
+) {
+  pages = List.filled_by(names.size, page => {
+    references =
+      anchors[page].map(link => "{if link.has_host { "//a.example" } else { "" }}{link.to.path}")
+    SavedPage { name: names[page], found: Found { base: none, references } }
+  })
+
+  map = LinkMap.of(SavedCopy { pages }, [start.path], [])
+  named = LinkMap.of(SavedCopy { pages }, [start.path], ["a.example"])
+  expect reached(map) == reached(named)
+    or about_copy(map, reached(map), []).any(line => line.starts_with("     a.example, "))
 }
