@@ -31,7 +31,8 @@
   names a page by its path in the saved copy.
 - Links are `<a>`, `<area>`, frames, meta refreshes, and a `<link>` that's next, prev, canonical or
   alternate. `<base>` is obeyed. Scripts, forms, sitemaps and robots meta tags play no part.
-- http and https are one site. `www.` makes a different host, so name both if links use both.
+- http and https are one site. `www.` makes a different host, so name both if links use both. A
+  host that isn't named gets a warning if one of its links matches a page that wasn't reached.
 - An address finds its file as on a static server: `/a/` is that folder's index, `/a` may be a.html,
   and a missing or doubled slash is a redirect, whose two ends both have to be allowed. A query picks
   a file that wget saved for it, or else is ignored. In a file's name, `%2F` and escaped control

@@ -97,8 +97,7 @@ fn Mapper.visit_waiting(edit self, saved: SavedCopy) {
 
 fn Mapper.add_link(edit self, from: Size, address: Address) {
   if address.host is some(host) and not @hosts.has(host) {
-    // Every site has a home page, so a link to one suggests nothing.
-    if address.path != "/" and @catalog.locate(address) is some(located) and located.page != from {
+    if @catalog.locate(address) is some(located) and located.page != from {
       @map.lookalikes.get_or_insert(host, Set()).add(located.page)
     }
   } else if @hop_to(address) is some(hop) {

@@ -51,10 +51,12 @@ pub fn about_links(map: LinkMap, answers: [Bool]) -> List<Text> {
 
 // Routes that the real site may have, though they couldn't be followed in the copy.
 pub fn about_copy(map: LinkMap, is_reached: [Bool], skipped: [Text]) -> List<Text> {
-  hosts = map.lookalikes.filter_map((host, pages) => {
-    page = try pages.keys().first_where(page => not is_reached[page])
-    "{host}, which has a link that would lead to {map.names[page]}"
-  })
+  // Any site may have a home page, so the host that matches the most pages is the likeliest.
+  hosts = map.lookalikes
+    .map((host, pages) => (host, pages.keys().filter(page => not is_reached[page])))
+    .filter(((_, pages)) => not pages.is_empty())
+    .sorted_by(((_, pages)) => -pages.size)
+    .map(((host, pages)) => "{host}, which has a link that would lead to {map.names[pages[0]]}")
 
   missing = map.missing.map((address, from) => "{address}, linked from {map.names[from]}")
   warning(

@@ -78,3 +78,12 @@ test "if naming a host would reach more pages, that host is pointed out" (
   expect reached(map) == reached(named)
     or about_copy(map, reached(map), []).any(line => line.starts_with("     a.example, "))
 }
+
+test "links to other sites' home pages don't crowd out the likeliest host" {
+  others = List.filled_by(12, at => "//other{at}.example/")
+  own: List<Text> = ["//a.example/", "//a.example/a.html"]
+  pages =
+    names.map(name => SavedPage { name, found: Found { base: none, references: others + own } })
+  map = LinkMap.of(SavedCopy { pages }, ["/en/"], [])
+  expect about_copy(map, reached(map), [])[2].starts_with("     a.example, ")
+}
