@@ -102,3 +102,9 @@ test "a blocked page isn't called stranded for the escaped slash in its name" {
   pages = [page("/index.html", "login?next=/a"), page("/login?next=%2Fa")]
   expect stranded(pages, blocked: "/login?next=/") == ""
 }
+
+test "a link to a place in a page keeps that page's query, however it's spelled" {
+  rest = [page("/a.html"), page("/index.html", "a.html?p=2")]
+  spaced = SavedPage { name: "/a.html?p=2", found: Found { base: none, references: [" #top"] } }
+  expect stranded([each(spaced, page("/a.html?p=2", "#top", base: ""))] + rest) == "/a.html"
+}
