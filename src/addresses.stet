@@ -17,9 +17,8 @@ const delimiters = ascii_set(":/?@!$&'()*+,;=")
 
 // Resolves a link that's on the page at this address. It's none unless it's a web link.
 pub fn Address.resolve(self, reference: Str) -> Address? {
-  cleaned =
-    reference.trim_chars(spaces_and_controls).replace("\t", "").replace("\n", "").replace("\r", "")
-  (before_query, raw_query) = cleaned.cut('#').0.cut('?')
+  target = without_fragment(reference)
+  (before_query, raw_query) = target.cut('?')
   query = raw_query.map(text => canonical(text))
   with_slashes = before_query.replace("\\", "/")
   rest = try without_web_scheme(with_slashes)
@@ -34,6 +33,17 @@ pub fn Address.resolve(self, reference: Str) -> Address? {
 
   path = if rest.starts_with("/") { Text(rest) } else { "{@path.cut_last('/').0}/{rest}" }
   Address { host: @host, path: clean_path(path), query }
+}
+
+// Whether the link, such as #top, resolves to whatever address it's on, with that one's query.
+pub fn stays_in_place(reference: Str) -> Bool {
+  without_web_scheme(without_fragment(reference)) == ""
+}
+
+fn without_fragment(reference: Str) -> Text {
+  cleaned =
+    reference.trim_chars(spaces_and_controls).replace("\t", "").replace("\n", "").replace("\r", "")
+  cleaned.cut('#').0
 }
 
 fn without_web_scheme(reference: Str) -> Str? {

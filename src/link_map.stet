@@ -1,5 +1,5 @@
 // Joins a saved site's pages by their links, and then applies the parser's answers to those.
-import ./addresses { Address }
+import ./addresses { Address, stays_in_place }
 import ./catalog { Catalog, own_addresses }
 import ./saved_copy { SavedCopy }
 import ./site { Link, Page, Site }
@@ -84,11 +84,12 @@ fn Mapper.visit_waiting(edit self, saved: SavedCopy) {
   while @waiting.pop_front() is some(visit) {
     found = saved.pages[visit.page].found
     here = Address { path: visit.path }
-    base = here.resolve(found.base else "") else here
+    declared = found.base else ""
+    base = if stays_in_place(declared) { none } else { here.resolve(declared) }
     for reference in found.references {
-      // A link to a place in this page leads nowhere new.
-      if found.base is none and (reference.is_empty() or reference.starts_with("#")) { continue }
-      if base.resolve(reference) is some(address) { @add_link(visit.page, address) }
+      // A link to a place in this page leads nowhere new, and `here` lacks the query to resolve it.
+      if base is none and stays_in_place(reference) { continue }
+      if (base else here).resolve(reference) is some(address) { @add_link(visit.page, address) }
     }
 
     @map.visit_ends[visit.page].push(@map.hops[visit.page].size)
