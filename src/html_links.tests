@@ -46,3 +46,12 @@ test "a page is read in its own encoding" {
 test "any bytes can be parsed" (before: List<u8>, after: List<u8>) {
   _ = HtmlLinks.find(concat([before, "<a href=\"", after]))
 }
+
+test "a script ends where it does in a browser" {
+  expect links_in("<script>go()</script type=text/javascript><a href=a>") == "a"
+  expect links_in("<script><!-- w('<script></script><textarea>') --></script><a href=a>") == "a"
+}
+
+test "a character's name is read as in a browser, with or without its semicolon" {
+  expect links_in("<a href=caf&eacute.html><a href=?a&section;b>") == "café.html ?a&section;b"
+}
