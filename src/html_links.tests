@@ -1,3 +1,6 @@
+import html
+import random
+
 fn links_in(page: [u8]) -> Text { HtmlLinks.find(page).references.join(" ") }
 
 test "each kind of link is found, once" {
@@ -54,4 +57,37 @@ test "a script ends where it does in a browser" {
 
 test "a character's name is read as in a browser, with or without its semicolon" {
   expect links_in("<a href=caf&eacute.html><a href=?a&section;b>") == "café.html ?a&section;b"
+}
+
+// What the HTML standard's tokenizer finds.
+fn browser_links(page: Str) -> List<Text> {
+  html.tokens(page).filter_map(token => {
+    :start(tag) = token else return none
+    if tag.name == "a" { Text(try tag.get("href")) } else { none }
+  })
+}
+
+// They're separated by |.
+const markup_pieces = """
+  <script>|</script>|</SCRIPT x>|</script/>|</ script>|</scripts>|<style>|</style\n>|</style a=b>|
+  <title>|</title/>|<textarea>|</textarea x>|<xmp>|</xmp>|<!--|-->|--!>|<!|<![x|<?|</|<p>|</p>|<|>|-
+  """
+
+test "whatever markup is around them, the links are those that a browser finds" (seed: u64) {
+  var rng = random.new(seed)
+  pieces = markup_pieces.split('|').map(piece => Text(piece.trim_start()))
+  for _ in 0..20 {
+    parts = List.filled_by(12, at => {
+      if rng.chance(0.3) { "<a href={at}>" } else { pieces[rng.below(pieces.size)] }
+    })
+
+    page = parts.join("")
+    expect (page, HtmlLinks.find(page).references) == (page, browser_links(page))
+  }
+}
+
+test "whatever follows an ampersand, the address is the one that a browser reads" {
+  name = each("amp", "eacute", "sect", "section", "notin", "euro", "x", "#38", "#x2F", "#", "")
+  page = "<a href='a&{name}{each("", ";", "=", ".", "1", "1;", "&")}'>"
+  expect HtmlLinks.find(page).references == browser_links(page)
 }
