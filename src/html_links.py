@@ -1,6 +1,8 @@
 """Finds the links in a page with html.parser, for html_links.stet."""
 import codecs
 import re
+from html import unescape
+from html.entities import html5
 from html.parser import HTMLParser
 
 from stet import Found
@@ -10,19 +12,42 @@ PAGE_RELATIONS = {"alternate", "canonical", "next", "prev"}
 
 CHARSET = re.compile(rb"<meta[^>]+charset\s*=\s*[\"']?([\w-]+)", re.I)
 REFRESH = re.compile(r"""\s*[\d.]+[\s;,]+(?:url\s*=\s*)?(?:"([^"]*)|'([^']*)|(.*))""", re.I | re.S)
-BARE_AMPERSAND = re.compile(r"&(?!#|[A-Za-z0-9]+;)")
-COMMENT_END = re.compile(r"--!?>")
+CHARACTER = re.compile(r"&(?:([A-Za-z0-9]+[;=]?)|#0*([0-9]+);?|#[xX]0*([0-9A-Fa-f]+);?)")
+COMMENT = re.compile(r"<!--(?:-?>|.*?--!?>)", re.S)
+
+# These elements hold only text, up to their end tags.
+NAME_END = r"(?=[\t\n\f\r />])"
+END_TAGS = {tag: re.compile(f"</{tag}{NAME_END}", re.I) for tag in ("style", "textarea", "title", "xmp")}
+SCRIPT_MARK = re.compile(f"<!(?=--)|-->|</?script{NAME_END}", re.I)
 
 
 class LinkParser(HTMLParser):
-    CDATA_CONTENT_ELEMENTS = ("script", "style", "textarea", "title")
+    # parse_starttag skips such elements' text, since html.parser misses end tags like </script x>.
+    CDATA_CONTENT_ELEMENTS = RCDATA_CONTENT_ELEMENTS = ()
 
     def __init__(self):
         super().__init__()
         self.base = None
         self.references = []
+        self.opened = None
+
+    def parse_starttag(self, start):
+        self.opened = None
+        end = super().parse_starttag(start)
+        if self.opened == "script":
+            return script_end(self.rawdata, end)
+        if self.opened in END_TAGS:
+            end_tag = END_TAGS[self.opened].search(self.rawdata, end)
+            return end_tag.start() if end_tag else len(self.rawdata)
+        return end
+
+    def handle_endtag(self, tag):
+        """A tag such as <script/> is over at once, as in XHTML and SVG."""
+        self.opened = None
 
     def handle_starttag(self, tag, attrs):
+        self.opened = tag
+
         # If an attribute is repeated, the first counts.
         values = {name: value or "" for name, value in reversed(attrs)}
         if tag == "base" and self.base is None:
@@ -37,8 +62,25 @@ class LinkParser(HTMLParser):
 
     def parse_comment(self, start, report=1):
         """Also ends a comment at <!--> and --!>, where html.parser would hide the links that follow."""
-        end = COMMENT_END.search(self.rawdata, start + 2)
-        return end.end() if end else len(self.rawdata)
+        comment = COMMENT.match(self.rawdata, start)
+        return comment.end() if comment else len(self.rawdata)
+
+
+def script_end(text, start):
+    """Inside <!-- and -->, a script may write out another, whose end tag isn't its own."""
+    in_comment = in_inner_script = False
+    for mark in SCRIPT_MARK.finditer(text, start):
+        if mark[0] == "<!":
+            in_comment = True
+        elif mark[0] == "-->":
+            in_comment = in_inner_script = False
+        elif not mark[0].startswith("</"):
+            in_inner_script = in_comment
+        elif in_inner_script:
+            in_inner_script = False
+        else:
+            return mark.start()
+    return len(text)
 
 
 def reference_in(tag, values):
@@ -72,10 +114,20 @@ def declared_encoding(page):
     return "windows-1252"
 
 
+def respelled(character):
+    """Spells a character reference so that html.parser reads it as a browser does in an attribute."""
+    name, decimal, hexadecimal = character.groups()
+    if name:
+        # html.parser would read the "&reg" of ?a=1&region=2 as a character.
+        return character[0] if name in html5 else "&amp;" + name
+
+    # It drops control characters, and fails on a long number. Eight digits are already out of range.
+    code = int(decimal[:8]) if decimal else int(hexadecimal[:8], 16)
+    return f"&#{code};" if unescape(f"&#{code};") else chr(code)
+
+
 def find(page):
     parser = LinkParser()
-
-    # html.parser would read the "&reg" of ?a=1&region=2 as a character. Browsers don't.
-    parser.feed(BARE_AMPERSAND.sub("&amp;", decode(page)))
+    parser.feed(CHARACTER.sub(respelled, decode(page)))
     parser.close()
     return Found(parser.base, list(dict.fromkeys(parser.references)))

@@ -91,3 +91,8 @@ test "whatever follows an ampersand, the address is the one that a browser reads
   page = "<a href='a&{name}{each("", ";", "=", ".", "1", "1;", "&")}'>"
   expect HtmlLinks.find(page).references == browser_links(page)
 }
+
+test "a character's number may be a control's, or of any length" {
+  expect links_in("<a href='a&#1;b&#{"0".repeat(5000)}99;&#{"9".repeat(5000)};'>")
+    == "a\u{1}bc\u{fffd}"
+}
