@@ -96,3 +96,7 @@ test "a character's number may be a control's, or of any length" {
   expect links_in("<a href='a&#1;b&#{"0".repeat(5000)}99;&#{"9".repeat(5000)};'>")
     == "a\u{1}bc\u{fffd}"
 }
+
+test "a byte-order mark settles the encoding, even if a byte is bad" {
+  expect links_in(concat(["\u{feff}<meta charset=koi8-r><a href=café>", [0xff]])) == "café"
+}
