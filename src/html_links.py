@@ -97,6 +97,8 @@ def reference_in(tag, values):
 def decode(page):
     if page.startswith((codecs.BOM_UTF16_LE, codecs.BOM_UTF16_BE)):
         return page.decode("utf-16", "replace")
+    if page.startswith(codecs.BOM_UTF8):
+        return page.decode("utf-8-sig", "replace")
     try:
         return page.decode("utf-8")
     except UnicodeDecodeError:
