@@ -1,0 +1,17 @@
+#!/usr/bin/env python3
+"""Runs the built program, $PROGRAM, on pages that could keep html.parser busy for hours."""
+import os
+import subprocess
+from pathlib import Path
+
+ENDINGS = ["<a "]
+
+Path("site").mkdir()
+Path("robots.txt").write_text("")
+Path("site/next.html").write_text("")
+command = [os.environ["PROGRAM"], "site", "/", "--rules", "robots.txt", "--crawler", "Ant"]
+for ending in ENDINGS:
+    print(f"a page that ends in 100,000 of {ending!r}", flush=True)
+    Path("site/index.html").write_text("<a href=next.html>" + ending * 100_000)
+    report = subprocess.run(command, check=True, stdout=subprocess.PIPE, text=True, timeout=20).stdout
+    assert report == "2 pages for Ant: 2 reachable, 0 stranded, 0 blocked\n", report
