@@ -4,7 +4,11 @@ import os
 import subprocess
 from pathlib import Path
 
-ENDINGS = ["<a "]
+# Every kind of markup that can be left open, some with a > that doesn't close it.
+ENDINGS = [
+    "<a ", "<a", "<a b='>' ", '<a b=">"/', "<a b=", "</a ", "<!x", "<![x", "<?x", "<!doctype ",
+    "<!-- >", "<script>", "<script><!--", "<title>", "&a", "&#1",
+]
 
 Path("site").mkdir()
 Path("robots.txt").write_text("")
