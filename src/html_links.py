@@ -15,6 +15,9 @@ REFRESH = re.compile(r"""\s*[\d.]+[\s;,]+(?:url\s*=\s*)?(?:"([^"]*)|'([^']*)|(.*
 CHARACTER = re.compile(r"&(?:([A-Za-z0-9]+[;=]?)|#0*([0-9]+);?|#[xX]0*([0-9A-Fa-f]+);?)")
 COMMENT = re.compile(r"<!--(?:-?>|.*?--!?>)", re.S)
 
+# A tag as browsers read it. One that's never closed runs to the end of the page.
+TAG = re.compile(r"""<[^\s/>]+(?:[\s/]+|[^>][^\s/>=]*(?:\s*=\s*(?:"[^"]*"?|'[^']*'?|[^\s>]*))?)*>?""", re.A)
+
 # These elements hold only text, up to their end tags.
 NAME_END = r"(?=[\t\n\f\r />])"
 END_TAGS = {tag: re.compile(f"</{tag}{NAME_END}", re.I) for tag in ("style", "textarea", "title", "xmp")}
@@ -34,6 +37,9 @@ class LinkParser(HTMLParser):
     def parse_starttag(self, start):
         self.opened = None
         end = super().parse_starttag(start)
+        if end < 0:
+            # html.parser would try again at each later tag, reading to the end of the page every time.
+            return TAG.match(self.rawdata, start).end()
         if self.opened == "script":
             return script_end(self.rawdata, end)
         if self.opened in END_TAGS:
@@ -130,6 +136,9 @@ def respelled(character):
 
 def find(page):
     parser = LinkParser()
-    parser.feed(CHARACTER.sub(respelled, decode(page)))
+    text = CHARACTER.sub(respelled, decode(page))
+
+    # No link comes after the last >, and html.parser would look for another at every <.
+    parser.feed(text[:text.rfind(">") + 1])
     parser.close()
     return Found(parser.base, list(dict.fromkeys(parser.references)))
