@@ -1,3 +1,4 @@
+import file_details
 import glue
 import system { FakeDisk }
 
@@ -79,4 +80,20 @@ test "feeds, pictures, scripts and data aren't pages, even with HTML inside" {
 
 test "nor is a text that begins with a tag" {
   expect not is_taken_for_page("README.md", "<p align=center><a href=a>")
+}
+
+test "links to folders don't multiply without end" {
+  var folder: Path = "deep"
+  for _ in 0..8 {
+    io.make_folders("{folder}/d")
+    file_details.make_symlink("d", "{folder}/a")
+    file_details.make_symlink("d", "{folder}/b")
+    folder = "{folder}/d"
+  }
+
+  io.save("{folder}/page.html", "")
+
+  // There's the page itself, 8 * 2 ways by one link, and 28 * 4 by two. The rest are warned of.
+  saved = SavedCopy.load("deep")
+  expect saved.pages.size == 129 and saved.skipped.has("/a/b/a")
 }
