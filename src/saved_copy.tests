@@ -97,3 +97,64 @@ test "links to folders don't multiply without end" {
   saved = SavedCopy.load("deep")
   expect saved.pages.size == 129 and saved.skipped.has("/a/b/a")
 }
+
+// Each of these has a page. The first is the top of the copy.
+const folders: List<Text> = ["", "/d", "/d/e", "/d/e/f", "/g"]
+
+// A link in the folder `from` that leads to the folder `to`.
+table Shortcut | from: Str | to: Str {
+  one          | ""        | "/d"
+  two          | ""        | "/d/e"
+  three        | "/d"      | "/d/e"
+  four         | "/d/e"    | "/d/e/f"
+  five         | "/g"      | "/g"
+}
+
+fn Shortcut.make(self) {
+  target: Path = match self {
+    :one => "d"
+    :two => "d/e"
+    :three => "e"
+    :four => "f"
+    :five => "."
+  }
+
+  file_details.make_symlink(target, in_tree("{@from}/{@name}"))
+}
+
+fn in_tree(name: Str) -> Path {
+  here: Path = "."
+  here.inside("tree{name}") else panic("the tests use plain names")
+}
+
+// `trail` has the real folders on the way to this name, and ends with its own.
+fn names_below(name: Str, trail: [Text], links_left: Int, links: [Shortcut]) -> List<Text> {
+  here = trail[trail.size - 1]
+  if links_left < 0 or trail[..trail.size - 1].has(here) { return [] }
+
+  var names: List<Text> = ["{name}/page.html"]
+  for folder in folders {
+    if folder.cut_last('/') is (parent, some(last)) and parent == here {
+      names.extend(names_below("{name}/{last}", trail + [folder], links_left, links))
+    }
+  }
+
+  for link in links.filter(link => link.from == here) {
+    names.extend(names_below("{name}/{link.name}", trail + [Text(link.to)], links_left - 1, links))
+  }
+
+  names
+}
+
+test "a page has each name that passes through at most two links, and no circle" (
+  picked: Set<Shortcut>,
+) {
+  for folder in folders {
+    io.make_folders(in_tree(folder))
+    io.save(in_tree("{folder}/page.html"), "")
+  }
+
+  for link in picked { link.make() }
+  expect SavedCopy.load("tree").pages.map(page => page.name)
+    == names_below("", [""], 2, picked.keys()).sorted()
+}
