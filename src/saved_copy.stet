@@ -5,9 +5,14 @@ import system { Stat }
 import ./html_links { Found, HtmlLinks }
 import ./page_files { has_page_extension, looks_like_page, sniffed_bytes }
 
+// Each link to a folder gives all that's in it another name, so those multiply. This many in one
+// name allow for /latest/api/, where both are links.
+const max_folder_links = 2
+
 pub data SavedPage { name: Text, found: Found }
 
-// `skipped` has the symbolic links that lead nowhere, out of the folder or round in a circle.
+// `skipped` has the symbolic links that lead nowhere, out of the folder or round in a circle,
+// and those that are behind too many others.
 pub data SavedCopy {
   pages: List<SavedPage> = [],
   other_files: List<Text> = [],
@@ -25,21 +30,23 @@ pub fn SavedCopy.load(folder: Path) -> SavedCopy {
 
   var saved = SavedCopy {}
   top = io.stat(folder) else fail io.error(folder, :missing)
-  saved.add_folder(folder, "", [top])
+  saved.add_folder(folder, "", [top], 0)
   saved.pages.sort_by(page => page.name[..])
   saved
 }
 
-fn SavedCopy.add_folder(edit self, folder: Path, prefix: Str, ancestors: [Stat]) {
+fn SavedCopy.add_folder(edit self, folder: Path, prefix: Str, ancestors: [Stat], links_above: Int) {
   for entry in io.list(folder) {
     name = "{prefix}/{entry.name}"
     path: Path = "{folder}/{entry.name}"
     target = if entry.stat.kind is :link { link_target(path) } else { entry.stat }
+    links = links_above + if entry.stat.kind is :link { 1 } else { 0 }
     match target {
       some(stat) if stat.kind is :file => @add_file(path, name)
       some(stat) if stat.kind is not :folder => @other_files.push(name)
-      some(stat) if not ancestors.any(above => above.is_same_file(stat)) => {
-        @add_folder(path, name, ancestors + [stat])
+      some(stat)
+          if links <= max_folder_links and not ancestors.any(above => above.is_same_file(stat)) => {
+        @add_folder(path, name, ancestors + [stat], links)
       }
       else => @skipped.push(name)
     }

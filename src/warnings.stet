@@ -68,7 +68,7 @@ pub fn about_copy(map: LinkMap, is_reached: [Bool], skipped: [Text]) -> List<Tex
       examples(missing),
     )
     + warning(
-      "These symbolic links are broken, circular or lead outside, and were skipped.",
+      "These symbolic links are broken, circular, nested too deep or lead outside, and were skipped.",
       examples(skipped),
     )
 }
