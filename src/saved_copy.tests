@@ -108,6 +108,9 @@ table Shortcut | from: Str | to: Str {
   three        | "/d"      | "/d/e"
   four         | "/d/e"    | "/d/e/f"
   five         | "/g"      | "/g"
+  six          | "/g"      | "/d"
+  seven        | "/d/e"    | "/g"
+  eight        | "/d/e"    | "/d"
 }
 
 fn Shortcut.make(self) {
@@ -117,6 +120,9 @@ fn Shortcut.make(self) {
     :three => "e"
     :four => "f"
     :five => "."
+    :six => "../d"
+    :seven => "../../g"
+    :eight => ".."
   }
 
   file_details.make_symlink(target, in_tree("{@from}/{@name}"))

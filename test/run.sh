@@ -37,6 +37,15 @@ expect_text out '1. /archive/index.html brings back 1 page'
 expect_text out '     /café.html'
 for link in broken.html circle outside; do expect_text out "     /$link"; done
 
+# A link may also climb out of its own folder, so long as it stays in the copy.
+mkdir site/docs
+ln -s ../v2 site/docs/stable
+ln -s ../../elsewhere site/docs/outside
+echo '<a href="docs/stable/guide.html">Guide</a>' >> site/index.html
+expect_exit 0 "$PROGRAM" site / --rules robots.txt --crawler Googlebot
+expect_text out '6 pages for Googlebot: 3 reachable, 1 stranded, 2 blocked'
+expect_text out '     /docs/outside'
+
 expect_exit 2 "$PROGRAM" site / --rules missing --crawler Googlebot
 expect_text err 'no such file or folder'
 
