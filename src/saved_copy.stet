@@ -29,16 +29,16 @@ pub fn SavedCopy.load(folder: Path) -> SavedCopy {
   }
 
   var saved = SavedCopy {}
-  top = io.stat(folder) else fail io.error(folder, :missing)
-  saved.add_folder(folder, "", [top], 0)
+  stat = io.stat(folder) else fail io.error(folder, :missing)
+  saved.add_folder(folder, "", [stat], 0)
   saved.pages.sort_by(page => page.name[..])
   saved
 }
 
-fn SavedCopy.add_folder(edit self, folder: Path, prefix: Str, ancestors: [Stat], links_above: Int) {
-  for entry in io.list(folder) {
+fn SavedCopy.add_folder(edit self, top: Path, prefix: Str, ancestors: [Stat], links_above: Int) {
+  for entry in io.list(path_of(top, prefix)) {
     name = "{prefix}/{entry.name}"
-    path: Path = "{folder}/{entry.name}"
+    path = path_of(top, name)
     target = if entry.stat.kind is :link { link_target(path) } else { entry.stat }
     links = links_above + if entry.stat.kind is :link { 1 } else { 0 }
     match target {
@@ -46,11 +46,18 @@ fn SavedCopy.add_folder(edit self, folder: Path, prefix: Str, ancestors: [Stat],
       some(stat) if stat.kind is not :folder => @other_files.push(name)
       some(stat)
           if links <= max_folder_links and not ancestors.any(above => above.is_same_file(stat)) => {
-        @add_folder(path, name, ancestors + [stat], links)
+        @add_folder(top, name, ancestors + [stat], links)
       }
       else => @skipped.push(name)
     }
   }
+}
+
+// A path that's made in one step from the top lets a link lead anywhere in the copy, and no
+// further.
+fn path_of(top: Path, name: Str) -> Path {
+  below = name.strip_prefix("/") else return top
+  top.inside(below) else panic("a listing has only valid names")
 }
 
 fn link_target(link: Path) -> Stat? {
