@@ -212,3 +212,13 @@ test "a host is pointed out though its links are all like /?p=1" with scenarios 
       .contains("     a.example, which has a link that would lead to /index.html?p=1\n")
   })
 }
+
+test "a copy whose links wget has converted is warned of" with scenarios {
+  with_blog(() => {
+    write_file("robots.txt", "User-agent: *\nDisallow: /?p=\n")
+    write_file("site/index.html", "<a href=index.html%3Fp=2.html>")
+    write_file("site/index.html?p=2.html", "<a href=one.html>")
+    expect run_command(command).stdout
+      .contains("Save the site without it.\n     /index.html%3Fp=2.html\n")
+  })
+}
