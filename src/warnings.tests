@@ -87,3 +87,23 @@ test "links to other sites' home pages don't crowd out the likeliest host" {
   map = LinkMap.of(SavedCopy { pages }, ["/en/"], [])
   expect about_copy(map, reached(map), [])[2].starts_with("     a.example, ")
 }
+
+test "a link to a query's file by its name is warned of, and one by its address isn't" {
+  (name, address) = each(
+    ("/index.html?p=2", "/?p=2"),
+    ("/a/index.html?p=2.html", "/a/?p=2"),
+    ("/list.php?in=a%2Fb.html", "/list.php?in=a/b"),
+    ("/a?b=c?d=e", "/a?b=c%3Fd=e"),
+  )
+
+  is_converted = each(false, true)
+  reference = if is_converted { name.replace("%", "%25").replace("?", "%3F") } else { address }
+  pages = [
+    SavedPage { name: "/index.html", found: Found { base: none, references: [reference] } },
+    SavedPage { name, found: Found { base: none, references: [] } },
+  ]
+
+  map = LinkMap.of(SavedCopy { pages }, ["/"], [])
+  expect reached(map) == [true, true]
+  expect about_copy(map, reached(map), []).is_empty() == not is_converted
+}
