@@ -49,6 +49,8 @@
 - Warnings about rules cover every group, and list every line. Other warnings list ten examples.
 - A linked address that isn't in the copy gets a warning, and is never a barrier. So save the copy
   with the rules turned off, as by `wget -e robots=off`.
+- Links are taken to be as the site serves them. One that looks rewritten by `wget -k`, such as
+  `index.html%3Fp=2.html`, gets a warning. One that it has changed from `/a/` to `a/index.html` can't.
 - Symbolic links are followed inside the copy, through at most two links to folders in one name, and
   others get a warning. Each name counts as a page of its own.
 - A file that can't be read stops the run, since it may hold the only route to a page.

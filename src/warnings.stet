@@ -68,9 +68,18 @@ pub fn about_copy(map: LinkMap, is_reached: [Bool], skipped: [Text]) -> List<Tex
       examples(missing),
     )
     + warning(
+      "These links look rewritten by wget -k, so rules may miss them. Save the site without it.",
+      examples(map.addresses().filter(address => looks_converted(address))),
+    )
+    + warning(
       "These symbolic links are broken, circular, nested too deep or lead outside, and were skipped.",
       examples(skipped),
     )
+}
+
+// wget --convert-links turns /?p=2 into its file's name, /index.html%3Fp=2.html.
+fn looks_converted(address: Str) -> Bool {
+  address.cut('?').0.cut_last('/').1?.cut_text("%3F").1 is some(query) and query.has('=')
 }
 
 fn examples(items: [Text]) -> List<Text> {
