@@ -2,9 +2,18 @@
 
 ## Open questions about the spec
 - **Should a page that has several addresses be one page in the graph?** Here it is, with the links
-  that it has at any of them. But `?p=2` leads to `/a/?p=2` from `/a/`, and to `/a/index.html?p=2` from
-  `/a/index.html`. If one of those is blocked, and the crawler has only one of the page's addresses, a
-  stranded page can be missed or a promise be too large. The report warns wherever that could happen.
+  that it has at any of them, and that can break rules 2 and 3 below. `?p=2` leads to `/a/?p=2` from
+  `/a/`, and to `/a/index.html?p=2` from `/a/index.html`. If one of those is blocked, and the crawler has
+  only one of the page's addresses, a stranded page can be missed or a promise be too large. The report
+  warns wherever that could happen. The exact alternative is to make each address a barrier of its own.
+  Then one page could be suggested twice, and a page that every route crosses, but by two addresses,
+  would no longer be named as the only way in.
+- **Is a promise for one address, or for the rule that opens it?** Here it's for the one address. The
+  line `Allow: /archive/` opens all that's below it too, and so can bring back more, as the report says.
+  The alternative is to print a rule, and count what that brings back.
+- **What does a query get, if no file was saved for it?** Here it gets the page without the query, as
+  on a static server, with no warning. If a dynamic site's `/?p=2` wasn't saved, the pages that only it
+  links to are called orphans. A warning would also list every link like `?utm_source=x`.
 - **Does a `nofollow` link count as a route?** Here it does. The spec only speaks of the crawl rules,
   and crawlers treat `nofollow` as a hint, so following it never calls a reachable page stranded.
 - **What if either of two blocked pages would bring a page back?** Then no blocked page is on every
@@ -30,7 +39,8 @@
   document. Under a name such as /about, /a.php or /a.html?p=2, any markup but XML will do. The report
   names a page by its path in the saved copy.
 - Links are `<a>`, `<area>`, frames, meta refreshes, and a `<link>` that's next, prev, canonical or
-  alternate. `<base>` is obeyed. Scripts, forms, sitemaps and robots meta tags play no part.
+  alternate. `<base>` is obeyed. Scripts, forms, sitemaps and robots meta tags play no part. Markup is
+  read as in a browser, so a comment, script or quote that's never closed hides the links after it.
 - http and https are one site. `www.` makes a different host, so name both if links use both. A
   host that isn't named gets a warning if one of its links matches a page that wasn't reached.
 - An address finds its file as on a static server: `/a/` is that folder's index, `/a` may be a.html,

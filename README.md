@@ -10,7 +10,8 @@ Building needs Python 3.11 or later and a C compiler. Keep the folder main.forei
     tmp/main example/site / --rules example/robots.txt --crawler Googlebot
 
 The operands are the saved copy, whose top is the site's `/`, and one or more starting pages. If the
-site's links name its host, add `--host example.com`, or start from `https://example.com/`. The
+site's links name its host, add `--host example.com`, or start from `https://example.com/`. Save the
+copy with its links unchanged and the rules off, as by `wget -r -l inf -e robots=off` with no `-k`. The
 example prints this:
 
 ```text
@@ -58,7 +59,7 @@ Only the first ten suggestions repeat pages that are already listed, and `--full
 exit code is 0 after any complete report, 1 if a Python parser failed or got a control wrong, 2 for
 bad input, and 3 if the report couldn't be written. NOTES.md says how links and addresses are read.
 
-Most of the time goes in html.parser: a site of 48,000 pages and 780 MB took a minute and a half.
+Most of the time goes in html.parser: a site of 48,000 pages and 780 MB took under two minutes.
 
 ## What's proved
 The proofs start from the map of the site, which has its pages and the two addresses of each link: the
@@ -99,7 +100,9 @@ A failed control stops the run with exit code 1. The others would be bugs, and s
 
 ## What's only tested
 - Making the map: reading the saved copy, finding links, and resolving them to addresses and files.
-  Splitting the rules into lines, and the Python on both sides, are only tested too.
+  Splitting the rules into lines, and the Python on both sides, are only tested too. On generated
+  markup, the links are compared with those of the HTML standard's tokenizer. That leaves out odd quoting,
+  and what's inside `<iframe>`, `<noframes>` or `<svg>`, where html.parser can still differ from a browser.
 - That the dominators miss nothing, so that "has another way in" is true and "Every route to N pages"
   isn't too low. They're compared with brute force on generated sites.
 - The report's text. On generated sites with folders, index pages, queries and redirects, a test checks
@@ -109,4 +112,5 @@ A failed control stops the run with exit code 1. The others would be bugs, and s
   the parser departs from RFC 9309. Real crawlers have habits of their own that no warning knows.
 
 The map gives a page the links that it has at any of its addresses, so a real crawler may have fewer.
-The report warns when that could matter, and the first question in NOTES.md explains it.
+The report warns when that could matter, and the first question in NOTES.md explains it. A test checks
+that without this warning, what's reached and promised is what a crawler of whole addresses gets.
