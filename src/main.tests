@@ -129,6 +129,13 @@ test "bad input gives a message and no report" with scenarios {
   })
 }
 
+test "a gzipped page stops the run" with scenarios {
+  with_blog(() => {
+    write_file("site/archive/index.html", [0x1f, 0x8b, 8, 0])
+    expect_failure(command, 2, "/archive/index.html holds gzip data, so unpack it")
+  })
+}
+
 // Pages are /p0.html and so on, and a link that's blocked though its page isn't has a query.
 fn save_site(random: RandomSite, extra_rules: Str) {
   var rules = "User-agent: *\n{extra_rules}"
