@@ -164,3 +164,23 @@ test "a page has each name that passes through at most two links, and no circle"
   expect SavedCopy.load("tree").pages.map(page => page.name)
     == names_below("", [""], 2, picked.keys()).sorted()
 }
+
+table Named  | file: Str        | says_page: Bool {
+  html       | "a.html"         | true
+  htm        | "A.HTM"          | true
+  xhtml      | "a.xhtml"        | true
+  shtml      | "a.shtml"        | true
+  query      | "a.php?p=2.html" | true
+  packed     | "a.html.gz"      | false
+  bare       | "about"          | false
+  bare_query | "index.html?p=2" | false
+}
+
+test "a copy is refused just when a file that's named as a page begins as gzip does" {
+  named = each(Named.all)
+  start: List<u8> = each([], [0x1f], [0x8b, 0x1f], [0x1f, 0x8c], [32, 0x1f, 0x8b], [0x1f, 0x8b])
+  Fs.files["site/blog/{named.file}"] = concat([start, each("", "<html><a href=a>")])
+  var is_refused = false
+  _ = SavedCopy.load("site") catch _ { is_refused = true }
+  expect is_refused == (named.says_page and start == [0x1f, 0x8b])
+}
