@@ -11,8 +11,11 @@ Building needs Python 3.11 or later and a C compiler. Keep the folder main.forei
 
 The operands are the saved copy, whose top is the site's `/`, and one or more starting pages. If the
 site's links name its host, add `--host example.com`, or start from `https://example.com/`. Save the
-copy with its links unchanged and the rules off, as by `wget -r -l inf -e robots=off` with no `-k`. The
-example prints this:
+copy with its links unchanged and the rules off, as by `wget -r -l inf -e robots=off` with no `-k`.
+Gzipped pages aren't read. If a file ends in .html, .htm, .xhtml or .shtml and holds gzip data, the run
+stops with exit code 2 and asks you to unpack it. A file such as a.html.gz isn't a page.
+
+The example prints this:
 
 ```text
 8 pages for Googlebot: 1 reachable, 4 stranded, 3 blocked

@@ -11,7 +11,7 @@ import ./permissions { ParserFault }
 import ./report
 import ./robot_parser { RobotParser }
 import ./robots_file
-import ./saved_copy { SavedCopy, UnreadablePage }
+import ./saved_copy { GzippedPage, SavedCopy, UnreadablePage }
 import ./warnings
 
 // Nothing gets an answer from the parser without the controls.
@@ -81,6 +81,7 @@ fn main() -> u8 {
     return match e {
       io.Error(failure) => stop(2, "{failure}")
       UnknownStart(unknown) => stop(2, "the start {unknown.start} isn't a page of the saved copy")
+      GzippedPage(page) => stop(2, "{page.name} holds gzip data, so unpack it and run again")
       UnreadablePage(page) => stop(1, "html.parser failed on {page.name}: {page.message}")
       ParserFault(fault) => stop(1, "urllib.robotparser failed: {fault}")
     }

@@ -9,6 +9,8 @@ import ./page_files { has_page_extension, looks_like_page, sniffed_bytes }
 // name allow for /latest/api/, where both are links.
 const max_folder_links = 2
 
+const gzip_start: [u8; 2] = [0x1f, 0x8b]
+
 pub data SavedPage { name: Text, found: Found }
 
 // `skipped` has the symbolic links that lead nowhere, out of the folder or round in a circle,
@@ -20,6 +22,7 @@ pub data SavedCopy {
 }
 
 pub data UnreadablePage { name: Text, message: Text }
+pub data GzippedPage { name: Text }
 
 // A page that can't be read fails the whole call, since it may hold the only route to another.
 pub fn SavedCopy.load(folder: Path) -> SavedCopy {
@@ -72,6 +75,7 @@ fn SavedCopy.add_file(edit self, path: Path, name: Str) {
   }
 
   contents = io.read(path)
+  if has_page_extension(file) and contents.starts_with(gzip_start) { fail GzippedPage { name } }
   found = HtmlLinks.find(contents) catch e { fail UnreadablePage { name, message: e.message } }
   @pages.push(SavedPage { name, found })
 }

@@ -181,6 +181,6 @@ test "a copy is refused just when a file that's named as a page begins as gzip d
   start: List<u8> = each([], [0x1f], [0x8b, 0x1f], [0x1f, 0x8c], [32, 0x1f, 0x8b], [0x1f, 0x8b])
   Fs.files["site/blog/{named.file}"] = concat([start, each("", "<html><a href=a>")])
   var is_refused = false
-  _ = SavedCopy.load("site") catch _ { is_refused = true }
+  _ = SavedCopy.load("site") catch GzippedPage { .. } { is_refused = true }
   expect is_refused == (named.says_page and start == [0x1f, 0x8b])
 }
