@@ -21,6 +21,20 @@ fn with_blog(scene: fn()) {
   )
 }
 
+// Each page is its name and its markup, and the rules' lines are separated by |.
+fn report_on(pages: [(Str, Str)], rules: Str, arguments: Str = command) -> Text {
+  var report = ""
+  scenarios.run(main, autostart: false, () => {
+    write_file("robots.txt", rules.replace("|", "\n"))
+    for (name, markup) in pages { write_file("site/{name}", markup) }
+    result = run_command(arguments)
+    expect result.exit_code == 0
+    report = result.stdout
+  })
+
+  report
+}
+
 test "a blocked archive hides its articles" with scenarios {
   with_blog(() => {
     expect run_command(command) == CommandResult {
@@ -228,4 +242,26 @@ test "a copy whose links wget has converted is warned of" with scenarios {
     expect run_command(command).stdout
       .contains("Save the site without it.\n     /index.html%3Fp=2.html\n")
   })
+}
+
+test "markup that's left open ends with the element that it's in" with scenarios {
+  pages = [
+    ("index.html", "<iframe><!-- </iframe><a href=/b.html>x</a>"),
+    ("b.html", "<svg><title>Logo</svg><a href=/c.html>x</a>"),
+    ("c.html", "<noframes><a href=/d.html>x</a><script></noframes><a href=/e.html>x</a>"),
+    ("d.html", "<html>"),
+    ("e.html", "<noembed><!-- </noembed><svg><style>.a\{}</svg><a href=/f.html>x</a>"),
+    ("f.html", "<!-- </iframe></svg><a href=/hidden.html>x</a>"),
+    ("hidden.html", "<html>"),
+  ]
+
+  expect report_on(pages, "User-agent: *|Disallow: /private/") == """
+    7 pages for Ant: 6 reachable, 1 stranded, 0 blocked
+
+    ORPHANS
+    No route leads to these, even through blocked pages. They need a link, and not a new rule.
+
+         /hidden.html
+
+    """
 }
