@@ -73,17 +73,71 @@ const markup_pieces = """
   <title>|</title/>|<textarea>|</textarea x>|<xmp>|</xmp>|<!--|-->|--!>|<!|<![x|<?|</|<p>|</p>|<|>|-
   """
 
+// The links are numbered after `prefix`. No piece has any of the `unwanted` words.
+fn generated_markup(edit rng: random.Rng, prefix: Str = "", unwanted: [Text] = []) -> Text {
+  pieces = markup_pieces.split('|')
+    .map(piece => Text(piece.trim_start()))
+    .filter(piece => not unwanted.any(word => piece.contains(word)))
+  parts = List.filled_by(12, at => {
+    if rng.chance(0.3) { "<a href={prefix}{at}>" } else { pieces[rng.below(pieces.size)] }
+  })
+
+  parts.join("")
+}
+
 test "whatever markup is around them, the links are those that a browser finds" (seed: u64) {
   var rng = random.new(seed)
-  pieces = markup_pieces.split('|').map(piece => Text(piece.trim_start()))
   for _ in 0..20 {
-    parts = List.filled_by(12, at => {
-      if rng.chance(0.3) { "<a href={at}>" } else { pieces[rng.below(pieces.size)] }
-    })
-
-    page = parts.join("")
+    page = generated_markup(edit rng)
     expect (page, HtmlLinks.find(page).references) == (page, browser_links(page))
   }
+}
+
+table Enclosure | start: Str                      | end: Str {
+  iframe        | "<iframe>"                      | "</iframe>"
+  noframes      | "<NOFRAMES>"                    | "</noframes x>"
+  noembed       | "<noembed a=b>"                 | "</NoEmbed\n>"
+  nested        | "<noframes><iframe>"            | "</noframes>"
+  svg_title     | "<svg><title>"                  | "</svg>"
+  svg_style     | "<SVG a=b><g><style>"           | "</svg >"
+  svg_both      | "<svg><style><title>"           | "</svg>"
+  svg_closed    | "<svg><title>"                  | "</title></svg>"
+  svg_in_svg    | "<svg><svg/><svg></svg><title>" | "</svg>"
+}
+
+test "an element keeps its complete links, and what it leaves open hides none after it" (
+  seed: u64,
+) {
+  var rng = random.new(seed)
+  for element in Enclosure.all {
+    unwanted: List<Text> = if element.name.starts_with("svg") { ["title", "style"] } else { [] }
+    inside = generated_markup(edit rng, "in", unwanted)
+      + if rng.chance(0.2) { "<p a='" } else { "" }
+    after = generated_markup(edit rng)
+    page = "{element.start}{inside}{element.end}{after}"
+    expect (page, HtmlLinks.find(page).references)
+      == (page, browser_links(inside) + browser_links(after))
+  }
+}
+
+test "an end tag closes nothing outside its own element" {
+  before =
+    each("", "<svg/>", "<svg></svg>", "</svg>", "<iframe></iframe>", "<iframe><svg></iframe>")
+  open = each("<!--", "<script>", "<title>", "<style>")
+  expect links_in("{before}{open}</svg></iframe></noframes></noembed><a href=a>") == ""
+}
+
+test "an element that never ends keeps its links" {
+  expect links_in("{each("<iframe>", "<noframes>", "<noembed>", "<svg><title>")}<a href=a>") == "a"
+}
+
+test "a base inside an element counts, if it's the first" {
+  expect HtmlLinks.find("<noframes><base href=a></noframes><iframe><base href=b></iframe>").base
+    == "a"
+}
+
+test "a style's CDATA in an svg holds no links" {
+  expect links_in("<svg><style><![CDATA[ a>b <a href=a> ]]></style><a href=b></svg>") == "b"
 }
 
 test "whatever follows an ampersand, the address is the one that a browser reads" {

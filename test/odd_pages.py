@@ -8,6 +8,8 @@ from pathlib import Path
 ENDINGS = [
     "<a ", "<a", "<a b='>' ", '<a b=">"/', "<a b=", "</a ", "<!x", "<![x", "<?x", "<!doctype ",
     "<!-- >", "<script>", "<script><!--", "<title>", "&a", "&#1",
+    "<iframe>", "<iframe></noframes>", "<noframes><noembed><iframe></noframes>", "<svg><title>",
+    "<svg><style></svg>", "<svg><style><![CDATA[>",
 ]
 
 Path("site").mkdir()
