@@ -41,6 +41,9 @@
 - Links are `<a>`, `<area>`, frames, meta refreshes, and a `<link>` that's next, prev, canonical or
   alternate. `<base>` is obeyed. Scripts, forms, sitemaps and robots meta tags play no part. Markup is
   read as in a browser, so a comment, script or quote that's never closed hides the links after it.
+- Whatever is left open inside `<iframe>`, `<noframes>` or `<noembed>` ends at that element's end tag.
+  An open `<title>` or `<style>` inside `<svg>` ends at `</svg>`. Complete links inside all four count,
+  even in an svg's title or style.
 - http and https are one site. `www.` makes a different host, so name both if links use both. A
   host that isn't named gets a warning if one of its links matches a page that wasn't reached.
 - An address finds its file as on a static server: `/a/` is that folder's index, `/a` may be a.html,

@@ -105,7 +105,7 @@ A failed control stops the run with exit code 1. The others would be bugs, and s
 - Making the map: reading the saved copy, finding links, and resolving them to addresses and files.
   Splitting the rules into lines, and the Python on both sides, are only tested too. On generated
   markup, the links are compared with those of the HTML standard's tokenizer. That leaves out odd quoting,
-  and what's inside `<iframe>`, `<noframes>` or `<svg>`, where html.parser can still differ from a browser.
+  and all of an `<svg>` but its title and style. A `<script>` that's left open there hides later links.
 - That the dominators miss nothing, so that "has another way in" is true and "Every route to N pages"
   isn't too low. They're compared with brute force on generated sites.
 - The report's text. On generated sites with folders, index pages, queries and redirects, a test checks

@@ -23,16 +23,28 @@ NAME_END = r"(?=[\t\n\f\r />])"
 END_TAGS = {tag: re.compile(f"</{tag}{NAME_END}", re.I) for tag in ("style", "textarea", "title", "xmp")}
 SCRIPT_MARK = re.compile(f"<!(?=--)|-->|</?script{NAME_END}", re.I)
 
+# These elements may hold links, but whatever is left open in one ends with it.
+ENCLOSURES = {tag: re.compile(f"</{tag}{NAME_END}", re.I) for tag in ("iframe", "noembed", "noframes")}
+SVG_ENCLOSURES = ENCLOSURES | {tag: re.compile(f"</(?:{tag}|svg){NAME_END}", re.I) for tag in ("style", "title")}
+CDATA = re.compile(r"<!\[CDATA\[.*?(?:]]>|\Z)", re.S)
+
 
 class LinkParser(HTMLParser):
     # parse_starttag skips such elements' text, since html.parser misses end tags like </script x>.
     CDATA_CONTENT_ELEMENTS = RCDATA_CONTENT_ELEMENTS = ()
 
-    def __init__(self):
+    def __init__(self, svg_depth=0):
         super().__init__()
         self.base = None
         self.references = []
         self.opened = None
+        self.svg_depth = svg_depth
+        self.never_closed = set()
+
+    def read(self, text):
+        # No link comes after the last >, and html.parser would look for another at every <.
+        self.feed(text[:text.rfind(">") + 1])
+        self.close()
 
     def parse_starttag(self, start):
         self.opened = None
@@ -42,17 +54,40 @@ class LinkParser(HTMLParser):
             return TAG.match(self.rawdata, start).end()
         if self.opened == "script":
             return script_end(self.rawdata, end)
+        enclosures = SVG_ENCLOSURES if self.svg_depth else ENCLOSURES
+        if self.opened in enclosures:
+            return self.parse_enclosed(end, enclosures[self.opened])
         if self.opened in END_TAGS:
             end_tag = END_TAGS[self.opened].search(self.rawdata, end)
             return end_tag.start() if end_tag else len(self.rawdata)
         return end
 
+    def parse_enclosed(self, start, end_pattern):
+        """Reads what's in the element that has just been opened by itself, if that has an end."""
+        end_tag = self.opened not in self.never_closed and end_pattern.search(self.rawdata, start)
+        if not end_tag:
+            # Searching again at each later one would read to the end of the page every time.
+            self.never_closed.add(self.opened)
+            return start
+
+        inside = self.rawdata[start:end_tag.start()]
+        inner = LinkParser(self.svg_depth)
+        inner.read(CDATA.sub("", inside) if self.svg_depth else inside)
+        self.references += inner.references
+        if self.base is None:
+            self.base = inner.base
+        return end_tag.start()
+
     def handle_endtag(self, tag):
         """A tag such as <script/> is over at once, as in XHTML and SVG."""
         self.opened = None
+        if tag == "svg" and self.svg_depth:
+            self.svg_depth -= 1
 
     def handle_starttag(self, tag, attrs):
         self.opened = tag
+        if tag == "svg":
+            self.svg_depth += 1
 
         # If an attribute is repeated, the first counts.
         values = {name: value or "" for name, value in reversed(attrs)}
@@ -136,9 +171,5 @@ def respelled(character):
 
 def find(page):
     parser = LinkParser()
-    text = CHARACTER.sub(respelled, decode(page))
-
-    # No link comes after the last >, and html.parser would look for another at every <.
-    parser.feed(text[:text.rfind(">") + 1])
-    parser.close()
+    parser.read(CHARACTER.sub(respelled, decode(page)))
     return Found(parser.base, list(dict.fromkeys(parser.references)))
