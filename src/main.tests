@@ -265,3 +265,55 @@ test "markup that's left open ends with the element that it's in" with scenarios
 
     """
 }
+
+test "every start's host and every --host is the site's own" with scenarios {
+  links = ["a", "b", "c", "d"].map(name => "<a href=https://{name}.example/{name}.html>").join("")
+  pages = [
+    ("index.html", links[..]),
+    ("a.html", ""),
+    ("b.html", ""),
+    ("c.html", ""),
+    ("d.html", ""),
+  ]
+  arguments = "site https://a.example/ https://b.example/ --rules robots.txt --crawler Ant"
+  expect report_on(
+    pages,
+    "User-agent: *|Disallow: /private/",
+    "{arguments} --host c.example --host d.example",
+  ) == "5 pages for Ant: 5 reachable, 0 stranded, 0 blocked\n"
+}
+
+test "the warnings are for the crawler that's named" with scenarios {
+  expect report_on(
+    [("index.html", "<html>")],
+    "User-agent: Googlebot|Disallow: /private/",
+    "site / --rules robots.txt --crawler Googlebot-Image",
+  ) == """
+    1 page for Googlebot-Image: 1 reachable, 0 stranded, 0 blocked
+
+    WARNING: The parser and real crawlers may disagree on whether these name this crawler.
+         line 1: User-agent: Googlebot
+
+    """
+}
+
+test "a crawler that the rules name exactly gets no warning" with scenarios {
+  crawler = each("Googlebot", "Ant")
+  expect report_on(
+    [("index.html", "<html>")],
+    "User-agent: {crawler}|Disallow: /||User-agent: *|Allow: /",
+    "site / --rules robots.txt --crawler {crawler}",
+  ) == "1 page for {crawler}: 0 reachable, 0 stranded, 1 blocked\n"
+}
+
+test "a folder's address finds each kind of index" with scenarios {
+  index = "shop/index.{each("html", "htm", "xhtml", "shtml", "php")}"
+  pages = [
+    ("index.html", "<a href=/shop/>"),
+    (index[..], "<html><a href=/hat.html>"),
+    ("hat.html", ""),
+  ]
+
+  expect report_on(pages, "User-agent: *|Disallow: /private/")
+    == "3 pages for Ant: 3 reachable, 0 stranded, 0 blocked\n"
+}
