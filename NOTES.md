@@ -8,18 +8,6 @@
   warns wherever that could happen. The exact alternative is to make each address a barrier of its own.
   Then one page could be suggested twice, and a page that every route crosses, but by two addresses,
   would no longer be named as the only way in.
-- **Is a promise for one address, or for the rule that opens it?** Here it's for the one address. The
-  line `Allow: /archive/` opens all that's below it too, and so can bring back more, as the report says.
-  The alternative is to print a rule, and count what that brings back.
-- **What does a query get, if no file was saved for it?** Here it gets the page without the query, as
-  on a static server, with no warning. If a dynamic site's `/?p=2` wasn't saved, the pages that only it
-  links to are called orphans. A warning would also list every link like `?utm_source=x`.
-- **Does a `nofollow` link count as a route?** Here it does. The spec only speaks of the crawl rules,
-  and crawlers treat `nofollow` as a hint, so following it never calls a reachable page stranded.
-- **What if either of two blocked pages would bring a page back?** Then no blocked page is on every
-  route to it. Both are ranked anyway, and the report says that neither is the only way in.
-- **Whose answer counts when urllib.robotparser differs from real crawlers?** The parser's, as the
-  spec says. The report warns, and doesn't correct it.
 
 ## Rules that must always hold
 1. A page with even one allowed route from the start is never called stranded.
@@ -44,18 +32,22 @@
 - Whatever is left open inside `<iframe>`, `<noframes>` or `<noembed>` ends at that element's end tag.
   An open `<title>` or `<style>` inside `<svg>` ends at `</svg>`. Complete links inside all four count,
   even in an svg's title or style.
+- A `nofollow` link is a route like any other.
 - http and https are one site. `www.` makes a different host, so name both if links use both. A
   host that isn't named gets a warning if one of its links matches a page that wasn't reached.
 - An address finds its file as on a static server: `/a/` is that folder's index, `/a` may be a.html,
-  and a missing or doubled slash is a redirect, whose two ends both have to be allowed. A query picks
-  a file that wget saved for it, or else is ignored. In a file's name, `%2F` and escaped control
-  characters are read as wget writes them.
+  and a missing or doubled slash is a redirect, whose two ends both have to be allowed. In a file's
+  name, `%2F` and escaped control characters are read as wget writes them.
+- A query picks the file that wget saved for it. If there's none, it gets the plain page, unwarned.
+- The parser's answer counts. Where real crawlers may differ, the report warns, and doesn't correct it.
 - The rules apply to the address that a link uses, with its query. A page is allowed if any link to it
   is, or if all the addresses that its name implies are (`/a/` and `/a/index.html`).
 - A page that's linked at several addresses has the links that it would have at any of them. It gets
   a warning if one address lacks another's link, and has no allowed link to the same page.
 - To open a page is to allow its address and no other. A blocked page doesn't count among those that
   it brings back. An allowed page whose links are all blocked, as by their queries, brings itself back.
+- A promise is for one address, though a rule such as `Allow: /archive/` may open more.
+- If either of two barriers would bring a page back, both are ranked, and neither is the only way in.
 - Suggestions that tie are in the order of their files' whole names, so /a.html is before /a/b.html.
 - A start that's blocked is a barrier like any other, and one that isn't in the copy is an error.
 - A crawler's name can't have a slash, since the parser would read a whole User-Agent header as Mozilla.
