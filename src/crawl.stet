@@ -64,7 +64,7 @@ pub fn Crawl.stranded(self) -> List<Int> {
       stranded.has(other) == (other < at and @site.is_stranded(other))
     }
 
-    if page.is_allowed and not @is_reached[at] { stranded.push(at) }
+    if page.may_be_stranded() and not @is_reached[at] { stranded.push(at) }
   }
 
   stranded
@@ -73,8 +73,9 @@ pub fn Crawl.stranded(self) -> List<Int> {
 pub data Counts { pages: Size, reached: Size, stranded: Size, blocked: Size }
 
 pub fn Crawl.counts(self) -> Counts {
-  spec numbers = range_list(0, @site.pages.size)
-  claim result.pages == @site.pages.size
+  spec numbers =
+    range_list(0, @site.pages.size).filter(page => @site.pages[page].version_of is none)
+  claim result.pages == numbers.size
   claim result.reached == numbers.count(page => @site.can_reach(page, []))
   claim result.stranded == numbers.count(page => @site.is_stranded(page))
   claim result.blocked == numbers.count(page => not @site.pages[page].is_allowed)
@@ -82,8 +83,10 @@ pub fn Crawl.counts(self) -> Counts {
   // **Every page is counted once,** since a page that's reached is an allowed one.
   claim result.reached + result.stranded + result.blocked == result.pages
 
-  var counts = Counts { pages: @site.pages.size, reached: 0, stranded: 0, blocked: 0 }
+  var counts = Counts { pages: 0, reached: 0, stranded: 0, blocked: 0 }
   for at, page in @site.pages {
+    if page.version_of is not none { continue }
+    counts.pages += 1
     if @is_reached[at] {
       proof search.reached_page_is_allowed(@site, at)
       counts.reached += 1
@@ -117,5 +120,5 @@ pub fn Crawl.brought_back(self, opened: Size) -> List<Size> {
   proof search.routes_go_on(@site, opened, [opened])
   proof first_crawl_is_closed(self)
   proof closed_set_has_every_route(@site, @site.starts, [opened], is_marked)
-  found.filter(page => @site.pages[page].is_allowed)
+  found.filter(page => @site.pages[page].may_be_stranded())
 }

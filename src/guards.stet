@@ -84,7 +84,7 @@ pub fn Guards.stranded_counts(self, crawl: Crawl) -> List<Size> {
       before[place] == @order[..place].count(each => crawl.site.is_stranded(each))
     }
 
-    is_stranded = crawl.site.pages[page].is_allowed and not crawl.is_reached[page]
+    is_stranded = crawl.site.pages[page].may_be_stranded() and not crawl.is_reached[page]
     before.push(before[at] + if is_stranded { 1 } else { 0 })
   }
 

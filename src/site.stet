@@ -5,18 +5,27 @@
 pub data Link { to: Size, is_allowed: Bool }
 
 // `is_allowed` says whether crawlers may read the page at some address.
-pub data Page { is_allowed: Bool, links: List<Link> }
+//
+// A page may have different links at different addresses. It's then split into *versions*, which
+// have those links, and a link to the page itself. A search takes a version for one more page, but
+// only the page itself is counted, and that's reached if any of its versions is.
+pub data Page { is_allowed: Bool, links: List<Link>, version_of: Size? = none }
 
-// A page is known by its position in `pages`. A crawl begins by following `starts`. An allowed link
-// always leads to an allowed page.
+pub fn Page.may_be_stranded(self) -> Bool { @is_allowed and @version_of is none }
+
+// A page is known by its position in `pages`, and is before its versions. A crawl begins by
+// following `starts`. No allowed link leads from there, or from an allowed page, to a blocked page.
 pub data Site { pages: List<Page>, starts: List<Link> }
   where every link in starts { link.to < pages.size },
     every page in pages {
       every link in page.links { link.to < pages.size }
     },
+    every at, page in pages { not (page.version_of is some(whole) and whole >= at) },
     every link in starts { not link.is_allowed or pages[link.to].is_allowed },
     every page in pages {
-      every link in page.links { not link.is_allowed or pages[link.to].is_allowed }
+      every link in page.links {
+        not page.is_allowed or not link.is_allowed or pages[link.to].is_allowed
+      }
     }
 
 pub spec fn has_link(links: [Link], page: Int) -> Bool {
@@ -51,7 +60,7 @@ pub spec fn Site.can_reach(self, page: Int, opened: [Int]) -> Bool {
 }
 
 pub spec fn Site.is_stranded(self, page: Int) -> Bool {
-  0 <= page < @pages.size and @pages[page].is_allowed and not @can_reach(page, [])
+  0 <= page < @pages.size and @pages[page].may_be_stranded() and not @can_reach(page, [])
 }
 
 pub spec fn Site.comes_back(self, page: Int, opened: Int) -> Bool {

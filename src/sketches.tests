@@ -2,8 +2,9 @@
 import ./site { Link, Page, Site }
 
 // Builds a site from links such as "ab bc". Each letter is a page, a is the start, and the pages
-// named in `blocked` are blocked at every address.
-pub fn sketch(page_count: Size, links: Str, blocked: Str = "") -> Site {
+// named in `blocked` are blocked at every address. A link such as "ab?" uses a blocked address of
+// an allowed page. With `versions` of "db eb", d and e are versions of b.
+pub fn sketch(page_count: Size, links: Str, blocked: Str = "", versions: Str = "") -> Site {
   var pages = List.filled_by(page_count, page => Page {
     is_allowed: not blocked.has(u8('a' + page)),
     links: [],
@@ -11,7 +12,15 @@ pub fn sketch(page_count: Size, links: Str, blocked: Str = "") -> Site {
 
   for link in links.words() {
     to = Int(link[1] - 'a')
-    pages[link[0] - 'a'].links.push(Link { to, is_allowed: pages[to].is_allowed })
+    is_allowed = pages[to].is_allowed and not link.ends_with("?")
+    pages[link[0] - 'a'].links.push(Link { to, is_allowed })
+  }
+
+  for pair in versions.words() {
+    edit version = pages[pair[0] - 'a']
+    whole = Int(pair[1] - 'a')
+    version.version_of = whole
+    version.links.push(Link { to: whole, is_allowed: true })
   }
 
   Site { pages, starts: [Link { to: 0, is_allowed: pages[0].is_allowed }] }
