@@ -4,16 +4,19 @@
 // to the starts. An allowed link leads to its page, and a blocked link leads to that page's gate.
 // So a blocked page is on every route to another if its gate dominates the other. The library's
 // dominators aren't proved, so they're checked against the site's links on every run.
+//
+// A page with versions has a gate for each. Every route may cross one of those though none
+// dominates, so such a barrier takes a search of its own.
 import graph { Graph }
 import ./crawl { Crawl }
 import ./crossings { Crossing, are_last_crossings, last_crossings }
 import ./guards { Guards }
-import ./site { Link, Site }
+import ./site { Link, Site, has_no_repeats }
 
 pub type Barriers {
   pub readonly guards: Guards,
 
-  // For each page, how many stranded pages have it on every route.
+  // For each page, how many stranded pages its gate dominates.
   pub readonly guarded_counts: List<Size>,
 
   // For each page, its last crossing. There's none if it's reached, or if no route leads to it.
@@ -32,6 +35,38 @@ pub fn Barriers.of(crawl: Crawl) -> Barriers {
     guarded_counts: checked.stranded_counts(crawl),
     crossings: last_crossings(crawl),
   }
+}
+
+// The stranded pages that have the barrier's page on every route.
+pub fn Barriers.guarded(self, crawl: Crawl, barrier: Size) -> List<Size> {
+  proved require @guards.hold_on(crawl.site)
+  claim every page in result {
+    crawl.site.is_stranded(page) and crawl.site.must_cross(barrier, page)
+  }
+
+  claim has_no_repeats(result)
+
+  if crawl.site.pages[barrier].version_of is none {
+    return @guards.pages_behind(barrier).filter(page => crawl.is_stranded(page))
+  }
+
+  var guarded = List<Size>()
+  for page, is_around in crawl.around(barrier) {
+    if not is_around and @crossings[page] is not none and crawl.is_stranded(page) {
+      guarded.push(page)
+    }
+  }
+
+  guarded
+}
+
+// Listing the pages for each of a long row of barriers would take quadratic time.
+pub fn Barriers.guarded_count(self, crawl: Crawl, barrier: Size) -> Size {
+  proved require @guards.hold_on(crawl.site) and @guards.are_counted(crawl.site, @guarded_counts)
+  claim result == @guarded(crawl, barrier).size
+
+  if crawl.site.pages[barrier].version_of is none { return @guarded_counts[barrier] }
+  @guarded(crawl, barrier).size
 }
 
 // The pages that have a route, each before those that it dominates. For each, it also gives the

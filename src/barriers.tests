@@ -1,19 +1,38 @@
 import ./site { Page }
-import ./sketches { RandomSite, model_reached, model_stranded, sketch }
+import ./sketches { RandomSite, letters, model_reached, model_stranded, sketch }
 
 fn barriers_in(site: Site) -> Barriers { Barriers.of(Crawl.of(site)) }
 
+fn guarded_in(site: Site, barrier: Size) -> Text {
+  crawl = Crawl.of(site)
+  barriers = Barriers.of(crawl)
+  guarded = barriers.guarded(crawl, barrier)
+  expect barriers.guarded_count(crawl, barrier) == guarded.size
+  letters(guarded.sorted())
+}
+
 test "both of two barriers in a row are on every route" {
-  barriers = barriers_in(sketch(5, "ab bc bd de", blocked: "bd"))
+  site = sketch(5, "ab bc bd de", blocked: "bd")
+  barriers = barriers_in(site)
   expect barriers.guarded_counts == [0, 2, 0, 1, 0]
-  expect barriers.guards.has(1, 4) and barriers.guards.has(3, 4) and not barriers.guards.has(3, 2)
+  expect guarded_in(site, 1) == "ce" and guarded_in(site, 3) == "e"
   expect barriers.crossings[4] == Crossing { barrier: 3, depth: 2, after: 1 }
 }
 
 test "neither of two barriers side by side is on every route" {
-  barriers = barriers_in(sketch(4, "ab ac bd cd", blocked: "bc"))
-  expect barriers.guarded_counts == [0, 0, 0, 0]
-  expect not barriers.guards.has(1, 3) and not barriers.guards.has(2, 3)
+  site = sketch(4, "ab ac bd cd", blocked: "bc")
+  expect barriers_in(site).guarded_counts == [0, 0, 0, 0]
+  expect guarded_in(site, 1) == "" and guarded_in(site, 2) == ""
+}
+
+test "a page is on every route if its versions are between them" {
+  site = sketch(7, "af ag fc gc gd", blocked: "bfg", versions: "fb gb")
+  expect guarded_in(site, each(5, 6)) == "cd"
+}
+
+test "a version's allowed address is a way round, and so is another barrier" {
+  expect guarded_in(sketch(6, "ae af? ec fc fd", versions: "eb fb"), 5) == "d"
+  expect guarded_in(sketch(7, "af? ag? ae fc gd ec", blocked: "e", versions: "fb gb"), 5) == "bd"
 }
 
 test "the route with the fewest barriers wins over the shortest" {
@@ -35,7 +54,7 @@ test "a page is guarded if opening all the others doesn't bring it back" (random
     around = model_reached(site, every_page.filter(page => page != barrier))
     guarded = model_stranded(site)
       .filter(page => model_reached(site, every_page).has(page) and not around.has(page))
-    expect model_stranded(site).filter(page => barriers.guards.has(barrier, page)) == guarded
+    expect guarded_in(site, barrier) == letters(guarded)
     expect barriers.guarded_counts[barrier] == guarded.size
   }
 }

@@ -52,6 +52,12 @@ fn mark_targets(links: [Link], edit is_target: List<Bool>) {
   for link in links { is_target[link.to] = true }
 }
 
+pub fn Crawl.is_stranded(self, page: Size) -> Bool {
+  claim result == @site.is_stranded(page)
+
+  @site.pages[page].may_be_stranded() and not @is_reached[page]
+}
+
 // The pages that crawlers may read but can't reach, in order.
 pub fn Crawl.stranded(self) -> List<Int> {
   // **No page with an allowed route is called stranded,** nor is a blocked page, and none is
@@ -59,12 +65,12 @@ pub fn Crawl.stranded(self) -> List<Int> {
   claim every page: Int { result.has(page) == @site.is_stranded(page) }
 
   var stranded = List<Int>()
-  for at, page in @site.pages {
+  for at in 0..@site.pages.size {
     invariant every other: Int {
       stranded.has(other) == (other < at and @site.is_stranded(other))
     }
 
-    if page.may_be_stranded() and not @is_reached[at] { stranded.push(at) }
+    if @is_stranded(at) { stranded.push(at) }
   }
 
   stranded
@@ -121,4 +127,30 @@ pub fn Crawl.brought_back(self, opened: Size) -> List<Size> {
   proof first_crawl_is_closed(self)
   proof closed_set_has_every_route(@site, @site.starts, [opened], is_marked)
   found.filter(page => @site.pages[page].may_be_stranded())
+}
+
+// Marks the pages that have a route with no blocked link to any version of the barrier's page.
+pub fn Crawl.around(self, barrier: Size) -> List<Bool> {
+  claim result.size == @site.pages.size
+  claim every page in 0..result.size { result[page] or @site.must_cross(barrier, page) }
+
+  shut = @site.whole(barrier)
+  var is_marked = @is_reached, waiting = List<Size>()
+  for page, is_seen in @is_seen {
+    if is_seen and not is_marked[page] and @site.whole(page) != shut {
+      is_marked[page] = true
+      waiting.push(page)
+    }
+  }
+
+  while waiting.pop() is some(page) {
+    for link in @site.pages[page].links {
+      if not is_marked[link.to] and (link.is_allowed or @site.whole(link.to) != shut) {
+        is_marked[link.to] = true
+        waiting.push(link.to)
+      }
+    }
+  }
+
+  is_marked
 }

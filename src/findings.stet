@@ -63,8 +63,8 @@ pub fn Findings.orphans(self) -> List<Int> {
   @stranded.filter(page => @barriers.crossings[page] is none)
 }
 
-// The barriers on the way to the pages that no one opening brings back, nearest first. Each has the
-// pages that it's the last barrier for.
+// The barriers on the way to the pages that no one opening brings back. Each has the pages that
+// it's the last barrier for.
 pub fn Findings.deep_groups(self) -> List<(Size, List<Int>)> {
   claim every page: Int {
     @crawl.site.is_behind_several(page) == any group in result { group.1.has(page) }
@@ -82,9 +82,7 @@ pub fn Findings.deep_groups(self) -> List<(Size, List<Int>)> {
   }
 
   proof crossings_sort_pages(@crawl, @barriers.crossings)
-  pages_by_barrier(@stranded, @barriers.crossings)
-    .map((barrier, pages) => (barrier, pages))
-    .sorted_by(((barrier, _)) => (@depth(barrier), -@barriers.guarded_counts[barrier], barrier))
+  pages_by_barrier(@stranded, @barriers.crossings).map((barrier, pages) => (barrier, pages))
 }
 
 fn pages_by_barrier(stranded: [Int], crossings: [Crossing?]) -> Map<Size, List<Int>> {
@@ -138,3 +136,10 @@ spec fn has_earlier_barriers(
 }
 
 pub fn Findings.depth(self, page: Size) -> Int { @barriers.crossings[page]?.depth else 0 }
+
+// A version has its page's name.
+pub fn Findings.name(self, page: Size) -> Str { @names[@crawl.site.whole(page)] }
+
+pub fn Findings.addresses(self, barrier: Size) -> [Text] {
+  @ways_in.get(barrier) else panic("a link leads to every barrier")
+}

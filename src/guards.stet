@@ -67,10 +67,10 @@ pub fn Guards.checked(site: Site, take order: List<Size>, take ends: List<Size>)
   guards
 }
 
-pub fn Guards.has(self, barrier: Size, page: Size) -> Bool {
-  claim result == @behind(barrier).has(page)
+pub fn Guards.pages_behind(self, barrier: Size) -> [Size] {
+  claim result == @behind(barrier)
 
-  @places[barrier] is some(first) and @places[page] is some(at) and first <= at < @ends[first]
+  if @places[barrier] is some(at) { @order[at..@ends[at]] } else { [] }
 }
 
 // For each barrier, how many stranded pages it guards.
@@ -84,8 +84,7 @@ pub fn Guards.stranded_counts(self, crawl: Crawl) -> List<Size> {
       before[place] == @order[..place].count(each => crawl.site.is_stranded(each))
     }
 
-    is_stranded = crawl.site.pages[page].may_be_stranded() and not crawl.is_reached[page]
-    before.push(before[at] + if is_stranded { 1 } else { 0 })
+    before.push(before[at] + if crawl.is_stranded(page) { 1 } else { 0 })
   }
 
   @places.map(place => if place is some(at) { before[@ends[at]] - before[at] } else { 0 })

@@ -31,14 +31,15 @@ fn suggestion_lines(found: Findings, full_count: Size) -> List<Text> {
   var is_listed = List.filled(found.names.size, false)
   for rank, suggestion in found.suggestions {
     barrier = suggestion.page
+    guarded = Set.of(found.barriers.guarded(found.crawl, barrier))
     out.push("")
-    out.push("{rank + 1}. {found.names[barrier]} brings back {pages(suggestion.count)}")
-    out.extend(barrier_lines(found, barrier))
+    out.push("{rank + 1}. {found.name(barrier)} brings back {pages(suggestion.count)}")
+    out.extend(barrier_lines(found.addresses(barrier), guarded.size))
 
     back = found.crawl.brought_back(barrier)
     shown = back.filter(page => rank < full_count or not is_listed[page]).sorted()
     for page in shown {
-      remark = if found.barriers.guards.has(barrier, page) { "" } else { " (has another way in)" }
+      remark = if guarded.has(page) { "" } else { " (has another way in)" }
       out.push("     {found.names[page]}{remark}")
       is_listed[page] = true
     }
@@ -51,9 +52,7 @@ fn suggestion_lines(found: Findings, full_count: Size) -> List<Text> {
   out
 }
 
-fn barrier_lines(found: Findings, barrier: Size) -> List<Text> {
-  addresses = found.ways_in.get(barrier) else panic("a link leads to every barrier")
-  guarded = found.barriers.guarded_counts[barrier]
+fn barrier_lines(addresses: [Text], guarded: Size) -> List<Text> {
   [
     "   To open it, allow {addresses.join(" and ")}",
     if guarded == 0 {
@@ -65,8 +64,13 @@ fn barrier_lines(found: Findings, barrier: Size) -> List<Text> {
 }
 
 fn deep_lines(found: Findings) -> List<Text> {
-  groups = found.deep_groups()
+  groups = Map.of_pairs(found.deep_groups())
   if groups.is_empty() { return [] }
+
+  guarded = Map.of(groups.keys(), each => (each, found.barriers.guarded_count(found.crawl, each)))
+  nearest_first = groups.keys().sorted_by(each => {
+    (found.depth(each), -guarded[each], found.crawl.site.whole(each), found.addresses(each))
+  })
 
   var out: List<Text> = [
     "",
@@ -74,13 +78,13 @@ fn deep_lines(found: Findings) -> List<Text> {
     "No one page brings these back. Open the barrier that a page is under, and those before that.",
   ]
 
-  for (barrier, behind) in groups {
+  for barrier in nearest_first {
     after = found.barriers.crossings[barrier]?.after
-    place = if after is some(earlier) { ", after {found.names[earlier]}" } else { "" }
+    place = if after is some(earlier) { ", after {found.name(earlier)}" } else { "" }
     out.push("")
-    out.push("{found.names[barrier]} is barrier {found.depth(barrier)}{place}")
-    out.extend(barrier_lines(found, barrier))
-    for page in behind { out.push("     {found.names[page]}") }
+    out.push("{found.name(barrier)} is barrier {found.depth(barrier)}{place}")
+    out.extend(barrier_lines(found.addresses(barrier), guarded[barrier]))
+    for page in groups[barrier] { out.push("     {found.names[page]}") }
   }
 
   out

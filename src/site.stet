@@ -28,6 +28,9 @@ pub data Site { pages: List<Page>, starts: List<Link> }
       }
     }
 
+// The page that this is a version of, or else the page itself.
+pub fn Site.whole(self, page: Int) -> Int { @pages.get(page)?.version_of else page }
+
 pub spec fn has_link(links: [Link], page: Int) -> Bool {
   any link in links { link.to == page }
 }
@@ -82,9 +85,12 @@ pub spec fn Site.is_behind_several(self, page: Int) -> Bool {
     and every opened in 0..@pages.size { not @comes_back(page, opened) }
 }
 
-// Whether the page stays out of reach for as long as the barrier is shut, whatever else is opened.
+// Whether the page stays out of reach for as long as the barrier's page is shut in every version,
+// whatever else is opened.
 pub spec fn Site.must_cross(self, barrier: Int, page: Int) -> Bool {
-  every opened: List<Int> { opened.has(barrier) or not @can_reach(page, opened) }
+  every opened: List<Int> {
+    (any each in opened { @whole(each) == @whole(barrier) }) or not @can_reach(page, opened)
+  }
 }
 
 pub spec fn has_no_repeats(pages: [Size]) -> Bool {
