@@ -40,14 +40,14 @@ pub type Findings {
 // `answers` says whether each of the map's addresses is allowed.
 pub fn Findings.of(map: LinkMap, answers: [Bool]) -> Findings {
   claim result.is_about(map, answers)
-  claim result.suggestions == ranking.suggestions(result.crawl)
+  claim result.suggestions == ranking.suggestions(result.crawl, result.ways_in)
 
   map.check_addresses()
   crawl = Crawl.of(map.site(answers))
   barriers = Barriers.of(crawl)
   ways_in = advice.ways_in(map, answers, crawl, barriers.crossings)
   stranded = crawl.stranded()
-  suggestions = ranking.suggestions(crawl)
+  suggestions = ranking.suggestions(crawl, ways_in)
   Findings { names: map.names, crawl, barriers, stranded, suggestions, ways_in }
 }
 

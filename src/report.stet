@@ -1,6 +1,7 @@
 // Words the findings for a webmaster.
 import printf
 import ./findings { Findings }
+import ./ranking { tie_order }
 
 // The first `full_count` suggestions list all that they bring back. Later ones leave out the pages
 // that are listed above, since the lists could otherwise be far larger than the site.
@@ -69,7 +70,7 @@ fn deep_lines(found: Findings) -> List<Text> {
 
   guarded = Map.of(groups.keys(), each => (each, found.barriers.guarded_count(found.crawl, each)))
   nearest_first = groups.keys().sorted_by(each => {
-    (found.depth(each), -guarded[each], found.crawl.site.whole(each), found.addresses(each))
+    (found.depth(each), -guarded[each], tie_order(found.crawl.site, found.ways_in, each))
   })
 
   var out: List<Text> = [
