@@ -317,3 +317,144 @@ test "a folder's address finds each kind of index" with scenarios {
   expect report_on(pages, "User-agent: *|Disallow: /private/")
     == "3 pages for Ant: 3 reachable, 0 stranded, 0 blocked\n"
 }
+
+test "an address that only an orphan uses lends no links to the others" with scenarios {
+  pages = [
+    ("index.html", "<a href='/a/'>"),
+    ("a/index.html", "<a href='?p=2'>"),
+    ("a/index.html?p=2", "<html><a href='/post.html'>"),
+    ("post.html", ""),
+    ("old.html", "<a href='/a/index.html'>"),
+  ]
+
+  rules = "User-agent: *|Disallow: /a/?p="
+  expect report_on(pages, rules) == """
+    5 pages for Ant: 2 reachable, 3 stranded, 0 blocked
+
+    PAGES TO OPEN, BEST FIRST
+    Each count is for opening that page alone. A rule that opens others too may bring back more.
+
+    1. /a/index.html?p=2 brings back 2 pages
+       To open it, allow /a/?p=2
+       Every route to 2 stranded pages crosses it.
+         /a/index.html?p=2
+         /post.html
+
+    ORPHANS
+    No route leads to these, even through blocked pages. They need a link, and not a new rule.
+
+         /old.html
+
+    """
+}
+
+test "a promise has only the links of the address that's given" with scenarios {
+  pages = [
+    ("index.html", "<a href='/a/'>"),
+    ("a/index.html", "<a href='?p=2'><a href='/new.html'>"),
+    ("a/index.html?p=2", "<html><a href='/post.html'>"),
+    ("post.html", ""),
+    ("new.html", ""),
+    ("old.html", "<a href='/a/index.html'>"),
+  ]
+
+  rules = "User-agent: *|Allow: /a/index.html?p=|Disallow: /a/"
+  expect report_on(pages, rules) == """
+    6 pages for Ant: 1 reachable, 4 stranded, 1 blocked
+
+    PAGES TO OPEN, BEST FIRST
+    Each count is for opening that page alone. A rule that opens others too may bring back more.
+
+    1. /a/index.html brings back 1 page
+       To open it, allow /a/
+       Every route to 3 stranded pages crosses it.
+         /new.html
+
+    BEHIND SEVERAL BARRIERS
+    No one page brings these back. Open the barrier that a page is under, and those before that.
+
+    /a/index.html is barrier 1
+       To open it, allow /a/
+       Every route to 3 stranded pages crosses it.
+
+    /a/index.html?p=2 is barrier 2, after /a/index.html
+       To open it, allow /a/?p=2
+       Every route to 2 stranded pages crosses it.
+         /a/index.html?p=2
+         /post.html
+
+    ORPHANS
+    No route leads to these, even through blocked pages. They need a link, and not a new rule.
+
+         /old.html
+
+    """
+}
+
+test "a reachable page is suggested if another of its addresses brings pages back" with scenarios {
+  pages = [
+    ("index.html", "<a href='/a/'><a href='/a/index.html'>"),
+    ("a/index.html", "<a href='?p=2'>"),
+    ("a/index.html?p=2", "<html><a href='/post.html'>"),
+    ("post.html", ""),
+  ]
+
+  rules = "User-agent: *|Disallow: /a/?p=|Allow: /a/index.html?p=|Disallow: /a/index.html"
+  expect report_on(pages, rules) == """
+    4 pages for Ant: 2 reachable, 2 stranded, 0 blocked
+
+    PAGES TO OPEN, BEST FIRST
+    Each count is for opening that page alone. A rule that opens others too may bring back more.
+
+    1. /a/index.html brings back 2 pages
+       To open it, allow /a/index.html
+       It isn't the only way in to any stranded page.
+         /a/index.html?p=2 (has another way in)
+         /post.html (has another way in)
+
+    2. /a/index.html?p=2 brings back 2 pages
+       To open it, allow /a/?p=2
+       It isn't the only way in to any stranded page.
+         /a/index.html?p=2 (has another way in)
+         /post.html (has another way in)
+
+    """
+}
+
+test "a page's addresses that bring back different pages are each suggested" with scenarios {
+  pages = [
+    ("index.html", "<a href='/a/'><a href='/a/index.html'><a href='/b.html'>"),
+    ("a/index.html", "<a href='?p=2'><a href='?p=3'>"),
+    ("a/index.html?p=2", "<html>"),
+    ("a/index.html?p=3", "<html><a href='/post.html'>"),
+    ("b.html", "<a href='/a/?p=2'><a href='/a/index.html?p=3'>"),
+    ("post.html", ""),
+  ]
+
+  rules = "User-agent: *|Allow: /a/?p=2|Allow: /a/index.html?p=3|Disallow: /a/|Disallow: /b.html"
+  expect report_on(pages, rules) == """
+    6 pages for Ant: 1 reachable, 3 stranded, 2 blocked
+
+    PAGES TO OPEN, BEST FIRST
+    Each count is for opening that page alone. A rule that opens others too may bring back more.
+
+    1. /b.html brings back 3 pages
+       To open it, allow /b.html
+       It isn't the only way in to any stranded page.
+         /a/index.html?p=2 (has another way in)
+         /a/index.html?p=3 (has another way in)
+         /post.html (has another way in)
+
+    2. /a/index.html brings back 2 pages
+       To open it, allow /a/index.html
+       It isn't the only way in to any stranded page.
+         /a/index.html?p=3 (has another way in)
+         /post.html (has another way in)
+
+    3. /a/index.html brings back 1 page
+       To open it, allow /a/
+       It isn't the only way in to any stranded page.
+         /a/index.html?p=2 (has another way in)
+
+    """
+}
