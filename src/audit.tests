@@ -1,5 +1,5 @@
 // Reads a report as a webmaster would, and checks each thing that it says against the model.
-import ./websites { Website, files }
+import ./websites { Url, Website, files }
 
 // One barrier's paragraph. `name` is its file, and `listed` has the lines under it.
 data Advice { heading: Text, name: Text, addresses: List<Text>, verdict: Text, listed: List<Text> }
@@ -19,14 +19,16 @@ fn advice_in(report: Str, marker: Str) -> List<Advice> {
   })
 }
 
-// `report_on` runs the program. It's run again after each piece of advice has been taken.
+// `report_on` runs the program, with every list in full. It's run again after each piece of advice
+// has been taken.
 pub fn audit(website: Website, report_on: fn(Website) -> Text) {
   report = report_on(website)
   expect report.lines()[0] == summary(website)
 
-  // A site has fewer than ten pages, so every suggestion lists all that it brings back.
   suggested = advice_in(report, " brings back ")
-  expect suggested.map(advice => advice.heading) == headings(website)
+  offers = useful_openings(website)
+  expect suggested.map(advice => advice.heading) == headings(offers)
+  check_addresses(website, suggested, offers)
   for advice in suggested {
     check_verdict(website, advice)
     changed = website.allowing(advice.addresses)
@@ -45,7 +47,7 @@ pub fn audit(website: Website, report_on: fn(Website) -> Text) {
 
   // Each stranded page is in just one section.
   with_route = brought_back(website, website.opening(files()))
-  near = Set.of(files().flat_map(file => brought_back(website, website.opening([file]))))
+  near = Set.of(offers.flat_map(offer => offer.back))
   orphans = (report.cut_text("not a new rule.\n\n").1 else "").words().map(word => Text(word))
   expect orphans == website.stranded().filter(file => not with_route.has(file))
   expect deep.flat_map(advice => advice.listed).sorted()
@@ -54,7 +56,7 @@ pub fn audit(website: Website, report_on: fn(Website) -> Text) {
 
 fn summary(website: Website) -> Text {
   counts = "{website.reached().size} reachable, {website.stranded().size} stranded"
-  blocked = files().count(file => not website.is_allowed(file))
+  blocked = files().size - website.allowed().size
   "{files().size} pages for Ant: {counts}, {blocked} blocked"
 }
 
@@ -63,14 +65,37 @@ fn brought_back(website: Website, changed: Website) -> List<Text> {
   website.stranded().filter(file => reached.has(file))
 }
 
-fn headings(website: Website) -> List<Text> {
-  ranked = files()
-    .map(file => (-brought_back(website, website.opening([file])).size, file))
-    .filter(entry => entry.0 < 0)
-    .sorted()
-  List.filled_by(ranked.size, at => {
-    "{at + 1}. {ranked[at].1} brings back {(-ranked[at].0).with_noun("page", "pages")}"
+data Offer { file: Text, back: List<Text> }
+
+// Each different thing that a file brings back, if one of its addresses is allowed.
+fn useful_openings(website: Website) -> List<Offer> {
+  stranded = website.stranded()
+  offers = Url.all.map(url => {
+    reached = website.allowing([url.text, url.served]).reached()
+    Offer { file: url.file, back: stranded.filter(file => reached.has(file)) }
   })
+
+  Set.of(offers).keys().filter(offer => not offer.back.is_empty())
+}
+
+fn headings(offers: [Offer]) -> List<Text> {
+  ranked = offers.sorted_by(offer => (-offer.back.size, offer.file))
+  List.filled_by(ranked.size, at => {
+    "{at + 1}. {ranked[at].file} brings back {ranked[at].back.size.with_noun("page", "pages")}"
+  })
+}
+
+// The addresses bring back all that's on offer, none is repeated, and they settle a page's ties.
+fn check_addresses(website: Website, suggested: [Advice], offers: [Offer]) {
+  given = suggested.map(advice => Offer {
+    file: advice.name,
+    back: brought_back(website, website.allowing(advice.addresses)),
+  })
+
+  expect Set.of(given) == Set.of(offers)
+  addresses = suggested.flat_map(advice => advice.addresses)
+  expect Set.of(addresses).size == addresses.size
+  expect suggested.map(advice => (-advice.listed.size, advice.name, advice.addresses)).is_sorted()
 }
 
 // The stranded pages that have a route, but none if the barrier alone stays shut.
@@ -91,15 +116,27 @@ fn check_verdict(website: Website, advice: Advice) {
 // Opens the barriers before this one, and then this one, which is what brings its pages back.
 fn take_deep_advice(website: Website, deep: [Advice], advice: Advice) -> Website {
   (place, earlier_name) = advice.heading.cut_text(", after ")
-  earlier = deep.first_where(each => each.name == earlier_name)
-  expect (earlier is none) == (earlier_name is none)
-  expect depth(place) == 1 + (earlier.map(each => depth(each.heading)) else 0)
 
+  // The heading has to name just one of the barriers that are a step nearer.
+  matches = deep.filter(each => {
+    depth(each.heading) == depth(place) - 1
+      and (earlier_name == each.name or earlier_name == "{each.name} at {each.addresses[0]}")
+  })
+
+  expect matches.size == if earlier_name is none { 0 } else { 1 }
+  expect (depth(place) == 1) == (earlier_name is none)
+
+  earlier = matches.first()
   before = if earlier is some(each) { take_deep_advice(website, deep, each) } else { website }
   changed = before.allowing(advice.addresses)
-  for file in advice.listed + [advice.name] {
+  for file in advice.listed {
     expect changed.reached().has(file) and not before.reached().has(file)
   }
+
+  // The crawler may already have had the barrier's page, but only if its links vary by address.
+  expect changed.fetched().difference(before.fetched()).any(url => url.file == advice.name)
+  expect not before.reached().has(advice.name)
+    or website.queries.any(query => query.0 == advice.name)
 
   changed
 }

@@ -4,7 +4,6 @@ import ./findings { Findings }
 import ./html_links { Found }
 import ./saved_copy { SavedPage }
 import ./wandering { generated_pages, wander }
-import ./warnings
 
 fn page(name: Str, references: Str = "", base: Str? = none) -> SavedPage {
   found = Found {
@@ -113,19 +112,15 @@ test "a link to a place in a page keeps that page's query, however it's spelled"
   expect stranded([each(spaced, page("/a.html?p=2", "#top", base: ""))] + rest) == "/a.html"
 }
 
-test "unless it warns of uneven links, what's reached and promised is what a crawler gets" (
-  seed: u64,
-) {
+test "what's reached and promised is what a crawler of whole addresses gets" (seed: u64) {
   var rng = random.new(seed)
   for _ in 0..20 {
     pages = generated_pages(edit rng)
     map = LinkMap.of(SavedCopy { pages }, ["/"], [])
     blocked = map.addresses().filter(_ => rng.chance(0.25))
     answers = map.addresses().map(address => not blocked.has(address))
-    if not warnings.about_links(map, answers).is_empty() { continue }
-
     found = Findings.of(map, answers)
-    expect found.crawl.is_reached == wander(pages, blocked)
+    expect found.crawl.is_reached[..pages.size] == wander(pages, blocked)
     for suggestion in found.suggestions {
       advice = found.ways_in[suggestion.page]
       after = wander(pages, blocked.filter(address => not advice.has(address)))

@@ -193,7 +193,7 @@ test "taking any advice in a report brings back just what it promised" (random: 
 fn run_on(website: Website) -> Text {
   write_file("robots.txt", website.rules())
   starts = website.starts.map(url => url.text).join(" ")
-  result = run_command("site {starts} --rules robots.txt --crawler Ant")
+  result = run_command("site {starts} --rules robots.txt --crawler Ant --full 99")
   expect result.exit_code == 0
   result.stdout
 }
@@ -201,7 +201,7 @@ fn run_on(website: Website) -> Text {
 test "the advice holds with folders and redirects, and behind several barriers" (seed: u64)
     with scenarios {
   set_time_limit(120s)
-  website = Website.generated(seed)
+  website = if each(false, true) { Website.varied(seed) } else { Website.generated(seed) }
   scenarios.run(
     main,
     autostart: false,

@@ -94,7 +94,7 @@ fn report_on_website(website: Website) -> Text {
   starts = website.starts.map(url => Text(url.text))
   map = LinkMap.of(SavedCopy { pages: saved }, starts, []) catch _ { panic("each start is saved") }
   found = Findings.of(map, map.addresses().map(address => not website.blocked.has(address)))
-  text([summary(found, "Ant")] + lines(found, 10))
+  text([summary(found, "Ant")] + lines(found, 99))
 }
 
 test "all that a report says is true of a site with folders and redirects" (seed: u64) {
@@ -110,4 +110,28 @@ test "the generated sites often have the hard cases, and those reports are true"
   for words in ["2. /", "another way in", " and /", "is barrier 2", "is barrier 3", "ORPHANS"] {
     expect reports.count(report => report.contains(words)) >= 20
   }
+}
+
+test "all that a report says is true of a site whose links vary by address" (seed: u64) {
+  audit(Website.varied(seed), report_on_website)
+}
+
+// Whether two of the headings that have these words are for one page.
+fn repeats_a_page(report: Str, words: Str) -> Bool {
+  names = report.lines().filter_map(line => {
+    (before, some(_)) = line.cut_text(words) else return none
+    before.words().last()
+  })
+
+  Set.of(names).size < names.size
+}
+
+test "those sites often have a page that's listed twice, and their reports are true" {
+  set_time_limit(120s)
+  websites = List.filled_by(300, seed => Website.varied(u64(seed)))
+  for website in websites { audit(website, report_on_website) }
+
+  reports = websites.map(report_on_website)
+  expect reports.count(report => repeats_a_page(report, " brings back ")) >= 10
+  expect reports.any(report => repeats_a_page(report, " is barrier "))
 }

@@ -9,6 +9,8 @@ pub table Url  | text: Str           | served: Str         | file: Str          
   a            | "/a.html"           | "/a.html"           | "/a.html"           | true
   a_bare       | "/a"                | "/a"                | "/a.html"           | false
   a_query      | "/a.html?x"         | "/a.html?x"         | "/a.html"           | false
+  a_next       | "/a.html?p=2"       | "/a.html?p=2"       | "/a.html?p=2"       | true
+  a_next_bare  | "/a?p=2"            | "/a?p=2"            | "/a.html?p=2"       | false
   a_folder     | "/a/"               | "/a/"               | "/a/index.html"     | true
   a_index      | "/a/index.html"     | "/a/index.html"     | "/a/index.html"     | true
   a_doubled    | "/a//"              | "/a/"               | "/a/index.html"     | false
@@ -20,6 +22,8 @@ pub table Url  | text: Str           | served: Str         | file: Str          
   b_next       | "/b/?p=2"           | "/b/?p=2"           | "/b/index.html?p=2" | true
   b_next_index | "/b/index.html?p=2" | "/b/index.html?p=2" | "/b/index.html?p=2" | true
   b_next_bare  | "/b?p=2"            | "/b/?p=2"           | "/b/index.html?p=2" | false
+  b_last       | "/b/?p=3"           | "/b/?p=3"           | "/b/index.html?p=3" | true
+  b_last_index | "/b/index.html?p=3" | "/b/index.html?p=3" | "/b/index.html?p=3" | true
   c            | "/b/c.html"         | "/b/c.html"         | "/b/c.html"         | true
   c_doubled    | "/b//c.html"        | "/b/c.html"         | "/b/c.html"         | false
   d_folder     | "/b/d/"             | "/b/d/"             | "/b/d/index.htm"    | true
@@ -33,7 +37,14 @@ pub fn files() -> List<Text> { Set.of(Url.all.map(url => Text(url.file))).keys()
 
 // `from` is a file, and `reference` is how that spells the link.
 pub data Anchor { from: Text, to: Url, reference: Text }
-pub data Website { starts: List<Url>, anchors: List<Anchor>, blocked: Set<Text> }
+
+// `queries` has a file and its link, such as ?p=2, which keeps the path that the file is served at.
+pub data Website {
+  starts: List<Url>,
+  anchors: List<Anchor>,
+  queries: List<(Text, Text)> = [],
+  blocked: Set<Text>,
+}
 
 // Most pages are linked from one of the two before them, so that barriers often come in a row.
 pub fn Website.generated(seed: u64) -> Website {
@@ -62,6 +73,30 @@ pub fn Website.generated(seed: u64) -> Website {
   website
 }
 
+// Here some pages' links vary by address, and those pages have more links to them, even their own.
+pub fn Website.varied(seed: u64) -> Website {
+  var rng = random.new(seed)
+  var website = Website.generated(seed +% 1)
+  website.anchors.retain(anchor => not anchor.to.file.has('?') or rng.chance(0.2))
+  for file in files() {
+    is_list = file.starts_with("/b/index.html")
+    if not is_list and not file.starts_with("/a.html") { continue }
+    if rng.chance(0.8) { website.queries.push((file, "?p=2")) }
+    if is_list and rng.chance(0.6) { website.queries.push((file, "?p=3")) }
+    if file.has('?') { continue }
+
+    for from in rng.sample(files(), 2) + [file, website.starts[0].file, website.starts[0].file] {
+      if rng.chance(0.7) { website.add_anchor(edit rng, from, file) }
+    }
+
+    for url in Url.all.filter(url => url.file.starts_with(file)) {
+      if rng.chance(0.3) { website.blocked.add(url.text) }
+    }
+  }
+
+  website
+}
+
 fn any_url(edit rng: random.Rng, file: Str) -> Url {
   rng.choice(Url.all.filter(url => url.file == file)) else panic("every file has an address")
 }
@@ -74,6 +109,15 @@ fn Website.add_anchor(edit self, edit rng: random.Rng, from: Str, file: Str) {
 
 pub fn Website.references(self, file: Str) -> List<Text> {
   @anchors.filter(anchor => anchor.from == file).map(anchor => anchor.reference)
+    + @queries.filter(query => query.0 == file).map(query => query.1)
+}
+
+fn Website.links_at(self, here: Url) -> List<Url> {
+  anchored = @anchors.filter(anchor => anchor.from == here.file).map(anchor => anchor.to)
+  anchored + @queries.filter(query => query.0 == here.file).map(query => {
+    text = "{here.served.cut('?').0}{query.1}"
+    Url.all.first_where(url => url.text == text) else panic("each query's address is in the table")
+  })
 }
 
 // The parser obeys the first rule that an address begins with. With the longest first, each of
@@ -98,24 +142,41 @@ fn Website.may_fetch(self, url: Url) -> Bool {
   not @blocked.has(url.text) and not @blocked.has(url.served)
 }
 
-pub fn Website.reached(self) -> Set<Text> {
-  var reached = Set<Text>(), waiting = copy @starts
+// The addresses that a crawler fetches.
+pub fn Website.fetched(self) -> Set<Url> {
+  var fetched = Set<Url>(), waiting = copy @starts
   while waiting.pop() is some(url) {
-    if reached.has(url.file) or not @may_fetch(url) { continue }
-    reached.add(url.file)
-    waiting.extend(@anchors.filter(anchor => anchor.from == url.file).map(anchor => anchor.to))
+    if fetched.has(url) or not @may_fetch(url) { continue }
+    fetched.add(url)
+    waiting.extend(@links_at(url))
   }
 
-  reached
+  fetched
 }
 
-pub fn Website.is_allowed(self, file: Str) -> Bool {
-  linked = @starts + @anchors.map(anchor => anchor.to)
-  linked.any(url => url.file == file and @may_fetch(url))
-    or Url.all.all(url => url.file != file or not url.is_own or @may_fetch(url))
+pub fn Website.reached(self) -> Set<Text> { Set.of(@fetched().map(url => Text(url.file))) }
+
+// The starts, and the links from one page to another. A page with no route is read at its own
+// address.
+fn Website.linked(self) -> List<Url> {
+  open = Website { ..self, blocked: Set() }
+  routed = open.reached()
+  unrouted = files()
+    .filter(file => not routed.has(file))
+    .filter_map(file => Url.all.first_where(url => url.file == file and url.is_own))
+  known = Website { ..open, starts: @starts + unrouted }.fetched().keys()
+  @starts + known.flat_map(here => @links_at(here).filter(url => url.file != here.file))
+}
+
+pub fn Website.allowed(self) -> List<Text> {
+  linked = @linked()
+  files().filter(file => {
+    linked.any(url => url.file == file and @may_fetch(url))
+      or Url.all.all(url => url.file != file or not url.is_own or @may_fetch(url))
+  })
 }
 
 pub fn Website.stranded(self) -> List<Text> {
   reached = @reached()
-  files().filter(file => @is_allowed(file) and not reached.has(file))
+  @allowed().filter(file => not reached.has(file))
 }
