@@ -3,35 +3,36 @@ import ./crawl { Crawl }
 import ./crossings {
   Crossing, are_last_crossings, barrier_of, can_come_to, depth_of, earlier_of, is_found,
 }
-import ./link_map { Hop, LinkMap }
+import ./hop_graph { HopGraph }
+import ./link_map { Hop }
 import ./search { are_followed, is_closed, reachable }
 import ./site { Link, Site }
 
 part proofs/promises
 
 // Whether the crawler has this link by the time that it has passed the barriers before its page.
-pub spec fn is_entrance(map: LinkMap, crawl: Crawl, crossings: [Crossing?], hop: Hop) -> Bool {
+pub spec fn is_entrance(graph: HopGraph, crawl: Crawl, crossings: [Crossing?], hop: Hop) -> Bool {
   barrier_of(crossings, hop.to) is not none
-    and ((earlier_of(crossings, hop.to) is none and map.starts.has(hop))
-      or any from, hops in map.hops {
+    and ((earlier_of(crossings, hop.to) is none and graph.starts.has(hop))
+      or any from, hops in graph.hops {
         is_found(crawl, crossings, from)
           and barrier_of(crossings, from) == earlier_of(crossings, hop.to)
           and hops.has(hop)
       })
 }
 
-// Whether `advice` has the blocked addresses of this link, and no other of the map's.
-pub spec fn are_blocked_ends(advice: [Text], hop: Hop, map: LinkMap, answers: [Bool]) -> Bool {
+// Whether `advice` has the blocked addresses of this link, and no other of the graph's.
+pub spec fn are_blocked_ends(advice: [Text], hop: Hop, graph: HopGraph, answers: [Bool]) -> Bool {
   hop.asked < answers.size
     and hop.served < answers.size
-    and every number, address in map.addresses() {
+    and every number, address in graph.addresses {
       advice.has(address) == (hop.has_address(number) and answers.get(number) == false)
     }
 }
 
 pub spec fn are_ways_in(
   ways: Map<Size, List<Text>>,
-  map: LinkMap,
+  graph: HopGraph,
   answers: [Bool],
   crawl: Crawl,
   crossings: [Crossing?],
@@ -39,12 +40,12 @@ pub spec fn are_ways_in(
   (every page, advice in ways {
     any hop: Hop {
       hop.to == page
-        and is_entrance(map, crawl, crossings, hop)
-        and are_blocked_ends(advice, hop, map, answers)
+        and is_entrance(graph, crawl, crossings, hop)
+        and are_blocked_ends(advice, hop, graph, answers)
     }
   })
     and every hop: Hop {
-      if is_entrance(map, crawl, crossings, hop) { ways.has(hop.to) }
+      if is_entrance(graph, crawl, crossings, hop) { ways.has(hop.to) }
     }
 }
 
@@ -52,13 +53,13 @@ pub spec fn are_ways_in(
 pub spec fn is_taken(
   ways: Map<Size, List<Text>>,
   barriers: [Int],
-  map: LinkMap,
+  graph: HopGraph,
   answers: [Bool],
   changed: [Bool],
 ) -> Bool {
-  changed.size == map.addresses().size
+  changed.size == graph.addresses.size
     and answers.size == changed.size
-    and every number, address in map.addresses() {
+    and every number, address in graph.addresses {
       changed[number]
         == (answers[number]
           or any barrier, advice in ways { barriers.has(barrier) and advice.has(address) })
@@ -67,24 +68,23 @@ pub spec fn is_taken(
 
 // For each barrier, the addresses that have to be allowed to get past it.
 pub fn ways_in(
-  map: LinkMap,
+  graph: HopGraph,
   answers: [Bool],
   crawl: Crawl,
   crossings: [Crossing?],
 ) -> Map<Size, List<Text>> {
-  require crossings.size == crawl.site.pages.size, answers.size == map.addresses().size
-  claim are_ways_in(result, map, answers, crawl, crossings)
+  require crossings.size == crawl.site.pages.size, answers.size == graph.addresses.size
+  claim are_ways_in(result, graph, answers, crawl, crossings)
 
-  addresses = map.addresses()
   var ways = Map<Size, List<Text>>()
-  chosen = entrances(map, addresses, crawl, crossings)
+  chosen = entrances(graph, crawl, crossings)
   for page, hop in chosen {
     invariant every done, _ in chosen { _rest.has(done) or ways.has(done) }
     invariant every done, advice in ways {
-      chosen.has(done) and are_blocked_ends(advice, chosen[done], map, answers)
+      chosen.has(done) and are_blocked_ends(advice, chosen[done], graph, answers)
     }
 
-    ways[page] = blocked_ends(hop, addresses, answers)
+    ways[page] = blocked_ends(hop, graph.addresses, answers)
   }
 
   ways
@@ -99,28 +99,23 @@ fn blocked_ends(hop: Hop, addresses: [Text], answers: [Bool]) -> List<Text> {
 
 // Picks a link to each barrier, from a page that the crawler has by the time it gets there.
 // Allowing an address that only an orphan uses would bring nothing back.
-fn entrances(
-  map: LinkMap,
-  addresses: [Text],
-  crawl: Crawl,
-  crossings: [Crossing?],
-) -> Map<Size, Hop> {
+fn entrances(graph: HopGraph, crawl: Crawl, crossings: [Crossing?]) -> Map<Size, Hop> {
   require crossings.size == crawl.site.pages.size
-  claim every page, hop in result { hop.to == page and is_entrance(map, crawl, crossings, hop) }
+  claim every page, hop in result { hop.to == page and is_entrance(graph, crawl, crossings, hop) }
   claim every hop: Hop {
-    if is_entrance(map, crawl, crossings, hop) { result.has(hop.to) }
+    if is_entrance(graph, crawl, crossings, hop) { result.has(hop.to) }
   }
 
   var chosen = Map<Size, Hop>()
-  offer(edit chosen, map.starts, none, addresses, crossings)
-  for from, hops in map.hops {
+  offer(edit chosen, graph.starts, none, graph.addresses, crossings)
+  for from, hops in graph.hops {
     invariant every page, hop in chosen {
-      hop.to == page and is_entrance(map, crawl, crossings, hop)
+      hop.to == page and is_entrance(graph, crawl, crossings, hop)
     }
 
     behind = crossings[from]?.barrier
     if behind is none and not crawl.is_reached[from] { continue }
-    offer(edit chosen, hops, behind, addresses, crossings)
+    offer(edit chosen, hops, behind, graph.addresses, crossings)
   }
 
   chosen

@@ -6,6 +6,7 @@ import ./crossings {
   Crossing, are_last_crossings, barrier_of, can_come_to, crossings_sort_pages, depth_of, earlier_of,
   way_leads_to_page, way_to,
 }
+import ./hop_graph { HopGraph }
 import ./link_map { LinkMap }
 import ./ranking { Suggestion }
 import ./search
@@ -15,6 +16,7 @@ part proofs/outcomes
 
 pub type Findings {
   pub readonly names: List<Text>,
+  graph: HopGraph,
   pub readonly crawl: Crawl,
   pub readonly barriers: Barriers,
   pub readonly stranded: List<Int>,
@@ -42,17 +44,18 @@ pub fn Findings.of(map: LinkMap, answers: [Bool]) -> Findings {
   claim result.is_about(map, answers)
   claim result.suggestions == ranking.suggestions(result.crawl, result.ways_in)
 
-  map.check_addresses()
-  crawl = Crawl.of(map.site(answers))
+  graph = HopGraph.of(map)
+  graph.check_addresses()
+  crawl = Crawl.of(graph.site(map.allowed_pages(answers), answers))
   barriers = Barriers.of(crawl)
-  ways_in = advice.ways_in(map, answers, crawl, barriers.crossings)
+  ways_in = advice.ways_in(graph, answers, crawl, barriers.crossings)
   stranded = crawl.stranded()
   suggestions = ranking.suggestions(crawl, ways_in)
-  Findings { names: map.names, crawl, barriers, stranded, suggestions, ways_in }
+  Findings { names: map.names, graph, crawl, barriers, stranded, suggestions, ways_in }
 }
 
 pub spec fn Findings.is_about(self, map: LinkMap, answers: [Bool]) -> Bool {
-  @names == map.names and advice.is_advice(@ways_in, map, answers, @crawl, @barriers.crossings)
+  @names == map.names and advice.is_advice(@ways_in, @graph, answers, @crawl, @barriers.crossings)
 }
 
 // The stranded pages that no route leads to, even through blocked pages.

@@ -1,5 +1,4 @@
 import random
-import ./crawl { Crawl }
 import ./findings { Findings }
 import ./html_links { Found }
 import ./saved_copy { SavedPage }
@@ -22,8 +21,8 @@ fn stranded(
   hosts: [Text] = [],
 ) -> Text {
   map = LinkMap.of(SavedCopy { pages, other_files: [] }, [start], hosts)
-  site = map.site(map.addresses().map(address => not address.starts_with(blocked)))
-  Crawl.of(site).stranded().map(number => map.names[number]).join(" ")
+  answers = map.addresses().map(address => not address.starts_with(blocked))
+  Findings.of(map, answers).stranded.map(number => map.names[number]).join(" ")
 }
 
 test "the rules apply to the address that a link uses" {
@@ -94,7 +93,7 @@ test "a start has to be a saved page" {
 test "a link to a saved picture isn't a link to the page whose script made it" {
   pages = [page("/gallery.php"), page("/index.html", "gallery.php?photo=1")]
   map = LinkMap.of(SavedCopy { pages, other_files: ["/gallery.php?photo=1"] }, ["/"], [])
-  expect map.hops[1].is_empty() and map.missing.is_empty()
+  expect map.visits.all(visit => visit.hops.is_empty()) and map.missing.is_empty()
 }
 
 test "a page that wget saved with an escaped slash is found by its link" {

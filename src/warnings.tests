@@ -1,4 +1,4 @@
-import ./crawl { Crawl }
+import ./findings { Findings }
 import ./html_links { Found }
 import ./robots_file
 import ./saved_copy { SavedCopy, SavedPage }
@@ -60,7 +60,7 @@ table Target | path: Str {
 data Anchor { to: Target, has_host: Bool }
 
 fn reached(map: LinkMap) -> List<Bool> {
-  Crawl.of(map.site(map.addresses().map(_ => true))).is_reached
+  Findings.of(map, map.addresses().map(_ => true)).crawl.is_reached[..map.names.size]
 }
 
 test "if naming a host would reach more pages, that host is pointed out" (

@@ -12,8 +12,8 @@ pub proof fn suggestion_keeps_its_promise(
   after: Site,
 ) {
   require found.is_about(map, answers), found.suggestions.has(suggestion)
-  require advice.is_taken(found.ways_in, [suggestion.page], map, answers, changed)
-  require map.has_graph(after, changed)
+  require advice.is_taken(found.ways_in, [suggestion.page], found.graph, answers, changed)
+  require found.graph.has_site(after, changed)
   claim found.ways_in.has(suggestion.page)
   claim every page in found.stranded {
     after.can_reach(page, []) == found.crawl.site.comes_back(page, suggestion.page)
@@ -26,9 +26,11 @@ pub proof fn suggestion_keeps_its_promise(
   crossings = found.barriers.crossings
   opened: [Int] = [suggestion.page]
   useful_page_is_in_reach(found.crawl, crossings, suggestion.page)
-  advice.barrier_has_advice(found.ways_in, map, answers, found.crawl, crossings, suggestion.page)
+  advice.barrier_has_advice(
+    found.ways_in, found.graph, answers, found.crawl, crossings, suggestion.page,
+  )
   advice.advice_opens_its_barriers(
-    found.ways_in, map, answers, found.crawl, crossings, opened, changed, after,
+    found.ways_in, found.graph, answers, found.crawl, crossings, opened, changed, after,
   )
   search.opening_loses_nothing(found.crawl.site, [], opened)
 }
@@ -45,8 +47,8 @@ pub proof fn deep_advice_keeps_its_promise(
   spec way = way_to(found.barriers.crossings, page)
 
   require found.is_about(map, answers), found.crawl.site.is_behind_several(page)
-  require advice.is_taken(found.ways_in, way, map, answers, changed)
-  require map.has_graph(after, changed)
+  require advice.is_taken(found.ways_in, way, found.graph, answers, changed)
+  require found.graph.has_site(after, changed)
 
   claim every barrier in way {
     0 <= barrier < found.names.size and found.ways_in.has(barrier)
@@ -61,11 +63,11 @@ pub proof fn deep_advice_keeps_its_promise(
   prove every barrier in way {
     0 <= barrier < found.names.size and found.ways_in.has(barrier)
   } by {
-    advice.barrier_has_advice(found.ways_in, map, answers, found.crawl, crossings, barrier)
+    advice.barrier_has_advice(found.ways_in, found.graph, answers, found.crawl, crossings, barrier)
   }
 
   advice.advice_opens_its_barriers(
-    found.ways_in, map, answers, found.crawl, crossings, way, changed, after,
+    found.ways_in, found.graph, answers, found.crawl, crossings, way, changed, after,
   )
 }
 

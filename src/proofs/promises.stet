@@ -19,15 +19,15 @@ spec fn are_offered(
 // All that's known of the advice for a site.
 pub spec fn is_advice(
   ways: Map<Size, List<Text>>,
-  map: LinkMap,
+  graph: HopGraph,
   answers: [Bool],
   crawl: Crawl,
   crossings: [Crossing?],
 ) -> Bool {
-  map.has_graph(crawl.site, answers)
-    and map.has_one_page_per_address()
+  graph.has_site(crawl.site, answers)
+    and graph.has_one_page_per_address()
     and are_last_crossings(crawl, crossings)
-    and are_ways_in(ways, map, answers, crawl, crossings)
+    and are_ways_in(ways, graph, answers, crawl, crossings)
 }
 
 // Whether the crawler comes to each of these barriers, once it has passed the others.
@@ -51,13 +51,13 @@ pub spec fn are_in_reach(barriers: [Int], crawl: Crawl, crossings: [Crossing?]) 
 
 pub proof fn barrier_has_advice(
   ways: Map<Size, List<Text>>,
-  map: LinkMap,
+  graph: HopGraph,
   answers: [Bool],
   crawl: Crawl,
   crossings: [Crossing?],
   barrier: Size,
 ) {
-  require is_advice(ways, map, answers, crawl, crossings),
+  require is_advice(ways, graph, answers, crawl, crossings),
     barrier_of(crossings, barrier) is not none
   require can_come_to(
     crawl,
@@ -73,7 +73,7 @@ pub proof fn barrier_has_advice(
       if link.to == barrier
           and is_found(crawl, crossings, from)
           and barrier_of(crossings, from) == earlier_of(crossings, barrier) {
-        is_entrance(map, crawl, crossings, map.hops[from][at])
+        is_entrance(graph, crawl, crossings, graph.hops[from][at])
       }
     }
   }
@@ -96,7 +96,7 @@ spec fn site_opens_only(before: Site, after: Site, opened: [Int]) -> Bool {
 
 proof fn advice_opens_only_its_barriers(
   ways: Map<Size, List<Text>>,
-  map: LinkMap,
+  graph: HopGraph,
   answers: [Bool],
   crawl: Crawl,
   crossings: [Crossing?],
@@ -104,13 +104,13 @@ proof fn advice_opens_only_its_barriers(
   changed: [Bool],
   after: Site,
 ) {
-  require is_advice(ways, map, answers, crawl, crossings),
-    is_taken(ways, opened, map, answers, changed)
-  require map.has_graph(after, changed)
+  require is_advice(ways, graph, answers, crawl, crossings),
+    is_taken(ways, opened, graph, answers, changed)
+  require graph.has_site(after, changed)
   claim site_opens_only(crawl.site, after, opened)
 
   prove every hop: Hop {
-    if map.has_hop(hop) {
+    if graph.has_hop(hop) {
       hop.is_open(changed) == hop.is_open(answers) or (hop.is_open(changed) and opened.has(hop.to))
     }
   }
@@ -137,7 +137,7 @@ proof fn nothing_more_comes_back(before: Site, after: Site, opened: [Int]) {
 
 proof fn barrier_is_passed(
   ways: Map<Size, List<Text>>,
-  map: LinkMap,
+  graph: HopGraph,
   answers: [Bool],
   crawl: Crawl,
   crossings: [Crossing?],
@@ -146,16 +146,18 @@ proof fn barrier_is_passed(
   after: Site,
   barrier: Size,
 ) {
-  require is_advice(ways, map, answers, crawl, crossings),
-    is_taken(ways, opened, map, answers, changed)
-  require map.has_graph(after, changed), are_in_reach(opened, crawl, crossings), opened.has(barrier)
+  require is_advice(ways, graph, answers, crawl, crossings),
+    is_taken(ways, opened, graph, answers, changed)
+  require graph.has_site(after, changed),
+    are_in_reach(opened, crawl, crossings),
+    opened.has(barrier)
   claim after.can_reach(barrier, [])
   decreases depth_of(crossings, barrier)
 
-  advice_opens_only_its_barriers(ways, map, answers, crawl, crossings, opened, changed, after)
+  advice_opens_only_its_barriers(ways, graph, answers, crawl, crossings, opened, changed, after)
   old_links_still_lead(crawl.site, after, opened)
   if earlier_of(crossings, barrier) is some(earlier) {
-    barrier_is_passed(ways, map, answers, crawl, crossings, opened, changed, after, earlier)
+    barrier_is_passed(ways, graph, answers, crawl, crossings, opened, changed, after, earlier)
     search.closed_set_has_every_route(
       crawl.site,
       search.way_into(earlier),
@@ -174,9 +176,9 @@ proof fn barrier_is_passed(
     }
   }
 
-  barrier_has_advice(ways, map, answers, crawl, crossings, barrier)
+  barrier_has_advice(ways, graph, answers, crawl, crossings, barrier)
   prove any hop: Hop {
-    hop.to == barrier and is_entrance(map, crawl, crossings, hop) and hop.is_open(changed)
+    hop.to == barrier and is_entrance(graph, crawl, crossings, hop) and hop.is_open(changed)
   }
 
   search.reachable_is_closed(after, [])
@@ -185,7 +187,7 @@ proof fn barrier_is_passed(
 // Taking the advice for some barriers does the same as opening every link to them.
 pub proof fn advice_opens_its_barriers(
   ways: Map<Size, List<Text>>,
-  map: LinkMap,
+  graph: HopGraph,
   answers: [Bool],
   crawl: Crawl,
   crossings: [Crossing?],
@@ -193,18 +195,18 @@ pub proof fn advice_opens_its_barriers(
   changed: [Bool],
   after: Site,
 ) {
-  require is_advice(ways, map, answers, crawl, crossings),
-    is_taken(ways, opened, map, answers, changed)
-  require map.has_graph(after, changed), are_in_reach(opened, crawl, crossings)
+  require is_advice(ways, graph, answers, crawl, crossings),
+    is_taken(ways, opened, graph, answers, changed)
+  require graph.has_site(after, changed), are_in_reach(opened, crawl, crossings)
   claim every page in 0..crossings.size {
     after.can_reach(page, []) == crawl.site.can_reach(page, opened)
   }
 
-  advice_opens_only_its_barriers(ways, map, answers, crawl, crossings, opened, changed, after)
+  advice_opens_only_its_barriers(ways, graph, answers, crawl, crossings, opened, changed, after)
   nothing_more_comes_back(crawl.site, after, opened)
   old_links_still_lead(crawl.site, after, opened)
   prove every barrier in opened { after.can_reach(barrier, []) } by {
-    barrier_is_passed(ways, map, answers, crawl, crossings, opened, changed, after, barrier)
+    barrier_is_passed(ways, graph, answers, crawl, crossings, opened, changed, after, barrier)
   }
 
   search.closed_set_has_every_route(crawl.site, crawl.site.starts, opened, reachable(after, []))
