@@ -44,7 +44,7 @@ pub fn Findings.of(map: LinkMap, answers: [Bool]) -> Findings {
   claim result.is_about(map, answers)
   claim result.suggestions == ranking.suggestions(result.crawl, result.ways_in)
 
-  graph = HopGraph.of(map)
+  graph = HopGraph.of(map, answers)
   graph.check_addresses()
   crawl = Crawl.of(graph.site(map.allowed_pages(answers), answers))
   barriers = Barriers.of(crawl)

@@ -140,19 +140,6 @@ fn LinkMap.number_of(edit self, address: Address) -> Size {
 // The addresses to ask the parser about, in the order of their numbers.
 pub fn LinkMap.addresses(self) -> List<Text> { @address_numbers.keys() }
 
-// The graph gives a page the links that it has at any of its addresses. This says whether a crawler
-// that has just one of those could miss a page, or need another address allowed to get there.
-pub fn LinkMap.has_uneven_links(self, page: Size, answers: [Bool]) -> Bool {
-  visits = @visits.filter(visit => visit.page == page)
-  visits.any(visit => {
-    own = Set.of(visit.hops)
-    reached = Set.of(visit.hops.filter(hop => hop.is_allowed(answers)).map(hop => @page_at(hop)))
-    visits.any(other => other.hops.any(hop => {
-      not own.has(hop) and @page_at(hop) != page and not reached.has(@page_at(hop))
-    }))
-  })
-}
-
 pub fn LinkMap.page_at(self, hop: Hop) -> Size { @visits[hop.to].page }
 
 pub spec fn Hop.has_address(self, number: Int) -> Bool { @asked == number or @served == number }

@@ -49,24 +49,18 @@ test "a link that's only a query keeps the path that its page was reached at" {
   expect stranded([page("/index.html", "a/")] + rest, blocked: "/a/?") == "/b.html"
 }
 
-// Whether the links of /a/index.html are uneven, when it's linked at these addresses.
-fn is_uneven(linked_at: Str, references: Str, blocked: [Text]) -> Bool {
-  pages = [
-    page("/a/index.html", references),
-    page("/a/index.html?p=2"),
-    page("/index.html", linked_at),
+test "a page's link to another of its addresses leads to the links that it has there" {
+  rest = [
+    page("/a/index.html", "?p=2 index.html"),
+    page("/a/index.html?p=2", "/b.html"),
+    page("/b.html"),
   ]
-  map = LinkMap.of(SavedCopy { pages }, ["/"], [])
-  map.has_uneven_links(0, map.addresses().map(address => not blocked.has(address)))
+  expect stranded([page("/index.html", "a/")] + rest, blocked: "/a/?") == ""
 }
 
-test "a link that's only a query is uneven if it's blocked at any of its page's addresses" {
-  var blocked = List<Text>()
-  if each(false, true) { blocked.push("/a/?p=2") }
-  if each(false, true) { blocked.push("/a/index.html?p=2") }
-  expect is_uneven("a/ a/index.html", "?p=2", blocked) == not blocked.is_empty()
-  expect not is_uneven("a/ a a/?x", "?p=2", blocked)
-  expect not is_uneven("a/ a/index.html", "./?p=2 /a/index.html?p=2 ../", blocked)
+test "a blocked page isn't allowed by a link of its own" {
+  pages = [page("/a.html", "a"), page("/b.html"), page("/index.html", "a.html")]
+  expect stranded(pages, blocked: "/a.html") == "/b.html"
 }
 
 test "a base changes where links lead" {

@@ -66,7 +66,6 @@ fn run(options: Options) -> Text {
   summary = report.summary(found, options.crawler)
   cautions = warnings.about_rules(rules, options.crawler)
     + warnings.about_answers(rules, options.crawler, asked, answers)
-    + warnings.about_links(map, answers)
     + warnings.about_copy(map, found.crawl.is_reached, saved.skipped)
   report.text([summary] + cautions + report.lines(found, options.full))
 }

@@ -102,19 +102,6 @@ test "a host that may be the site's own is pointed out, and followed once it's n
   })
 }
 
-test "a route that needs an address which only an orphan uses is warned of" with scenarios {
-  with_blog(() => {
-    write_file("robots.txt", "User-agent: *\nDisallow: /archive/?p\n")
-    write_file("site/archive/index.html", "<a href=?p=2>")
-    write_file("site/archive/index.html?p=2", "<html><a href=/one.html>")
-    expect not run_command(command).stdout.contains("WARNING")
-
-    write_file("site/two.html", "<a href=archive/index.html>")
-    expect run_command(command).stdout
-      .contains("fewer than are counted.\n     /archive/index.html\n\n")
-  })
-}
-
 test "links to pages that weren't saved are pointed out, up to ten" with scenarios {
   with_blog(() => {
     write_file("site/a.png", "")

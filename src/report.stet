@@ -79,9 +79,18 @@ fn deep_lines(found: Findings) -> List<Text> {
     "No one page brings these back. Open the barrier that a page is under, and those before that.",
   ]
 
+  var namesakes = Map<(Int, Int), Int>()
+  for barrier in nearest_first { namesakes.increment(heading_of(found, barrier)) }
+
   for barrier in nearest_first {
-    after = found.barriers.crossings[barrier]?.after
-    place = if after is some(earlier) { ", after {found.name(earlier)}" } else { "" }
+    var place = ""
+    if found.barriers.crossings[barrier]?.after is some(earlier) {
+      place.add(", after {found.name(earlier)}")
+      if namesakes[heading_of(found, earlier)] > 1 {
+        place.add(" at {found.addresses(earlier)[0]}")
+      }
+    }
+
     out.push("")
     out.push("{found.name(barrier)} is barrier {found.depth(barrier)}{place}")
     out.extend(barrier_lines(found.addresses(barrier), guarded[barrier]))
@@ -89,6 +98,12 @@ fn deep_lines(found: Findings) -> List<Text> {
   }
 
   out
+}
+
+// Two versions of a page may have the same name and depth, and then only an address tells them
+// apart.
+fn heading_of(found: Findings, barrier: Size) -> (Int, Int) {
+  (found.crawl.site.whole(barrier), found.depth(barrier))
 }
 
 fn orphan_lines(found: Findings) -> List<Text> {

@@ -4,15 +4,19 @@ import ./link_map { LinkMap }
 import ./saved_copy { SavedCopy, SavedPage }
 import ./websites { Website, files }
 
-// Each page is its name and then its links. The first is the start.
-fn report_on(sketch: [Text], blocked: [Text], full_count: Size = 10) -> Text {
+// Each page is its name and then its links. The first is the start. Addresses are blocked by how
+// they begin, or `exactly`.
+fn report_on(sketch: [Text], blocked: [Text], full_count: Size = 10, exactly: [Text] = []) -> Text {
   saved = sketch.map(line => {
     words = line.split(' ').map(word => Text(word))
     SavedPage { name: "/{words[0]}", found: Found { base: none, references: words[1..] } }
   })
 
   map = LinkMap.of(SavedCopy { pages: saved }, [saved[0].name], [])
-  answers = map.addresses().map(address => not blocked.any(prefix => address.starts_with(prefix)))
+  answers = map.addresses().map(address => {
+    not exactly.has(address) and not blocked.any(prefix => address.starts_with(prefix))
+  })
+
   found = Findings.of(map, answers)
   text([summary(found, "Ant")] + lines(found, full_count))
 }
@@ -128,10 +132,21 @@ fn repeats_a_page(report: Str, words: Str) -> Bool {
 
 test "those sites often have a page that's listed twice, and their reports are true" {
   set_time_limit(120s)
-  websites = List.filled_by(300, seed => Website.varied(u64(seed)))
+  websites = List.filled_by(1000, seed => Website.varied(u64(seed)))
   for website in websites { audit(website, report_on_website) }
 
   reports = websites.map(report_on_website)
   expect reports.count(report => repeats_a_page(report, " brings back ")) >= 10
   expect reports.any(report => repeats_a_page(report, " is barrier "))
+}
+
+test "a barrier that comes after one of a page's two versions says which" {
+  sketch: List<Text> = [
+    "home a a.html", "a.html ?p=2 ?p=3", "a.html?p=2 x1", "a.html?p=3 x2", "x1 b", "x2 c", "b", "c",
+  ]
+
+  blocked: List<Text> = ["/x", "/a?p=3", "/a.html?p=2"]
+  report = report_on(sketch, blocked, exactly: ["/a", "/a.html"])
+  expect report.contains("/x1 is barrier 2, after /a.html at /a\n")
+  expect report.contains("/x2 is barrier 2, after /a.html at /a.html\n")
 }

@@ -36,19 +36,6 @@ pub fn about_answers(
   )
 }
 
-// Routes that the report counts on, though a crawler may not have them.
-pub fn about_links(map: LinkMap, answers: [Bool]) -> List<Text> {
-  var uneven = List<Text>()
-  for page, name in map.names {
-    if map.has_uneven_links(page, answers) { uneven.push(name) }
-  }
-
-  warning(
-    "These pages' links, such as ?p=2, vary by address. A crawler may get fewer than are counted.",
-    examples(uneven),
-  )
-}
-
 // Routes that the real site may have, though they couldn't be followed in the copy.
 pub fn about_copy(map: LinkMap, is_reached: [Bool], skipped: [Text]) -> List<Text> {
   // Any site may have a home page, so the host that matches the most pages is the likeliest.

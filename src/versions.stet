@@ -1,0 +1,85 @@
+// Decides which pages have to be split into versions.
+//
+// Most pages that have several addresses can stay whole, because it makes no difference which of
+// those a crawler has. Such a page is one barrier, and costs no more than any other.
+import ./link_map { Hop, LinkMap, Visit }
+
+// Whether a crawler that's at this visit loses nothing by it, if only another visit has the hop. It
+// may have its own allowed link to the same page, but that only helps if that page is whole too.
+pub spec fn does_without(
+  map: LinkMap,
+  visit: Visit,
+  hop: Hop,
+  is_split: [Bool],
+  answers: [Bool],
+) -> Bool {
+  page = map.page_at(hop)
+  visit.hops.has(hop)
+    or page == visit.page
+    or (not is_split[page] and map.has_open_hop(visit.hops, page, answers))
+}
+
+pub spec fn are_even(map: LinkMap, is_split: [Bool], answers: [Bool]) -> Bool {
+  is_split.size == map.names.size and every visit in map.visits {
+    every other in map.visits {
+      if other.page == visit.page and not is_split[visit.page] {
+        every hop in other.hops { does_without(map, visit, hop, is_split, answers) }
+      }
+    }
+  }
+}
+
+// A page's `dependents` have to be split if it is.
+data Splits { is_split: List<Bool>, dependents: List<List<Size>> }
+
+pub fn split_pages(map: LinkMap, answers: [Bool]) -> List<Bool> {
+  // **A page only stays whole if all of its visits are as good as each other.**
+  claim are_even(map, result, answers)
+
+  var visits_to = List.filled(map.names.size, List<Size>())
+  for at, visit in map.visits { visits_to[visit.page].push(at) }
+
+  var splits = Splits {
+    is_split: List.filled(map.names.size, false),
+    dependents: List.filled(map.names.size, List<Size>()),
+  }
+
+  for at, visit in map.visits {
+    for other in visits_to[visit.page] {
+      if other != at { splits.compare(map, visit, map.visits[other].hops, answers) }
+    }
+  }
+
+  splits.spread()
+  splits.is_split
+}
+
+fn Splits.compare(edit self, map: LinkMap, visit: Visit, others: [Hop], answers: [Bool]) {
+  own = Set.of(visit.hops)
+  reached = Set.of(visit.hops.filter(hop => hop.is_allowed(answers)).map(hop => map.page_at(hop)))
+  for hop in others {
+    page = map.page_at(hop)
+    if own.has(hop) or page == visit.page { continue }
+    if reached.has(page) {
+      @dependents[page].push(visit.page)
+    } else {
+      @is_split[visit.page] = true
+    }
+  }
+}
+
+fn Splits.spread(edit self) {
+  var waiting = List<Size>()
+  for page, is_split in @is_split {
+    if is_split { waiting.push(page) }
+  }
+
+  while waiting.pop() is some(page) {
+    for dependent in @dependents[page] {
+      if not @is_split[dependent] {
+        @is_split[dependent] = true
+        waiting.push(dependent)
+      }
+    }
+  }
+}
