@@ -45,6 +45,8 @@ pub fn Barriers.guarded(self, crawl: Crawl, barrier: Size) -> List<Size> {
   }
 
   claim has_no_repeats(result)
+  claim crawl.site.is_version(barrier)
+    or result.size == @guards.behind(barrier).count(page => crawl.site.is_stranded(page))
 
   if crawl.site.pages[barrier].version_of is none {
     return @guards.pages_behind(barrier).filter(page => crawl.is_stranded(page))
@@ -52,6 +54,8 @@ pub fn Barriers.guarded(self, crawl: Crawl, barrier: Size) -> List<Size> {
 
   var guarded = List<Size>()
   for page, is_around in crawl.around(barrier) {
+    invariant has_no_repeats(guarded) and every each in guarded { each < page }
+
     if not is_around and @crossings[page] is not none and crawl.is_stranded(page) {
       guarded.push(page)
     }
@@ -63,7 +67,12 @@ pub fn Barriers.guarded(self, crawl: Crawl, barrier: Size) -> List<Size> {
 // Listing the pages for each of a long row of barriers would take quadratic time.
 pub fn Barriers.guarded_count(self, crawl: Crawl, barrier: Size) -> Size {
   proved require @guards.hold_on(crawl.site) and @guards.are_counted(crawl.site, @guarded_counts)
-  claim result == @guarded(crawl, barrier).size
+  claim result
+    == if crawl.site.is_version(barrier) {
+      @guarded(crawl, barrier).size
+    } else {
+      @guards.behind(barrier).count(page => crawl.site.is_stranded(page))
+    }
 
   if crawl.site.pages[barrier].version_of is none { return @guarded_counts[barrier] }
   @guarded(crawl, barrier).size

@@ -79,12 +79,13 @@ pub fn Crawl.stranded(self) -> List<Int> {
 pub data Counts { pages: Size, reached: Size, stranded: Size, blocked: Size }
 
 pub fn Crawl.counts(self) -> Counts {
-  spec numbers =
-    range_list(0, @site.pages.size).filter(page => @site.pages[page].version_of is none)
-  claim result.pages == numbers.size
-  claim result.reached == numbers.count(page => @site.can_reach(page, []))
+  spec numbers = range_list(0, @site.pages.size)
+  claim result.pages == numbers.count(page => not @site.is_version(page))
+  claim result.reached
+    == numbers.count(page => not @site.is_version(page) and @site.can_reach(page, []))
   claim result.stranded == numbers.count(page => @site.is_stranded(page))
-  claim result.blocked == numbers.count(page => not @site.pages[page].is_allowed)
+  claim result.blocked
+    == numbers.count(page => not @site.is_version(page) and not @site.pages[page].is_allowed)
 
   // **Every page is counted once,** since a page that's reached is an allowed one.
   claim result.reached + result.stranded + result.blocked == result.pages
@@ -137,14 +138,26 @@ pub fn Crawl.around(self, barrier: Size) -> List<Bool> {
   shut = @site.whole(barrier)
   var is_marked = @is_reached, waiting = List<Size>()
   for page, is_seen in @is_seen {
+    invariant is_marked.size == @site.pages.size
+    invariant every other in 0..is_marked.size {
+      is_marked[other] == (@is_reached[other] or waiting.has(other))
+        and (other >= page or not @is_seen[other] or @site.whole(other) == shut or is_marked[other])
+    }
+
     if is_seen and not is_marked[page] and @site.whole(page) != shut {
       is_marked[page] = true
       waiting.push(page)
     }
   }
 
+  proof first_crawl_is_closed(self)
   while waiting.pop() is some(page) {
-    for link in @site.pages[page].links {
+    invariant has_gone_around(@site, shut, is_marked, waiting)
+
+    for at, link in @site.pages[page].links {
+      invariant has_gone_around(@site, shut, is_marked, waiting + [page])
+      invariant go_around(@site, @site.pages[page].links[..at], shut, is_marked)
+
       if not is_marked[link.to] and (link.is_allowed or @site.whole(link.to) != shut) {
         is_marked[link.to] = true
         waiting.push(link.to)
@@ -152,5 +165,6 @@ pub fn Crawl.around(self, barrier: Size) -> List<Bool> {
     }
   }
 
+  proof unmarked_pages_must_cross(@site, barrier, is_marked)
   is_marked
 }

@@ -16,7 +16,7 @@ part proofs/outcomes
 
 pub type Findings {
   pub readonly names: List<Text>,
-  graph: HopGraph,
+  pub readonly graph: HopGraph,
   pub readonly crawl: Crawl,
   pub readonly barriers: Barriers,
   pub readonly stranded: List<Int>,
@@ -29,7 +29,7 @@ pub type Findings {
   claim @barriers.guards.hold_on(@crawl.site)
   claim @barriers.guards.are_counted(@crawl.site, @barriers.guarded_counts)
   claim every page: Int { @stranded.has(page) == @crawl.site.is_stranded(page) }
-  claim ranking.are_useful(@crawl, @suggestions)
+  claim ranking.are_useful(@crawl, @suggestions) and ranking.are_unalike(@crawl.site, @suggestions)
 
   // **No stranded page is left out:** it's an orphan, it's behind several barriers, or a
   // suggestion brings it back.
@@ -55,7 +55,12 @@ pub fn Findings.of(map: LinkMap, answers: [Bool]) -> Findings {
 }
 
 pub spec fn Findings.is_about(self, map: LinkMap, answers: [Bool]) -> Bool {
-  @names == map.names and advice.is_advice(@ways_in, @graph, answers, @crawl, @barriers.crossings)
+  @names == map.names
+    and @graph.is_for(map, answers)
+    and advice.is_advice(@ways_in, @graph, answers, @crawl, @barriers.crossings)
+    and every page in 0..@names.size {
+      @crawl.site.pages[page].is_allowed == map.is_allowed(page, answers)
+    }
 }
 
 // The stranded pages that no route leads to, even through blocked pages.

@@ -1,7 +1,10 @@
 // Turns the map's visits into the pages of a graph, and applies the parser's answers to its links.
 import ./link_map { Hop, LinkMap }
+import ./search
 import ./site { Link, Page, Site }
 import ./versions
+
+part proofs/places
 
 // It's a Site whose links still have their addresses. Here a hop leads `to` a position in `hops`,
 // which has the map's pages, and then a version for each visit. Only a split page's are used.
@@ -9,14 +12,20 @@ pub type HopGraph {
   pub readonly addresses: List<Text>,
   pub readonly starts: List<Hop>,
   pub readonly hops: List<List<Hop>>,
-  version_of: List<Size?>,
+  pub readonly version_of: List<Size?>,
+
+  // For each visit, the page or the version that has its links.
+  places: List<Size>,
 }
+  claim @version_of.size == @hops.size
   claim every at in 0..@addresses.size {
     every earlier in 0..at { @addresses[earlier] != @addresses[at] }
   }
 
 // The graph is only right for these answers, and for any that allow more.
 pub fn HopGraph.of(map: LinkMap, answers: [Bool]) -> HopGraph {
+  claim result.is_for(map, answers)
+
   is_split = versions.split_pages(map, answers)
   page_count = map.names.size
   places = List<Size>.filled_by(map.visits.size, at => {
@@ -28,8 +37,14 @@ pub fn HopGraph.of(map: LinkMap, answers: [Bool]) -> HopGraph {
   })
 
   var hops = List.filled(version_of.size, List<Hop>())
-  for at, visit in map.visits { hops[places[at]].extend(redirected(visit.hops, places)) }
-  HopGraph { addresses: map.addresses(), starts: redirected(map.starts, places), hops, version_of }
+  for at, visit in map.visits {
+    invariant hops.size == version_of.size and are_gathered(hops, map, places, at)
+
+    hops[places[at]].extend(redirected(visit.hops, places))
+  }
+
+  starts = redirected(map.starts, places)
+  HopGraph { addresses: map.addresses(), starts, hops, version_of, places }
 }
 
 fn redirected(hops: [Hop], places: [Size]) -> List<Hop> {
@@ -40,6 +55,9 @@ fn redirected(hops: [Hop], places: [Size]) -> List<Hop> {
 pub fn HopGraph.site(self, is_allowed: [Bool], answers: [Bool]) -> Site {
   // **A link is allowed just when both of its addresses are.**
   claim @has_site(result, answers)
+  claim every at, page in result.pages {
+    page.version_of is not none or is_allowed.get(at) == page.is_allowed
+  }
 
   pages = List.filled_by(@hops.size, page => {
     version_of = @version_of[page]
@@ -55,18 +73,27 @@ fn links_for(hops: [Hop], answers: [Bool]) -> List<Link> {
   hops.map(hop => Link { to: hop.to, is_allowed: hop.is_allowed(answers) })
 }
 
-pub spec fn are_links_for(links: [Link], hops: [Hop], answers: [Bool]) -> Bool {
-  links.size == hops.size and every at, hop in hops {
-    links[at].to == hop.to and links[at].is_allowed == hop.is_open(answers)
-  }
+// The only link that has no hop is a version's last, which leads to its page.
+pub spec fn are_links_for(links: [Link], hops: [Hop], version_of: Size?, answers: [Bool]) -> Bool {
+  (match version_of {
+    none => links.size == hops.size
+    some(whole) =>
+      links.size == hops.size + 1 and links[hops.size].to == whole and links[hops.size].is_allowed
+  })
+    and every at, hop in hops {
+      links[at].to == hop.to and links[at].is_allowed == hop.is_open(answers)
+    }
 }
 
-// Whether the site has a link for each hop and no others, and allows just those whose two addresses
-// are both allowed.
+// Whether the site has a link for each hop, and allows just those whose two addresses are both
+// allowed.
 pub spec fn HopGraph.has_site(self, site: Site, answers: [Bool]) -> Bool {
   site.pages.size == @hops.size
-    and are_links_for(site.starts, @starts, answers)
-    and every page, hops in @hops { are_links_for(site.pages[page].links, hops, answers) }
+    and are_links_for(site.starts, @starts, none, answers)
+    and every page, hops in @hops {
+      site.pages[page].version_of == @version_of[page]
+        and are_links_for(site.pages[page].links, hops, @version_of[page], answers)
+    }
 }
 
 pub spec fn HopGraph.has_hop(self, hop: Hop) -> Bool {

@@ -2,6 +2,9 @@
 import ./addresses { Address, stays_in_place }
 import ./catalog { Catalog, own_addresses }
 import ./saved_copy { SavedCopy }
+import ./site { Length }
+
+part proofs/visits
 
 // A link before the rules are applied. `asked` and `served` are numbers of addresses, which differ
 // if the server redirects. The crawler has to be allowed both. In the map, it leads `to` a visit.
@@ -25,6 +28,11 @@ pub type LinkMap {
   // For each other host, the pages that its links would lead to if it were this site's.
   pub readonly lookalikes: Map<Text, Set<Size>> = Map(),
 }
+  claim every hop in @starts { hop.to < @visits.size }
+  claim every visit in @visits {
+    visit.page < @names.size and every hop in visit.hops { hop.to < @visits.size }
+  }
+
   // An address's number is its position among those that the parser is asked about.
   claim every at, entry in @address_numbers.entry_list() { entry.value == at }
 
@@ -123,6 +131,8 @@ fn Mapper.hop_to(edit self, address: Address) -> Hop? {
 }
 
 fn Mapper.plan_visit(edit self, page: Size, address: Address) -> Size {
+  require page < @map.names.size
+
   next = @map.visits.size
   number = @visit_numbers.get_or_insert((page, address.path), next)
   if number == next { @map.visits.push(Visit { page, path: address.path }) }
@@ -149,6 +159,30 @@ pub spec fn Hop.is_open(self, answers: [Bool]) -> Bool {
 }
 
 pub fn Hop.is_allowed(self, answers: [Bool]) -> Bool { answers[@asked] and answers[@served] }
+
+pub spec fn lead_to(hops: [Hop], visit: Int, answers: [Bool]) -> Bool {
+  any hop in hops { hop.to == visit and hop.is_open(answers) }
+}
+
+// Whether a route of this length leads to the visit by allowed addresses, following only the links
+// that are found at each.
+spec fn LinkMap.has_route(self, visit: Int, answers: [Bool], length: Int) -> Bool {
+  if length <= 0 { return lead_to(@starts, visit, answers) }
+  any from in 0..@visits.size {
+    lead_to(@visits[from].hops, visit, answers) and @has_route(from, answers, length - 1)
+  }
+}
+
+pub spec fn LinkMap.can_visit(self, visit: Int, answers: [Bool]) -> Bool {
+  any length: Length {
+    length.links >= 0 and @has_route(visit, answers, length.links)
+  }
+}
+
+// A page is reachable if any of its addresses is.
+pub spec fn LinkMap.can_reach(self, page: Int, answers: [Bool]) -> Bool {
+  any at in 0..@visits.size { @visits[at].page == page and @can_visit(at, answers) }
+}
 
 spec fn LinkMap.has_open_name(self, page: Int, answers: [Bool]) -> Bool {
   @own_address_numbers.get(page) is some(numbers)

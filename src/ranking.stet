@@ -82,6 +82,12 @@ pub spec fn are_unalike(site: Site, ranked: [Suggestion]) -> Bool {
 }
 
 fn find_alike(crawl: Crawl, ranked: [Suggestion], page: Size) -> Int? {
+  proved require page < crawl.site.pages.size and every each in ranked { each.page < page }
+  claim match result {
+    none => every each in ranked { not are_alike(crawl.site, each.page, page) }
+    some(at) => 0 <= at < ranked.size and are_alike(crawl.site, ranked[at].page, page)
+  }
+
   whole = try crawl.site.pages[page].version_of
   back = Set.of(crawl.brought_back(page))
   ranked.find_where(each => {
@@ -91,6 +97,6 @@ fn find_alike(crawl: Crawl, ranked: [Suggestion], page: Size) -> Int? {
 
 fn bulk(addresses: [Text]) -> (Int, Int) { (addresses.size, addresses.sum(each => each.size)) }
 
-pub fn tie_order(site: Site, ways_in: Map<Size, List<Text>>, page: Size) -> (Int, List<Text>) {
-  (site.whole(page), ways_in.get(page) else panic("a link leads to every barrier"))
+pub fn tie_order(site: Site, ways_in: Map<Size, List<Text>>, page: Size) -> (Int, Str) {
+  (site.whole(page), ways_in.get(page)?.first() else panic("a blocked link leads to every barrier"))
 }

@@ -31,6 +31,10 @@ pub data Site { pages: List<Page>, starts: List<Link> }
 // The page that this is a version of, or else the page itself.
 pub fn Site.whole(self, page: Int) -> Int { @pages.get(page)?.version_of else page }
 
+pub spec fn Site.is_version(self, page: Int) -> Bool {
+  0 <= page < @pages.size and @pages[page].version_of is not none
+}
+
 pub spec fn has_link(links: [Link], page: Int) -> Bool {
   any link in links { link.to == page }
 }

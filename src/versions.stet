@@ -4,6 +4,8 @@
 // those a crawler has. Such a page is one barrier, and costs no more than any other.
 import ./link_map { Hop, LinkMap, Visit }
 
+part proofs/splits
+
 // Whether a crawler that's at this visit loses nothing by it, if only another visit has the hop. It
 // may have its own allowed link to the same page, but that only helps if that page is whole too.
 pub spec fn does_without(
@@ -13,10 +15,10 @@ pub spec fn does_without(
   is_split: [Bool],
   answers: [Bool],
 ) -> Bool {
-  page = map.page_at(hop)
+  page = map.visits.get(hop.to)?.page else return false
   visit.hops.has(hop)
     or page == visit.page
-    or (not is_split[page] and map.has_open_hop(visit.hops, page, answers))
+    or (is_split.get(page) == false and map.has_open_hop(visit.hops, page, answers))
 }
 
 pub spec fn are_even(map: LinkMap, is_split: [Bool], answers: [Bool]) -> Bool {
@@ -36,16 +38,22 @@ pub fn split_pages(map: LinkMap, answers: [Bool]) -> List<Bool> {
   // **A page only stays whole if all of its visits are as good as each other.**
   claim are_even(map, result, answers)
 
-  var visits_to = List.filled(map.names.size, List<Size>())
-  for at, visit in map.visits { visits_to[visit.page].push(at) }
-
+  visits_to = visits_by_page(map)
   var splits = Splits {
     is_split: List.filled(map.names.size, false),
     dependents: List.filled(map.names.size, List<Size>()),
   }
 
   for at, visit in map.visits {
-    for other in visits_to[visit.page] {
+    invariant splits.is_split.size == map.names.size and splits.have_compared(map, at, answers)
+
+    siblings = visits_to[visit.page]
+    for done, other in siblings {
+      invariant splits.is_split.size == map.names.size and splits.have_compared(map, at, answers)
+      invariant every each in siblings[..done] {
+        each < map.visits.size and splits.have_noted(map, visit, map.visits[each].hops, answers)
+      }
+
       if other != at { splits.compare(map, visit, map.visits[other].hops, answers) }
     }
   }
@@ -54,10 +62,23 @@ pub fn split_pages(map: LinkMap, answers: [Bool]) -> List<Bool> {
   splits.is_split
 }
 
+fn visits_by_page(map: LinkMap) -> List<List<Size>> {
+  claim result.size == map.names.size
+  claim every at, visit in map.visits { result[visit.page].has(at) }
+
+  var visits_to = List.filled(map.names.size, List<Size>())
+  for at, visit in map.visits { visits_to[visit.page].push(at) }
+  visits_to
+}
+
 fn Splits.compare(edit self, map: LinkMap, visit: Visit, others: [Hop], answers: [Bool]) {
+  claim @add_to(old self) and @have_noted(map, visit, others, answers)
+
   own = Set.of(visit.hops)
   reached = Set.of(visit.hops.filter(hop => hop.is_allowed(answers)).map(hop => map.page_at(hop)))
-  for hop in others {
+  for at, hop in others {
+    invariant @add_to(old self) and @have_noted(map, visit, others[..at], answers)
+
     page = map.page_at(hop)
     if own.has(hop) or page == visit.page { continue }
     if reached.has(page) {
@@ -69,13 +90,20 @@ fn Splits.compare(edit self, map: LinkMap, visit: Visit, others: [Hop], answers:
 }
 
 fn Splits.spread(edit self) {
+  claim @add_to(old self) and @have_spread([])
+
   var waiting = List<Size>()
   for page, is_split in @is_split {
     if is_split { waiting.push(page) }
   }
 
   while waiting.pop() is some(page) {
-    for dependent in @dependents[page] {
+    invariant @add_to(old self) and @have_spread(waiting)
+
+    for at, dependent in @dependents[page] {
+      invariant @add_to(old self) and @have_spread(waiting + [page])
+      invariant every each in @dependents[page][..at] { @is_split.get(each) == true }
+
       if not @is_split[dependent] {
         @is_split[dependent] = true
         waiting.push(dependent)

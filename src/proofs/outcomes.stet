@@ -1,6 +1,26 @@
 // What happens when a webmaster takes the report's advice. In each of these, `changed` are the
-// parser's answers afterward, and `after` is the site under those.
+// parser's answers afterward, and `after` is the graph's site under those.
 part of findings
+
+// **A page is called reachable just when a crawler gets to it by allowed addresses,** following
+// only the links that it finds at each. Any other page that's allowed is stranded.
+pub proof fn reach_is_exact(found: Findings, map: LinkMap, answers: [Bool]) {
+  require found.is_about(map, answers)
+
+  // The pages that are counted are the map's.
+  claim found.names.size <= found.crawl.site.pages.size
+  claim every at, page in found.crawl.site.pages {
+    (page.version_of is none) == (at < found.names.size)
+  }
+
+  claim every page in 0..found.names.size {
+    found.crawl.is_reached[page] == map.can_reach(page, answers)
+      and found.stranded.has(page)
+        == (map.is_allowed(page, answers) and not map.can_reach(page, answers))
+  }
+
+  hop_graph.graph_reaches_the_same(found.graph, map, answers, answers, found.crawl.site)
+}
 
 // **Allowing a suggestion's addresses brings back exactly the pages promised,** and loses none.
 pub proof fn suggestion_keeps_its_promise(
@@ -16,11 +36,11 @@ pub proof fn suggestion_keeps_its_promise(
   require found.graph.has_site(after, changed)
   claim found.ways_in.has(suggestion.page)
   claim every page in found.stranded {
-    after.can_reach(page, []) == found.crawl.site.comes_back(page, suggestion.page)
+    map.can_reach(page, changed) == found.crawl.site.comes_back(page, suggestion.page)
   }
 
-  claim every page, is_reached in found.crawl.is_reached {
-    if is_reached { after.can_reach(page, []) }
+  claim every page in 0..found.names.size {
+    if found.crawl.is_reached[page] { map.can_reach(page, changed) }
   }
 
   crossings = found.barriers.crossings
@@ -33,6 +53,7 @@ pub proof fn suggestion_keeps_its_promise(
     found.ways_in, found.graph, answers, found.crawl, crossings, opened, changed, after,
   )
   search.opening_loses_nothing(found.crawl.site, [], opened)
+  hop_graph.graph_reaches_the_same(found.graph, map, answers, changed, after)
 }
 
 // **Allowing the addresses of a page's barrier, and of those before that, brings it back.**
@@ -51,17 +72,17 @@ pub proof fn deep_advice_keeps_its_promise(
   require found.graph.has_site(after, changed)
 
   claim every barrier in way {
-    0 <= barrier < found.names.size and found.ways_in.has(barrier)
+    0 <= barrier < found.crawl.site.pages.size and found.ways_in.has(barrier)
   }
 
-  claim after.can_reach(page, [])
+  claim map.can_reach(page, changed)
 
   crossings = found.barriers.crossings
   crossings_sort_pages(found.crawl, crossings)
   way_leads_to_page(found.crawl, crossings, page)
   way_is_in_reach(found.crawl, crossings, page)
   prove every barrier in way {
-    0 <= barrier < found.names.size and found.ways_in.has(barrier)
+    0 <= barrier < found.crawl.site.pages.size and found.ways_in.has(barrier)
   } by {
     advice.barrier_has_advice(found.ways_in, found.graph, answers, found.crawl, crossings, barrier)
   }
@@ -69,6 +90,75 @@ pub proof fn deep_advice_keeps_its_promise(
   advice.advice_opens_its_barriers(
     found.ways_in, found.graph, answers, found.crawl, crossings, way, changed, after,
   )
+  hop_graph.graph_reaches_the_same(found.graph, map, answers, changed, after)
+}
+
+// **No address is suggested twice.**
+pub proof fn addresses_are_suggested_once(
+  found: Findings,
+  map: LinkMap,
+  answers: [Bool],
+  earlier: Size,
+  later: Size,
+) {
+  require found.is_about(map, answers), earlier < later < found.suggestions.size
+  claim if found.ways_in.get(found.suggestions[earlier].page) is some(one)
+      and found.ways_in.get(found.suggestions[later].page) is some(other) {
+    every address in found.graph.addresses { not (one.has(address) and other.has(address)) }
+  }
+
+  prove found.suggestions[earlier].page != found.suggestions[later].page
+}
+
+// **Allowing one link's addresses brings back no more than opening where it leads.** So the ranking
+// misses nothing, and no one link brings back a page that's behind several barriers.
+pub proof fn no_opening_is_missed(
+  found: Findings,
+  map: LinkMap,
+  answers: [Bool],
+  hop: link_map.Hop,
+  changed: [Bool],
+  after: Site,
+) {
+  require found.is_about(map, answers), found.graph.has_hop(hop)
+  require changed.size == answers.size, found.graph.has_site(after, changed)
+  require every number, is_allowed in changed {
+    is_allowed == (answers[number] or hop.has_address(number))
+  }
+
+  claim every page in found.stranded {
+    if map.can_reach(page, changed) { found.crawl.site.comes_back(page, hop.to) }
+  }
+
+  prove every other: link_map.Hop {
+    if found.graph.has_hop(other) {
+      other.is_open(changed) == other.is_open(answers)
+        or (other.is_open(changed) and other.to == hop.to)
+    }
+  }
+
+  advice.nothing_more_comes_back(found.crawl.site, after, [hop.to])
+  hop_graph.graph_reaches_the_same(found.graph, map, answers, changed, after)
+}
+
+// **No crawler reaches an orphan,** whatever else is allowed.
+pub proof fn orphan_stays_out_of_reach(
+  found: Findings,
+  map: LinkMap,
+  answers: [Bool],
+  page: Int,
+  changed: [Bool],
+  after: Site,
+) {
+  require found.is_about(map, answers), found.crawl.site.is_orphan(page)
+  require hop_graph.allows_more(changed, answers), found.graph.has_site(after, changed)
+  claim not map.can_reach(page, changed)
+
+  site = found.crawl.site
+  all = range_list(0, site.pages.size)
+  prove every each in 0..all.size { all[each] == each and all.has(each) }
+  advice.nothing_more_comes_back(site, after, all)
+  hop_graph.graph_reaches_the_same(found.graph, map, answers, changed, after)
 }
 
 // Opening a page only brings another back if the crawler has already come across it.

@@ -125,7 +125,7 @@ proof fn old_links_still_lead(before: Site, after: Site, opened: [Int]) {
   search.reachable_is_closed(after, [])
 }
 
-proof fn nothing_more_comes_back(before: Site, after: Site, opened: [Int]) {
+pub proof fn nothing_more_comes_back(before: Site, after: Site, opened: [Int]) {
   require site_opens_only(before, after, opened)
   claim every page in 0..before.pages.size {
     if after.can_reach(page, []) { before.can_reach(page, opened) }

@@ -132,4 +132,6 @@ pub proof fn opening_loses_nothing(site: Site, fewer: [Int], opened: [Int]) {
 pub proof fn reached_page_is_allowed(site: Site, page: Int) {
   require 0 <= page < site.pages.size, site.can_reach(page, [])
   claim site.pages[page].is_allowed
+
+  closed_set_has_every_route(site, site.starts, [], site.pages.map(each => each.is_allowed))
 }
