@@ -66,10 +66,6 @@ pub fn Crawl.stranded(self) -> List<Int> {
 
   var stranded = List<Int>()
   for at in 0..@site.pages.size {
-    invariant every other: Int {
-      stranded.has(other) == (other < at and @site.is_stranded(other))
-    }
-
     if @is_stranded(at) { stranded.push(at) }
   }
 

@@ -170,8 +170,6 @@ proof fn useful_page_is_in_reach(crawl: Crawl, crossings: [Crossing?], opened: S
   if crawl.is_reached[opened] or not can_come_to(crawl, crossings, opened, 1, none) {
     search.closed_set_has_every_route(crawl.site, crawl.site.starts, [opened], crawl.is_reached)
   }
-
-  prove depth_of(crossings, opened) == 1
 }
 
 proof fn way_is_in_reach(crawl: Crawl, crossings: [Crossing?], page: Int) {

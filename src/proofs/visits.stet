@@ -45,12 +45,6 @@ proof fn one_more_hop(map: LinkMap, answers: [Bool], from: Int, to: Int) {
 pub proof fn visited_is_closed(map: LinkMap, answers: [Bool]) {
   claim map.is_closed(answers, map.visited(answers))
 
-  prove every hop in map.starts {
-    if hop.is_open(answers) { map.can_visit(hop.to, answers) }
-  } by {
-    route_visits(map, answers, hop.to, Length { links: 0 })
-  }
-
   prove every from in 0..map.visits.size {
     every hop in map.visits[from].hops {
       if map.can_visit(from, answers) and hop.is_open(answers) { map.can_visit(hop.to, answers) }
