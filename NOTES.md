@@ -1,26 +1,22 @@
 # Notes
 
 ## Open questions about the spec
-- **Should a page that has several addresses be one page in the graph?** Here it is, with the links
-  that it has at any of them, and that can break rules 2 and 3 below. `?p=2` leads to `/a/?p=2` from
-  `/a/`, and to `/a/index.html?p=2` from `/a/index.html`. If one of those is blocked, and the crawler has
-  only one of the page's addresses, a stranded page can be missed or a promise be too large. The report
-  warns wherever that could happen. The exact alternative is to make each address a barrier of its own.
-  Then one page could be suggested twice, and a page that every route crosses, but by two addresses,
-  would no longer be named as the only way in.
+There are none.
 
 ## Rules that must always hold
-1. A page with even one allowed route from the start is never called stranded.
+1. A page is called reachable exactly when a crawler can get to it by allowed addresses, following only
+   the links that it finds at each. So one with even one allowed route is never called stranded.
 2. Every page that crawlers may read but can't reach is reported, and no blocked page is called
    stranded.
-3. Opening a suggested page brings back exactly the pages promised, and the best suggestion is first.
+3. Allowing the addresses given for a suggestion brings back exactly the pages promised, on every site,
+   and the best suggestion is first.
 4. When the report says that every route to a page crosses a blocked page, there's no way round it.
 5. The parser isn't asked about my rules until it has given the known answers for the control rules.
 6. A rule that the parser may read differently from real crawlers gets a visible warning.
 7. The answers used are the parser's, for my rules, my crawler and the addresses that links use.
-8. Every page is counted once, as reachable, stranded or blocked, and none is suggested twice.
-9. An orphan has no route at all. A page behind several barriers has one, no one page brings it back,
-   and taking the advice for its barriers does.
+8. Every page is counted once, as reachable, stranded or blocked, and no address is suggested twice.
+9. An orphan has no route at all. A page behind several barriers has one, no one suggestion could
+   bring it back, and taking the advice for its barriers does.
 
 ## Other rules
 - A page is a file that ends in .html, .htm, .xhtml or .shtml, or whose first 16 KiB look like an HTML
@@ -40,15 +36,18 @@
   name, `%2F` and escaped control characters are read as wget writes them.
 - A query picks the file that wget saved for it. If there's none, it gets the plain page, unwarned.
 - The parser's answer counts. Where real crawlers may differ, the report warns, and doesn't correct it.
-- The rules apply to the address that a link uses, with its query. A page is allowed if any link to it
-  is, or if all the addresses that its name implies are (`/a/` and `/a/index.html`).
-- A page that's linked at several addresses has the links that it would have at any of them. It gets
-  a warning if one address lacks another's link, and has no allowed link to the same page.
+- The rules apply to the address that a link uses, with its query. A page is allowed if a start or
+  another page's link to it is, or if all the addresses that its name implies are (`/a/` and
+  `/a/index.html`).
+- A page is reachable if any of its addresses is. It's still suggested if opening another of them brings
+  pages back. Addresses that bring back the same pages share one suggestion.
+- If a page is listed twice as the same numbered barrier, one that comes after it says at which address.
 - To open a page is to allow its address and no other. A blocked page doesn't count among those that
   it brings back. An allowed page whose links are all blocked, as by their queries, brings itself back.
 - A promise is for one address, though a rule such as `Allow: /archive/` may open more.
 - If either of two barriers would bring a page back, both are ranked, and neither is the only way in.
-- Suggestions that tie are in the order of their files' whole names, so /a.html is before /a/b.html.
+- Suggestions that tie are in the order of their files' whole names, so /a.html is before /a/b.html,
+  and then of their addresses.
 - A start that's blocked is a barrier like any other, and one that isn't in the copy is an error.
 - A crawler's name can't have a slash, since the parser would read a whole User-Agent header as Mozilla.
 - Warnings about rules cover every group, and list every line. Other warnings list ten examples.

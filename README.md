@@ -58,37 +58,47 @@ No route leads to these, even through blocked pages. They need a link, and not a
 A promise is for allowing that one address. `Allow: /archive/` would open all that's below it too.
 Real crawlers take `Allow: /archive/$` for the page alone, but the parser can't, so that gets a warning.
 
+A link such as `?p=2` leads to `/a/?p=2` from `/a/`, and to `/a/index.html?p=2` from `/a/index.html`. A
+crawler has only the links of the addresses that it reaches, so where a page's addresses bring back
+different pages, each gets its own suggestion. "Every route" and "another way in" speak of the **page**,
+and not of the address given. A route crosses a page if it uses any of that page's blocked addresses.
+
 Only the first ten suggestions repeat pages that are already listed, and `--full N` changes that. The
 exit code is 0 after any complete report, 1 if a Python parser failed or got a control wrong, 2 for
 bad input, and 3 if the report couldn't be written. NOTES.md says how links and addresses are read.
 
 Most of the time goes in html.parser: a site of 48,000 pages and 780 MB took under two minutes.
+Each reported barrier whose links vary by address takes a search of its own: 15,000 of them added 7 s.
 
 ## What's proved
-The proofs start from the map of the site, which has its pages and the two addresses of each link: the
-one that's asked for, and the one that a redirect ends at. They end at the findings, before those are
-put into words. They hold for any map and any answers from the parser, and don't say that a run ends.
+The proofs start from the map of the site, which has the links of each page at each path that it's served
+at, and the two addresses of each link: the one that's asked for, and the one that a redirect ends at.
+They end at the findings, before those are put into words. They hold for any map and any answers from the
+parser, and don't say that a run ends.
 
 **The parser**
 - It isn't asked about your rules until it has given the known answer to every control, each asked
   with its own rules, crawler and address.
 - The findings use its answers, unchanged, for the lines of your rules file, your crawler and the map's
   addresses.
-- A link is allowed just when both of its addresses are. A page is allowed just when a link to it is,
-  or all the addresses that its name implies are.
+- A link is allowed just when both of its addresses are. A page is allowed just when a start or
+  another page's link to it is, or all the addresses that its name implies are.
 
 **Stranded pages**
-- They're exactly the allowed pages that have no allowed route from a start.
+- A page is reachable exactly when a crawler can get to it from a start by allowed addresses, following
+  only the links that it finds at each. The stranded pages are exactly the other allowed ones.
 - The summary's three counts are right, and add up, since a page that's reached is an allowed one.
 - The orphans are exactly those that no route leads to, even through blocked pages. The pages behind
-  several barriers are exactly those that have a route, but that no one page brings back. A suggestion
-  brings back each of the rest.
+  several barriers are exactly those that have a route, but that no one opening brings back. A
+  suggestion brings back each of the rest.
 
 **The advice**
 - Allowing the addresses given for a suggestion, and no others, brings back exactly the pages found for
   it, and loses none.
-- Every page that would bring another back is suggested once, with the right count, and no other is.
-  The highest count is first, and ties are in the order of their names.
+- If allowing one link's addresses would bring a page back, a suggestion brings it back. Each count is
+  right, and none is zero.
+- No address is suggested twice, and a page is only suggested again if that brings back different pages.
+- The highest count is first. Ties are in the order of their names, and then of their addresses.
 - A page behind several barriers is under the last of them, and the earlier ones are listed. Allowing
   the addresses given for them all brings it back, and no fewer barriers would.
 
@@ -97,23 +107,20 @@ A failed control stops the run with exit code 1. The others would be bugs, and s
 - The parser's answers to the controls.
 - That there's no way round a blocked page that's said to be on every route. The dominators come from a
   library that isn't proved, so they're checked against the links. It's proved that a wrong one can't
-  pass, and that the stranded pages behind each are counted rightly.
-- That no address leads to two pages, and that an allowed link leads to an allowed page. The proofs of
-  the advice rest on the first, and the counts on the second.
+  pass, and that the stranded pages behind each are counted rightly. A page whose links vary by address
+  has a search in place of a dominator, and that's proved to leave no way round.
+- That no address leads to two pages or barriers, and that an allowed link from a start or an allowed page
+  leads to an allowed page. The proofs of the advice rest on the first, and the counts on the second.
 
 ## What's only tested
 - Making the map: reading the saved copy, finding links, and resolving them to addresses and files.
   Splitting the rules into lines, and the Python on both sides, are only tested too. On generated
   markup, the links are compared with those of the HTML standard's tokenizer. That leaves out odd quoting,
   and all of an `<svg>` but its title and style. A `<script>` that's left open there hides later links.
-- That the dominators miss nothing, so that "has another way in" is true and "Every route to N pages"
-  isn't too low. They're compared with brute force on generated sites.
-- The report's text. On generated sites with folders, index pages, queries and redirects, a test checks
-  its counts and lists against a model crawler. It takes each piece of advice, including that behind
-  several barriers, and runs the command again.
+- That the dominators and those searches miss nothing, so that "has another way in" is true and "Every
+  route to N pages" isn't too low. They're compared with brute force on generated sites.
+- The report's text. On generated sites with folders, index pages, queries, redirects and links that
+  vary by address, a test checks its counts and lists against a model crawler. It takes each piece of
+  advice, including that behind several barriers, and runs the command again.
 - The warnings. On generated rules and odd spellings, tests check that some line is warned of whenever
   the parser departs from RFC 9309. Real crawlers have habits of their own that no warning knows.
-
-The map gives a page the links that it has at any of its addresses, so a real crawler may have fewer.
-The report warns when that could matter, and the first question in NOTES.md explains it. A test checks
-that without this warning, what's reached and promised is what a crawler of whole addresses gets.
