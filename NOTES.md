@@ -17,6 +17,9 @@ There are none.
 8. Every page is counted once, as reachable, stranded or blocked, and no address is suggested twice.
 9. An orphan has no route at all. A page behind several barriers has one, no one suggestion could
    bring it back, and taking the advice for its barriers does.
+10. If I drop a line that `--lines` lists, or its whole set, and run again, exactly the promised pages
+    come back, exactly that many are unblocked, and no reachable page is lost.
+11. That set brings back every stranded page but the orphans, with no line to spare.
 
 ## Other rules
 - A page is a file that ends in .html, .htm, .xhtml or .shtml, or whose first 16 KiB look like an HTML
@@ -48,6 +51,19 @@ There are none.
 - If either of two barriers would bring a page back, both are ranked, and neither is the only way in.
 - Suggestions that tie are in the order of their files' whole names, so /a.html is before /a/b.html,
   and then of their addresses.
+- The lines that can be dropped are the Disallow lines with a path, in the one group that the parser
+  obeys. A path that the parser reduces to nothing, as in `Disallow: ?`, counts, and blocks everything.
+- A bare `Disallow:` is asked for just when the group would have no Allow or Disallow left. One that's
+  already there counts as a rule, and a Crawl-delay doesn't.
+- A page that's blocked now counts among those that a line unblocks, and never among those that it
+  brings back.
+- Lines that bring back as many pages are ranked by which unblocks fewest, and then by which is earlier.
+- The set starts as every line that can be dropped. From the worst ranked to the best, each line is
+  kept in the file if all the pages would still come back.
+- An address is "Blocked by" each Disallow that matches it before the first Allow that does. To the
+  parser, a bare `Disallow:` is an Allow that matches everything.
+- With `--full N`, the lines to drop and the pages to open each count their own entries and their own
+  "listed above".
 - A start that's blocked is a barrier like any other, and one that isn't in the copy is an error.
 - A crawler's name can't have a slash, since the parser would read a whole User-Agent header as Mozilla.
 - Warnings about rules cover every group, and list every line. Other warnings list ten examples.
