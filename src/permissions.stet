@@ -1,13 +1,15 @@
 // Says which addresses a crawler may fetch, once the parser has passed its controls.
+import ./blockers { Blockers }
 import ./robot_parser { RobotParser }
 
-pub type ParserFault = failed_control(Text) | wrong_count | error(Text)
+pub type ParserFault = failed_control(Text) | wrong_count | wrong_blockers | error(Text)
 
 ParserFault is Shown {
   fn text(self) -> Text {
     match self {
       :failed_control(name) => "it gave the wrong answer for the control {name}"
       :wrong_count => "it didn't give one answer for each address"
+      :wrong_blockers => "the lines that it found in the way don't fit its answers"
       :error(message) => message
     }
   }
@@ -92,4 +94,15 @@ fn ask_about_site(lines: [Text], crawler: Str, addresses: [Text]) -> List<Bool> 
 
   if answers.size != addresses.size { fail ParserFault.wrong_count }
   answers
+}
+
+// Finds the lines behind the `answers` that `ask` gave. That takes the parser's inner parts, which
+// another Python may change, so the two have to agree.
+pub fn explain(lines: [Text], crawler: Str, addresses: [Text], answers: [Bool]) -> Blockers {
+  blockers = RobotParser.find_blockers(lines, crawler, addresses) catch e {
+    fail ParserFault.error(e.message)
+  }
+
+  if blockers.answers_without([]) != answers { fail ParserFault.wrong_blockers }
+  blockers
 }

@@ -28,6 +28,10 @@ FakeParser is RobotParser {
     control = Control.all.get(call) else return []
     [control.is_allowed != (call == @wrong_call)]
   }
+
+  fn find_blockers(edit self, _lines: [Text], _crawler: Str, _addresses: [Text]) -> Blockers {
+    panic("only `ask` is tried on this parser")
+  }
 }
 
 test "one wrong answer to a control stops the parser from seeing the real rules" {
@@ -40,4 +44,13 @@ test "one wrong answer to a control stops the parser from seeing the real rules"
 
 test "a missing answer is a fault" with RobotParser = FakeParser { wrong_call: -1 } {
   expect ask(rules, "Ant", ["/"]) fails :wrong_count
+}
+
+test "blockers that don't fit the answers are a fault" {
+  expect explain(
+    rules,
+    "Ant",
+    ["/", "/private"],
+    each([true, true], [false, false]),
+  ) fails :wrong_blockers
 }

@@ -1,0 +1,29 @@
+// The lines of the rules that block each address, and what's allowed once some are dropped.
+
+// A line is known by its position in the file. The parser obeys one group, which has `rule_count`
+// Allow and Disallow lines. Its Disallow lines that have a path are `droppable`.
+//
+// An address is allowed once all of its blockers are dropped. Many addresses have the same ones, so
+// those are in `lists`, and each address has the number of its list.
+pub data Blockers {
+  rule_count: Size,
+  droppable: List<Size>,
+  lists: List<List<Size>>,
+  list_numbers: List<Size>,
+}
+  where every at in 1..droppable.size { droppable[at - 1] < droppable[at] },
+    every list in lists {
+      every line in list { droppable.has(line) }
+    },
+    every number in list_numbers { number < lists.size }
+
+// Whether each address is allowed once these lines are dropped.
+pub fn Blockers.answers_without(self, dropped: [Size]) -> List<Bool> {
+  gone = Set.of(dropped)
+  is_cleared = @lists.map(list => list.all(line => gone.has(line)))
+  @list_numbers.map(number => is_cleared[number])
+}
+
+// Whether a bare Disallow: has to take these lines' place. The parser forgets a group that has no
+// rules, or joins it to the next, and the crawler would then obey another.
+pub fn Blockers.empties_group(self, dropped: [Size]) -> Bool { dropped.size == @rule_count }
