@@ -24,6 +24,13 @@ pub fn Blockers.answers_without(self, dropped: [Size]) -> List<Bool> {
   @list_numbers.map(number => is_cleared[number])
 }
 
+// The lines that have to be dropped for all of these addresses to be allowed, in file order.
+pub fn Blockers.blocking(self, addresses: [Size]) -> List<Size> {
+  var needed = Set<Size>()
+  for address in addresses { needed.extend(@lists[@list_numbers[address]]) }
+  @droppable.filter(line => needed.has(line))
+}
+
 // Whether a bare Disallow: has to take these lines' place. The parser forgets a group that has no
 // rules, or joins it to the next, and the crawler would then obey another.
 pub fn Blockers.empties_group(self, dropped: [Size]) -> Bool { dropped.size == @rule_count }

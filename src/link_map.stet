@@ -150,6 +150,10 @@ fn LinkMap.number_of(edit self, address: Address) -> Size {
 // The addresses to ask the parser about, in the order of their numbers.
 pub fn LinkMap.addresses(self) -> List<Text> { @address_numbers.keys() }
 
+pub fn LinkMap.address_number(self, address: Str) -> Size {
+  @address_numbers.get(address) else panic("the address came from this map")
+}
+
 pub fn LinkMap.page_at(self, hop: Hop) -> Size { @visits[hop.to].page }
 
 pub spec fn Hop.has_address(self, number: Int) -> Bool { @asked == number or @served == number }

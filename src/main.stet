@@ -12,10 +12,12 @@ import ./report
 import ./robot_parser { RobotParser }
 import ./robots_file
 import ./saved_copy { GzippedPage, SavedCopy, UnreadablePage }
+import ./trial { Trial }
 import ./warnings
 
 // Nothing gets an answer from the parser without the controls.
-claim never uses RobotParser except [permissions.ask]
+claim never uses RobotParser except [permissions.ask, permissions.explain]
+claim before permissions.explain(_, _, _, _) { permissions.ask returned _ }
 
 // The parser would cut a whole User-Agent header at its first slash, and look for "Mozilla".
 type Crawler = Text
@@ -33,6 +35,7 @@ data Options {
   crawler: Crawler,   // the crawler's name, such as Googlebot
   hosts: List<Host>,  // follow links that name this host, as well as a start's
   full: Size = 10,    // how many suggestions list pages that are already listed
+  lines: Bool,        // also say which Disallow lines to drop, and which block each page to open
 }
 
 Options is cli.Cli {
@@ -41,7 +44,8 @@ Options is cli.Cli {
   rules as "--rules FILE",
   crawler as "--crawler NAME",
   hosts as "--host NAME",
-  full as "--full N"
+  full as "--full N",
+  lines as "--lines"
 }
 
 fn run(options: Options) -> Text {
@@ -67,7 +71,13 @@ fn run(options: Options) -> Text {
   cautions = warnings.about_rules(rules, options.crawler)
     + warnings.about_answers(rules, options.crawler, asked, answers)
     + warnings.about_copy(map, found.crawl.is_reached, saved.skipped)
-  report.text([summary] + cautions + report.lines(found, options.full))
+  var trial: Trial? = none
+  if options.lines {
+    blockers = permissions.explain(rules, options.crawler, asked, answers)
+    trial = Trial.new(rules, map, blockers)
+  }
+
+  report.text([summary] + cautions + report.lines(found, options.full, trial))
 }
 
 fn stop(exit_code: u8, message: Str) -> u8 {

@@ -445,3 +445,26 @@ test "a page's addresses that bring back different pages are each suggested" wit
 
     """
 }
+
+const lines_command = "site / --rules robots.txt --crawler Ant --lines"
+
+test "the lines that block either end of a redirect are each given once, in file order"
+    with scenarios {
+  pages = [("index.html", "<a href=/a//>"), ("a/index.html", "<a href=/b.html>"), ("b.html", "")]
+  rules = "User-agent: *|Disallow: /a|Disallow: /c|\tDisallow:\t/a// # doubled|Disallow: /a/"
+  expect report_on(pages, rules, lines_command).contains("""
+       To open it, allow /a// and /a/
+       Blocked by line 2: Disallow: /a
+       Blocked by line 4: Disallow: /a// # doubled
+       Blocked by line 5: Disallow: /a/
+       Every route
+    """)
+}
+
+test "the help explains --lines" with scenarios {
+  with_blog(() => {
+    expect run_command("--help").stdout
+      .lines()
+      .any(line => line.contains("--lines") and line.contains("lines to drop"))
+  })
+}

@@ -2,11 +2,14 @@
 import printf
 import ./findings { Findings }
 import ./ranking { tie_order }
+import ./robots_file { cited }
+import ./trial { Trial }
 
 // The first `full_count` suggestions list all that they bring back. Later ones leave out the pages
-// that are listed above, since the lists could otherwise be far larger than the site.
-pub fn lines(found: Findings, full_count: Size) -> List<Text> {
-  suggestion_lines(found, full_count) + deep_lines(found) + orphan_lines(found)
+// that are listed above, since the lists could otherwise be far larger than the site. With a
+// `trial`, the report also speaks of the rules' lines.
+pub fn lines(found: Findings, full_count: Size, trial: Trial? = none) -> List<Text> {
+  suggestion_lines(found, full_count, trial) + deep_lines(found, trial) + orphan_lines(found)
 }
 
 pub fn summary(found: Findings, crawler: Str) -> Text {
@@ -20,7 +23,7 @@ pub fn text(lines: [Text]) -> Text {
   lines.map(line => "{printf.replace_control_chars(line)}\n").join("")
 }
 
-fn suggestion_lines(found: Findings, full_count: Size) -> List<Text> {
+fn suggestion_lines(found: Findings, full_count: Size, trial: Trial?) -> List<Text> {
   if found.suggestions.is_empty() { return [] }
 
   var out: List<Text> = [
@@ -35,7 +38,7 @@ fn suggestion_lines(found: Findings, full_count: Size) -> List<Text> {
     guarded = Set.of(found.barriers.guarded(found.crawl, barrier))
     out.push("")
     out.push("{rank + 1}. {found.name(barrier)} brings back {pages(suggestion.count)}")
-    out.extend(barrier_lines(found.addresses(barrier), guarded.size))
+    out.extend(barrier_lines(found.addresses(barrier), guarded.size, trial))
 
     back = found.crawl.brought_back(barrier)
     shown = back.filter(page => rank < full_count or not is_listed[page]).sorted()
@@ -53,18 +56,26 @@ fn suggestion_lines(found: Findings, full_count: Size) -> List<Text> {
   out
 }
 
-fn barrier_lines(addresses: [Text], guarded: Size) -> List<Text> {
-  [
-    "   To open it, allow {addresses.join(" and ")}",
+fn barrier_lines(addresses: [Text], guarded: Size, trial: Trial?) -> List<Text> {
+  var out: List<Text> = ["   To open it, allow {addresses.join(" and ")}"]
+  if trial is some(tried) {
+    for line in tried.lines_blocking(addresses) {
+      out.push("   Blocked by {cited(tried.rules, line)}")
+    }
+  }
+
+  out.push(
     if guarded == 0 {
       "   It isn't the only way in to any stranded page."
     } else {
       "   Every route to {guarded.with_noun("stranded page", "stranded pages")} crosses it."
-    },
-  ]
+    }
+  )
+
+  out
 }
 
-fn deep_lines(found: Findings) -> List<Text> {
+fn deep_lines(found: Findings, trial: Trial?) -> List<Text> {
   groups = Map.of_pairs(found.deep_groups())
   if groups.is_empty() { return [] }
 
@@ -93,7 +104,7 @@ fn deep_lines(found: Findings) -> List<Text> {
 
     out.push("")
     out.push("{found.name(barrier)} is barrier {found.depth(barrier)}{place}")
-    out.extend(barrier_lines(found.addresses(barrier), guarded[barrier]))
+    out.extend(barrier_lines(found.addresses(barrier), guarded[barrier], trial))
     for page in groups[barrier] { out.push("     {found.names[page]}") }
   }
 

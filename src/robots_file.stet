@@ -8,6 +8,12 @@ pub fn lines(contents: [u8]) -> List<Text> {
   text.split('\n').map(line => Text(line))
 }
 
+// A line's text, as the report shows it.
+pub fn quoted(file: [Text], index: Size) -> Text { file[index].replace("\t", " ").trim() }
+
+// A line's number and its text, such as "line 2: Disallow: /a".
+pub fn cited(file: [Text], index: Size) -> Text { "line {index + 1}: {quoted(file, index)}" }
+
 pub type Kind = agent | allow | disallow | pacing | remark | unknown
 
 table kind_of(key: Str) -> Kind {

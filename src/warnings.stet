@@ -1,6 +1,7 @@
 // Words the reasons that real crawlers may not do as the report says.
 import ./link_map { LinkMap }
 import ./quirks { Quirk }
+import ./robots_file
 import ./standard { Reading }
 
 const example_count = 10
@@ -9,10 +10,7 @@ pub fn about_rules(rules: [Text], crawler: Str) -> List<Text> {
   sightings = quirks.find(rules, crawler)
   Quirk.all.flat_map(quirk => {
     indexes = Set.of(sightings.filter(seen => seen.quirk == quirk).map(seen => seen.index))
-    warning(
-      quirk.message,
-      indexes.map(index => "line {index + 1}: {rules[index].replace("\t", " ").trim()}"),
-    )
+    warning(quirk.message, indexes.map(index => robots_file.cited(rules, index)))
   })
 }
 
