@@ -240,3 +240,30 @@ fn LinkMap.mark_open(self, hops: [Hop], from: Size?, answers: [Bool], edit is_al
     if hop.is_allowed(answers) and from != @page_at(hop) { is_allowed[@page_at(hop)] = true }
   }
 }
+
+// Whether a crawler gets to each page. It builds no graph, so it's cheap to try many sets of
+// answers.
+pub fn LinkMap.reached_pages(self, answers: [Bool]) -> List<Bool> {
+  var is_visited = List.filled(@visits.size, false), found = List<Size>(), next = 0
+  follow(@starts, answers, edit is_visited, edit found)
+  while next < found.size {
+    follow(@visits[found[next]].hops, answers, edit is_visited, edit found)
+    next += 1
+  }
+
+  var is_reached = List.filled(@names.size, false)
+  for at, visit in @visits {
+    if is_visited[at] { is_reached[visit.page] = true }
+  }
+
+  is_reached
+}
+
+fn follow(hops: [Hop], answers: [Bool], edit is_visited: List<Bool>, edit found: List<Size>) {
+  for hop in hops {
+    if not is_visited[hop.to] and hop.is_allowed(answers) {
+      is_visited[hop.to] = true
+      found.push(hop.to)
+    }
+  }
+}

@@ -468,3 +468,45 @@ test "the help explains --lines" with scenarios {
       .any(line => line.contains("--lines") and line.contains("lines to drop"))
   })
 }
+
+test "a line that brings back more is first, though no one page under it does" with scenarios {
+  pages = [
+    ("index.html", "<a href=/page/2.html><a href=/tag.html>"),
+    ("page/2.html", "<a href=/c.html><a href=/page/3.html>"),
+    ("page/3.html", "<a href=/a.html><a href=/b.html>"),
+    ("tag.html", "<a href=/a.html><a href=/b.html>"),
+    ("a.html", ""),
+    ("b.html", ""),
+    ("c.html", ""),
+  ]
+
+  rules = "User-agent: *|Disallow: /tag|Disallow: /*.pdf|Disallow: /page/"
+  expect report_on(pages, rules, "{lines_command} --full 0").contains("""
+         line 3: Disallow: /*.pdf
+
+    LINES TO DROP, BEST FIRST
+    Each count is for dropping that line alone.
+
+    1. Line 4 brings back 3 pages and unblocks 2 pages
+       Disallow: /page/
+         /a.html
+         /b.html
+         /c.html
+
+    2. Line 2 brings back 2 pages and unblocks 1 page
+       Disallow: /tag
+         2 pages listed above
+
+
+    """)
+}
+
+test "a bare Disallow: is only asked for if the group would have no rule" with scenarios {
+  pages = [("index.html", "<a href=/a.html>"), ("a.html", "<a href=/b.html>"), ("b.html", "")]
+  (rest, is_needed) =
+    each(("Crawl-delay: 5", true), ("|Allow: /x", true), ("Allow: /x", false), ("Disallow:", false))
+
+  report = report_on(pages, "User-agent: Ant|Disallow: /a|{rest}", lines_command)
+  expect report.contains("1. Line 2 brings back 1 page and unblocks 1 page\n")
+  expect report.contains("\n   Leave a bare Disallow: so that") == is_needed
+}

@@ -1,15 +1,23 @@
 // Words the findings for a webmaster.
 import printf
+import ./drops { Drop }
 import ./findings { Findings }
 import ./ranking { tie_order }
-import ./robots_file { cited }
+import ./robots_file { cited, quoted }
 import ./trial { Trial }
 
-// The first `full_count` suggestions list all that they bring back. Later ones leave out the pages
-// that are listed above, since the lists could otherwise be far larger than the site. With a
-// `trial`, the report also speaks of the rules' lines.
+const bare_rule_advice = "Leave a bare Disallow: so that the group still has a rule."
+
+// The first `full_count` entries of a section list all that they bring back. Later ones leave out
+// the pages that are listed above, since the lists could otherwise be far larger than the site.
+// With a `trial`, the report also speaks of the rules' lines.
 pub fn lines(found: Findings, full_count: Size, trial: Trial? = none) -> List<Text> {
-  suggestion_lines(found, full_count, trial) + deep_lines(found, trial) + orphan_lines(found)
+  var out = List<Text>()
+  if trial is some(tried) {
+    out.extend(drop_lines(tried, drops.ranked(tried), full_count))
+  }
+
+  out + suggestion_lines(found, full_count, trial) + deep_lines(found, trial) + orphan_lines(found)
 }
 
 pub fn summary(found: Findings, crawler: Str) -> Text {
@@ -21,6 +29,52 @@ pub fn summary(found: Findings, crawler: Str) -> Text {
 // File names and rules come from outside, and mustn't be able to forge a line or drive a terminal.
 pub fn text(lines: [Text]) -> Text {
   lines.map(line => "{printf.replace_control_chars(line)}\n").join("")
+}
+
+fn drop_lines(trial: Trial, ranked: [Drop], full_count: Size) -> List<Text> {
+  useful = ranked.filter(drop => drop.brings_back > 0)
+  if useful.is_empty() { return [] }
+
+  var out: List<Text> = [
+    "",
+    "LINES TO DROP, BEST FIRST",
+    "Each count is for dropping that line alone.",
+  ]
+  var is_listed = List.filled(trial.map.names.size, false)
+  for rank, drop in useful {
+    out.push("")
+    out.push("{rank + 1}. Line {drop.line + 1} {effect(drop.brings_back, drop.unblocks)}")
+    out.push("   {quoted(trial.rules, drop.line)}")
+    if trial.blockers.empties_group([drop.line]) { out.push("   {bare_rule_advice}") }
+
+    back = trial.brought_back([drop.line])
+    out.extend(page_lines(back, rank < full_count, edit is_listed, page => trial.map.names[page]))
+  }
+
+  out
+}
+
+fn effect(brings_back: Size, unblocks: Size) -> Text {
+  "brings back {pages(brings_back)} and unblocks {pages(unblocks)}"
+}
+
+// Lists what an entry brings back. Unless it `is_full`, pages that are already listed are only
+// counted.
+fn page_lines(
+  back: [Size],
+  is_full: Bool,
+  edit is_listed: List<Bool>,
+  label: fn(Size) -> Text,
+) -> List<Text> {
+  shown = back.filter(page => is_full or not is_listed[page]).sorted()
+  for page in shown { is_listed[page] = true }
+
+  var out = shown.map(page => "     {label(page)}")
+  if shown.size < back.size {
+    out.push("     {pages(back.size - shown.size)} listed above")
+  }
+
+  out
 }
 
 fn suggestion_lines(found: Findings, full_count: Size, trial: Trial?) -> List<Text> {
@@ -41,16 +95,9 @@ fn suggestion_lines(found: Findings, full_count: Size, trial: Trial?) -> List<Te
     out.extend(barrier_lines(found.addresses(barrier), guarded.size, trial))
 
     back = found.crawl.brought_back(barrier)
-    shown = back.filter(page => rank < full_count or not is_listed[page]).sorted()
-    for page in shown {
-      remark = if guarded.has(page) { "" } else { " (has another way in)" }
-      out.push("     {found.names[page]}{remark}")
-      is_listed[page] = true
-    }
-
-    if shown.size < back.size {
-      out.push("     {pages(back.size - shown.size)} listed above")
-    }
+    out.extend(page_lines(back, rank < full_count, edit is_listed, page => {
+      "{found.names[page]}{if guarded.has(page) { "" } else { " (has another way in)" }}"
+    }))
   }
 
   out

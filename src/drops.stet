@@ -1,0 +1,17 @@
+// Picks the lines of the rules to drop.
+import ./trial { Trial }
+
+// It has counts and not the pages, since hundreds of lines may each bring back the whole site.
+pub data Drop { line: Size, brings_back: Size, unblocks: Size }
+
+// What each line that can be dropped would do alone, best first.
+pub fn ranked(trial: Trial) -> List<Drop> {
+  var drops = trial.blockers.droppable.map(line => Drop {
+    line,
+    brings_back: trial.brought_back([line]).size,
+    unblocks: trial.unblocked([line]).size,
+  })
+
+  drops.sort_by(drop => (-drop.brings_back, drop.unblocks, drop.line))
+  drops
+}
