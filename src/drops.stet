@@ -15,3 +15,16 @@ pub fn ranked(trial: Trial) -> List<Drop> {
   drops.sort_by(drop => (-drop.brings_back, drop.unblocks, drop.line))
   drops
 }
+
+// Lines that together bring back every stranded page that has a route, in file order. None of them
+// can be spared, but a different set may be smaller.
+pub fn full_set(trial: Trial, best_first: [Drop]) -> List<Size> {
+  var dropped = copy trial.blockers.droppable
+  wanted = trial.brought_back(dropped)
+  for drop in reverse best_first {
+    fewer = dropped.filter(line => line != drop.line)
+    if trial.brought_back(fewer) == wanted { dropped = fewer }
+  }
+
+  dropped
+}

@@ -14,7 +14,8 @@ const bare_rule_advice = "Leave a bare Disallow: so that the group still has a r
 pub fn lines(found: Findings, full_count: Size, trial: Trial? = none) -> List<Text> {
   var out = List<Text>()
   if trial is some(tried) {
-    out.extend(drop_lines(tried, drops.ranked(tried), full_count))
+    ranked = drops.ranked(tried)
+    out = drop_lines(tried, ranked, full_count) + set_lines(tried, drops.full_set(tried, ranked))
   }
 
   out + suggestion_lines(found, full_count, trial) + deep_lines(found, trial) + orphan_lines(found)
@@ -52,6 +53,21 @@ fn drop_lines(trial: Trial, ranked: [Drop], full_count: Size) -> List<Text> {
   }
 
   out
+}
+
+fn set_lines(trial: Trial, dropped: [Size]) -> List<Text> {
+  back = trial.brought_back(dropped)
+  if back.is_empty() { return [] }
+
+  var out: List<Text> = [
+    "",
+    "TO BRING BACK EVERY STRANDED PAGE THAT HAS A ROUTE",
+    "Dropping these lines together {effect(back.size, trial.unblocked(dropped).size)}.",
+  ]
+
+  if trial.blockers.empties_group(dropped) { out.push(bare_rule_advice) }
+  out.push("")
+  out + dropped.map(line => "     {cited(trial.rules, line)}")
 }
 
 fn effect(brings_back: Size, unblocks: Size) -> Text {
