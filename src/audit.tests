@@ -54,7 +54,7 @@ pub fn audit(website: Website, report_on: fn(Website) -> Text) {
     == with_route.filter(file => not near.has(file))
 }
 
-fn summary(website: Website) -> Text {
+pub fn summary(website: Website) -> Text {
   counts = "{website.reached().size} reachable, {website.stranded().size} stranded"
   blocked = files().size - website.allowed().size
   "{files().size} pages for Ant: {counts}, {blocked} blocked"

@@ -1,6 +1,7 @@
 // These tests run the real main and the real Python on a simulated machine.
 import server/scenarios { CommandResult, run_command, write_file }
 import ./audit { audit }
+import ./line_audit { LineModel }
 import ./sketches { RandomSite, model_stranded }
 import ./websites { Website, files }
 
@@ -177,18 +178,7 @@ test "taking any advice in a report brings back just what it promised" (random: 
   })
 }
 
-fn run_on(website: Website) -> Text {
-  write_file("robots.txt", website.rules())
-  starts = website.starts.map(url => url.text).join(" ")
-  result = run_command("site {starts} --rules robots.txt --crawler Ant --full 99")
-  expect result.exit_code == 0
-  result.stdout
-}
-
-test "the advice holds with folders and redirects, and behind several barriers" (seed: u64)
-    with scenarios {
-  set_time_limit(120s)
-  website = if each(false, true) { Website.varied(seed) } else { Website.generated(seed) }
+fn with_website(website: Website, scene: fn()) {
   scenarios.run(
     main,
     autostart: false,
@@ -199,9 +189,24 @@ test "the advice holds with folders and redirects, and behind several barriers" 
         write_file("site{file}", "<html>{links.join("")}")
       }
 
-      audit(website, run_on)
+      scene()
     },
   )
+}
+
+fn run_on(website: Website, rules: Str, options: Str = "--full 99") -> Text {
+  write_file("robots.txt", rules)
+  starts = website.starts.map(url => url.text).join(" ")
+  result = run_command("site {starts} --rules robots.txt --crawler Ant {options}")
+  expect result.exit_code == 0
+  result.stdout
+}
+
+test "the advice holds with folders and redirects, and behind several barriers" (seed: u64)
+    with scenarios {
+  set_time_limit(120s)
+  website = if each(false, true) { Website.varied(seed) } else { Website.generated(seed) }
+  with_website(website, () => audit(website, changed => run_on(changed, changed.rules())))
 }
 
 test "a page with no .html is read, though a long comment comes first" with scenarios {
@@ -857,4 +862,19 @@ test "there's nothing to drop if every stranded page is an orphan" with scenario
          /thanks.html
 
     """
+}
+
+test "--lines adds just what the model does, and each edit that it advises holds" (seed: u64)
+    with scenarios {
+  set_time_limit(120s)
+  model = LineModel.generated(seed)
+  with_website(model.website, () => {
+    rules = model.file.lines.join("\n")
+    expect run_on(model.website, rules, "--full 99 --lines")
+      == model.report(run_on(model.website, rules))
+    for dropped in model.advised() {
+      expect run_on(model.website, model.file.without(dropped).join("\n")).lines()[0]
+        == audit.summary(model.after(dropped))
+    }
+  })
 }

@@ -1,6 +1,8 @@
 import ./audit { audit }
 import ./html_links { Found }
+import ./line_audit { LineModel }
 import ./link_map { LinkMap }
+import ./permissions
 import ./saved_copy { SavedCopy, SavedPage }
 import ./websites { Website, files }
 
@@ -90,13 +92,17 @@ test "a file's name can't forge a line" {
   expect report_on(["home", "a\nb\u{1b}"], []).ends_with("     /a\u{fffd}b\u{fffd}\n")
 }
 
-fn report_on_website(website: Website) -> Text {
+fn map_of(website: Website) -> LinkMap {
   saved = files().map(name => {
     SavedPage { name, found: Found { base: none, references: website.references(name) } }
   })
 
   starts = website.starts.map(url => Text(url.text))
-  map = LinkMap.of(SavedCopy { pages: saved }, starts, []) catch _ { panic("each start is saved") }
+  LinkMap.of(SavedCopy { pages: saved }, starts, []) catch _ { panic("each start is saved") }
+}
+
+fn report_on_website(website: Website) -> Text {
+  map = map_of(website)
   found = Findings.of(map, map.addresses().map(address => not website.blocked.has(address)))
   text([summary(found, "Ant")] + lines(found, 99))
 }
@@ -149,4 +155,26 @@ test "a barrier that comes after one of a page's two versions says which" {
   report = report_on(sketch, blocked, exactly: ["/a", "/a.html"])
   expect report.contains("/x1 is barrier 2, after /a.html at /a\n")
   expect report.contains("/x2 is barrier 2, after /a.html at /a.html\n")
+}
+
+test "generated rules often have the hard cases for --lines, and those reports are the model's" {
+  set_time_limit(120s)
+  reports = List.filled_by(500, seed => {
+    model = LineModel.generated(u64(seed))
+    rules = model.file.lines
+    map = map_of(model.website)
+    answers = permissions.ask(rules, "Ant", map.addresses())
+    found = Findings.of(map, answers)
+    trial = Trial.new(rules, map, permissions.explain(rules, "Ant", map.addresses(), answers))
+    report = text(lines(found, 99, trial))
+    expect report == model.report(text(lines(found, 99)))
+    report
+  })
+
+  for words in ["2. Line", "unblocks 0 pages", "Leave a bare", "is barrier 2"] {
+    expect reports.count(report => report.contains(words)) >= 10
+  }
+
+  sets = reports.filter_map(report => report.cut_text("HAS A ROUTE").1)
+  expect sets.count(set => set.count("\n     line ") >= 2) >= 10
 }
