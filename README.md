@@ -70,6 +70,42 @@ bad input, and 3 if the report couldn't be written. NOTES.md says how links and 
 Most of the time goes in html.parser: a site of 48,000 pages and 780 MB took under two minutes.
 Each reported barrier whose links vary by address takes a search of its own: 15,000 of them added 7 s.
 
+## Which lines to drop
+With `--lines`, the report also speaks of the lines of your rules. For the example, it adds this after
+the warnings, and a "Blocked by line" row under each "To open it" for every line that has to go:
+
+```text
+LINES TO DROP, BEST FIRST
+Each count is for dropping that line alone.
+
+1. Line 2 brings back 3 pages and unblocks 2 pages
+   Disallow: /archive/
+     /posts/bread.html
+     /posts/hello.html
+     /posts/soup.html
+
+2. Line 3 brings back 1 page and unblocks 1 page
+   Disallow: /tags/
+     /posts/bread.html
+
+TO BRING BACK EVERY STRANDED PAGE THAT HAS A ROUTE
+Dropping these lines together brings back 3 pages and unblocks 2 pages.
+
+     line 2: Disallow: /archive/
+```
+
+- The lines that can be dropped are the Disallow lines that have a path, in the group that the parser
+  obeys for your crawler. To drop one is to delete it. If that would leave the group with no Allow or
+  Disallow, the report tells you to leave a bare `Disallow:`, and its counts assume that you do.
+- Dropping **brings back** the pages that are stranded now and reachable then. It **unblocks** the
+  pages that are blocked now and allowed then, reachable or not, and that's what the edit costs you.
+- The set brings back every stranded page but the orphans, and none of its lines can be spared. **It
+  needn't be the smallest possible set:** a different one may have fewer lines, or unblock fewer pages.
+- `--full N` applies to the lines to drop too, which are counted apart from the pages to open.
+
+Each line takes a few crawls of its own. With 500 lines and 25,000 pages, a run took from 1 to 2.7 times
+as long as one without `--lines`. Sites with many links on each page were the slowest.
+
 ## What's proved
 The proofs start from the map of the site, which has the links of each page at each path that it's served
 at, and the two addresses of each link: the one that's asked for, and the one that a redirect ends at.
