@@ -18,16 +18,42 @@ pub data Blockers {
     every number in list_numbers { number < lists.size }
 
 // Whether each address is allowed once these lines are dropped.
+pub spec fn Blockers.allowed(self, dropped: [Size]) -> [Bool] {
+  claim result.size == @list_numbers.size
+  claim every address in 0..result.size {
+    result[address] == every line in @lists[@list_numbers[address]] { dropped.has(line) }
+  }
+
+  @list_numbers.map(number => @lists[number].all(line => dropped.has(line)))
+}
+
 pub fn Blockers.answers_without(self, dropped: [Size]) -> List<Bool> {
+  claim result == @allowed(dropped)
+
   gone = Set.of(dropped)
   is_cleared = @lists.map(list => list.all(line => gone.has(line)))
   @list_numbers.map(number => is_cleared[number])
 }
 
+pub spec fn Blockers.is_blocked_by(self, address: Size, line: Size) -> Bool {
+  address < @list_numbers.size and @lists[@list_numbers[address]].has(line)
+}
+
 // The lines that have to be dropped for all of these addresses to be allowed, in file order.
 pub fn Blockers.blocking(self, addresses: [Size]) -> List<Size> {
+  claim every line: Size {
+    result.has(line) == any address in addresses { @is_blocked_by(address, line) }
+  }
+
   var needed = Set<Size>()
-  for address in addresses { needed.extend(@lists[@list_numbers[address]]) }
+  for at, address in addresses {
+    invariant every line: Size {
+      needed.has(line) == any done in addresses[..at] { @is_blocked_by(done, line) }
+    }
+
+    needed.extend(@lists[@list_numbers[address]])
+  }
+
   @droppable.filter(line => needed.has(line))
 }
 

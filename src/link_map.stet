@@ -151,6 +151,8 @@ fn LinkMap.number_of(edit self, address: Address) -> Size {
 pub fn LinkMap.addresses(self) -> List<Text> { @address_numbers.keys() }
 
 pub fn LinkMap.address_number(self, address: Str) -> Size {
+  claim @addresses().get(result) == address
+
   @address_numbers.get(address) else panic("the address came from this map")
 }
 
@@ -244,22 +246,63 @@ fn LinkMap.mark_open(self, hops: [Hop], from: Size?, answers: [Bool], edit is_al
 // Whether a crawler gets to each page. It builds no graph, so it's cheap to try many sets of
 // answers.
 pub fn LinkMap.reached_pages(self, answers: [Bool]) -> List<Bool> {
-  var is_visited = List.filled(@visits.size, false), found = List<Size>(), next = 0
-  follow(@starts, answers, edit is_visited, edit found)
-  while next < found.size {
-    follow(@visits[found[next]].hops, answers, edit is_visited, edit found)
-    next += 1
-  }
+  claim result.size == @names.size
+  claim every page in 0..result.size { result[page] == @can_reach(page, answers) }
 
+  is_visited = @crawl(answers)
   var is_reached = List.filled(@names.size, false)
   for at, visit in @visits {
+    invariant is_reached.size == @names.size
+    invariant every page in 0..is_reached.size {
+      is_reached[page] == any done in 0..at { @visits[done].page == page and is_visited[done] }
+    }
+
     if is_visited[at] { is_reached[visit.page] = true }
   }
 
   is_reached
 }
 
+// A mark for each visit that a crawler makes.
+fn LinkMap.crawl(self, answers: [Bool]) -> List<Bool> {
+  claim result.size == @visits.size
+  claim every at in 0..result.size { result[at] == @can_visit(at, answers) }
+
+  var is_visited = List.filled(@visits.size, false), found = List<Size>(), next = 0
+  proof starts_are_visited(self, answers)
+  follow(@starts, answers, edit is_visited, edit found)
+  while next < found.size {
+    // All that's found has a route, and the visits before `next` have had their hops followed.
+    invariant is_visited.size == @visits.size and are_marks_of(is_visited, found)
+    invariant every visit in found { @can_visit(visit, answers) }
+    invariant stay_in(@starts, answers, is_visited)
+    invariant every at in 0..next { stay_in(@visits[found[at]].hops, answers, is_visited) }
+
+    visit = found[next]
+    proof hops_are_visited(self, answers, visit)
+    follow(@visits[visit].hops, answers, edit is_visited, edit found)
+    next += 1
+  }
+
+  proof closed_set_has_every_visit(self, answers, is_visited)
+  is_visited
+}
+
+spec fn are_marks_of(is_visited: [Bool], found: [Size]) -> Bool {
+  (every visit in found { visit < is_visited.size })
+    and every at in 0..is_visited.size { is_visited[at] == found.has(at) }
+}
+
 fn follow(hops: [Hop], answers: [Bool], edit is_visited: List<Bool>, edit found: List<Size>) {
+  proved require are_marks_of(is_visited, found)
+  claim is_visited.size == old is_visited.size and are_marks_of(is_visited, found)
+  claim found.size >= old found.size and found[..old found.size] == old found
+  claim every at in 0..is_visited.size {
+    is_visited[at] == ((old is_visited)[at] or lead_to(hops, at, answers))
+  }
+
+  claim stay_in(hops, answers, is_visited)
+
   for hop in hops {
     if not is_visited[hop.to] and hop.is_allowed(answers) {
       is_visited[hop.to] = true

@@ -61,6 +61,16 @@ fn run(options: Options) -> Text {
       }
   }
 
+  // The advice about lines rests on the same rules, crawler, map and answers.
+  claim before Trial.new(lines, map, blockers) {
+    last permissions.explain(explained, crawler, paths, answers) returned given
+      and given == blockers
+      and explained == lines
+      and crawler == options.crawler
+      and paths == map.addresses()
+      and last permissions.ask(lines, crawler, paths) returned answers
+  }
+
   rules = robots_file.lines(io.read(options.rules.path()))
   saved = SavedCopy.load(options.site.path())
   map = LinkMap.of(saved, options.starts, options.hosts.map(host => addresses.host_name(host)))

@@ -99,6 +99,17 @@ fn ask_about_site(lines: [Text], crawler: Str, addresses: [Text]) -> List<Bool> 
 // Finds the lines behind the `answers` that `ask` gave. That takes the parser's inner parts, which
 // another Python may change, so the two have to agree.
 pub fn explain(lines: [Text], crawler: Str, addresses: [Text], answers: [Bool]) -> Blockers {
+  claim if succeeds { result.allowed([]) == answers }
+
+  // The blockers are the parser's, unchanged, for these rules, this crawler and these addresses.
+  claim if succeeds {
+    last RobotParser.find_blockers(given_lines, given_crawler, given_addresses) returned found
+      and given_lines == lines
+      and given_crawler == crawler
+      and given_addresses == addresses
+      and found == result
+  }
+
   blockers = RobotParser.find_blockers(lines, crawler, addresses) catch e {
     fail ParserFault.error(e.message)
   }
