@@ -6,11 +6,13 @@ import ./crossings {
   Crossing, are_last_crossings, barrier_of, can_come_to, crossings_sort_pages, depth_of, earlier_of,
   way_leads_to_page, way_to,
 }
+import ./drops
 import ./hop_graph { HopGraph }
 import ./link_map { LinkMap }
 import ./ranking { Suggestion }
 import ./search
 import ./site { Site }
+import ./trial { Trial, dropping_loses_nothing }
 
 part proofs/outcomes
 
@@ -57,6 +59,8 @@ pub fn Findings.of(map: LinkMap, answers: [Bool]) -> Findings {
 pub spec fn Findings.is_about(self, map: LinkMap, answers: [Bool]) -> Bool {
   @names == map.names
     and @graph.is_for(map, answers)
+    and @graph.has_known_addresses()
+    and answers.size == @graph.addresses.size
     and advice.is_advice(@ways_in, @graph, answers, @crawl, @barriers.crossings)
     and every page in 0..@names.size {
       @crawl.site.pages[page].is_allowed == map.is_allowed(page, answers)

@@ -112,10 +112,18 @@ pub spec fn HopGraph.has_one_page_per_address(self) -> Bool {
   }
 }
 
+spec fn are_known(hops: [Hop], address_count: Int) -> Bool {
+  every hop in hops { hop.asked < address_count and hop.served < address_count }
+}
+
+pub spec fn HopGraph.has_known_addresses(self) -> Bool {
+  are_known(@starts, @addresses.size) and every hops in @hops { are_known(hops, @addresses.size) }
+}
+
 // If an address led to two pages, allowing it would open both, and bring back more than was
 // promised.
 pub fn HopGraph.check_addresses(self) {
-  claim @has_one_page_per_address()
+  claim @has_one_page_per_address() and @has_known_addresses()
 
   var page_at = List<Size?>.filled(@addresses.size, none)
   record_pages(@starts, edit page_at)

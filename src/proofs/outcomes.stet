@@ -161,6 +161,64 @@ pub proof fn orphan_stays_out_of_reach(
   hop_graph.graph_reaches_the_same(found.graph, map, answers, changed, after)
 }
 
+// **The set of lines brings back every stranded page but the orphans.** Here `after` is the site
+// with every line dropped.
+pub proof fn set_leaves_only_orphans(found: Findings, trial: Trial, dropped: [Size], after: Site) {
+  spec answers = trial.blockers.allowed([])
+  spec changed = trial.blockers.allowed(trial.blockers.droppable)
+
+  require found.is_about(trial.map, answers), found.graph.has_site(after, changed)
+  require drops.is_enough(trial, dropped),
+    every line in dropped { trial.blockers.droppable.has(line) }
+
+  claim every page in 0..found.names.size { found.stranded.has(page) == trial.is_stranded(page) }
+  claim every page in found.stranded {
+    trial.comes_back(page, dropped) == not found.crawl.site.is_orphan(page)
+  }
+
+  site = found.crawl.site
+  reach_is_exact(found, trial.map, answers)
+  prove every is_allowed in changed { is_allowed }
+  open_site_has_every_route(found.graph, answers, site, changed, after)
+  hop_graph.graph_reaches_the_same(found.graph, trial.map, answers, changed, after)
+  dropping_loses_nothing(trial, dropped, trial.blockers.droppable)
+  prove every page in found.stranded {
+    if site.is_orphan(page) { not trial.map.can_reach(page, changed) }
+  } by {
+    orphan_stays_out_of_reach(found, trial.map, answers, page, changed, after)
+  }
+}
+
+// Once every address is allowed, a crawler can take any route.
+proof fn open_site_has_every_route(
+  graph: HopGraph,
+  answers: [Bool],
+  site: Site,
+  changed: [Bool],
+  after: Site,
+) {
+  require graph.has_known_addresses(), graph.has_site(site, answers), graph.has_site(after, changed)
+  require changed.size == graph.addresses.size, every is_allowed in changed { is_allowed }
+  claim every page in 0..site.pages.size {
+    if site.has_any_route(page) { after.can_reach(page, []) }
+  }
+
+  all = range_list(0, site.pages.size)
+  is_marked = search.reachable(after, [])
+  search.reachable_is_closed(after, [])
+  prove every at, link in site.starts {
+    after.starts[at].to == link.to and after.starts[at].is_allowed
+  }
+
+  prove every page in 0..site.pages.size {
+    every at, link in site.pages[page].links {
+      after.pages[page].links[at].to == link.to and after.pages[page].links[at].is_allowed
+    }
+  }
+
+  search.closed_set_has_every_route(site, site.starts, all, is_marked)
+}
+
 // Opening a page only brings another back if the crawler has already come across it.
 proof fn useful_page_is_in_reach(crawl: Crawl, crossings: [Crossing?], opened: Size) {
   require are_last_crossings(crawl, crossings), opened < crossings.size
