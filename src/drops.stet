@@ -67,7 +67,7 @@ pub fn full_set(trial: Trial, best_first: [Drop]) -> List<Size> {
   var dropped = copy trial.blockers.droppable
   wanted = trial.brought_back(dropped)
   for at, drop in reverse best_first {
-    invariant every line in dropped { trial.blockers.droppable.has(line) }
+    // The set stays enough, and a line that was needed in a larger set is still needed.
     invariant is_enough(trial, dropped)
     invariant every done in best_first[at..] {
       if dropped.has(done.line) { is_needed(trial, dropped, done.line) }

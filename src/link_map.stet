@@ -252,11 +252,6 @@ pub fn LinkMap.reached_pages(self, answers: [Bool]) -> List<Bool> {
   is_visited = @crawl(answers)
   var is_reached = List.filled(@names.size, false)
   for at, visit in @visits {
-    invariant is_reached.size == @names.size
-    invariant every page in 0..is_reached.size {
-      is_reached[page] == any done in 0..at { @visits[done].page == page and is_visited[done] }
-    }
-
     if is_visited[at] { is_reached[visit.page] = true }
   }
 

@@ -178,7 +178,6 @@ pub proof fn set_leaves_only_orphans(found: Findings, trial: Trial, dropped: [Si
 
   site = found.crawl.site
   reach_is_exact(found, trial.map, answers)
-  prove every is_allowed in changed { is_allowed }
   open_site_has_every_route(found.graph, answers, site, changed, after)
   hop_graph.graph_reaches_the_same(found.graph, trial.map, answers, changed, after)
   dropping_loses_nothing(trial, dropped, trial.blockers.droppable)
@@ -206,16 +205,6 @@ proof fn open_site_has_every_route(
   all = range_list(0, site.pages.size)
   is_marked = search.reachable(after, [])
   search.reachable_is_closed(after, [])
-  prove every at, link in site.starts {
-    after.starts[at].to == link.to and after.starts[at].is_allowed
-  }
-
-  prove every page in 0..site.pages.size {
-    every at, link in site.pages[page].links {
-      after.pages[page].links[at].to == link.to and after.pages[page].links[at].is_allowed
-    }
-  }
-
   search.closed_set_has_every_route(site, site.starts, all, is_marked)
 }
 

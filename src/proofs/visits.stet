@@ -84,8 +84,6 @@ proof fn starts_are_visited(map: LinkMap, answers: [Bool]) {
   claim every to in 0..map.visits.size {
     if lead_to(map.starts, to, answers) { map.can_visit(to, answers) }
   }
-
-  visited_is_closed(map, answers)
 }
 
 proof fn hops_are_visited(map: LinkMap, answers: [Bool], from: Int) {
