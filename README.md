@@ -138,9 +138,19 @@ parser, and don't say that a run ends.
 - A page behind several barriers is under the last of them, and the earlier ones are listed. Allowing
   the addresses given for them all brings it back, and no fewer barriers would.
 
+**The lines to drop.** These proofs also start from the parser's list of the lines that block each
+address, and take an address to be allowed once all of those are dropped.
+- That list is for your rules, your crawler and the map's addresses, and is asked for after the controls.
+- Dropping a line or the set brings back exactly the pages found for it, unblocks exactly as many as
+  are counted, and loses none.
+- Every line that can be dropped is ranked: by most pages back, then fewest unblocked, then position.
+- The set brings back every stranded page but the orphans, and wouldn't without any one of its lines.
+
 ## What's checked on every run
-A failed control stops the run with exit code 1. The others would be bugs, and stop it with 101.
+The first two stop the run with exit code 1 if they fail. The others would be bugs, and stop it with 101.
 - The parser's answers to the controls.
+- With `--lines`, that an address has a line that blocks it just when the parser says that it's blocked.
+  Finding those lines uses parts of urllib.robotparser that aren't documented, as they are in Python 3.11.
 - That there's no way round a blocked page that's said to be on every route. The dominators come from a
   library that isn't proved, so they're checked against the links. It's proved that a wrong one can't
   pass, and that the stranded pages behind each are counted rightly. A page whose links vary by address
@@ -158,5 +168,9 @@ A failed control stops the run with exit code 1. The others would be bugs, and s
 - The report's text. On generated sites with folders, index pages, queries, redirects and links that
   vary by address, a test checks its counts and lists against a model crawler. It takes each piece of
   advice, including that behind several barriers, and runs the command again.
+- Which lines can be dropped, which block each address, and when a bare `Disallow:` is needed. So are
+  the "Blocked by" rows, and which set is chosen of those that would do. On generated rules and sites, a
+  model edits the file, asks the parser again and has to give the same report. A test then makes each
+  edit that's advised, and runs the command again.
 - The warnings. On generated rules and odd spellings, tests check that some line is warned of whenever
   the parser departs from RFC 9309. Real crawlers have habits of their own that no warning knows.
