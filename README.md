@@ -103,8 +103,8 @@ Dropping these lines together brings back 3 pages and unblocks 2 pages.
   needn't be the smallest possible set:** a different one may have fewer lines, or unblock fewer pages.
 - `--full N` applies to the lines to drop too, which are counted apart from the pages to open.
 
-Each line takes a few crawls of its own. With 500 lines and 25,000 pages, a run took from 1 to 2.7 times
-as long as one without `--lines`. Sites with many links on each page were the slowest.
+Each line takes a few crawls of its own. With 500 lines and 25,000 pages, a run took from 1 to 2.8 times
+as long as one without `--lines`. The slowest site had 100 links on each page, and took 136 s.
 
 ## What's proved
 The proofs start from the map of the site, which has the links of each page at each path that it's served
