@@ -12,7 +12,8 @@ There are none.
    and the best suggestion is first.
 4. When the report says that every route to a page crosses a blocked page, there's no way round it.
 5. The parser isn't asked about my rules until it has given the known answers for the control rules.
-6. A rule that the parser may read differently from real crawlers gets a visible warning.
+6. A rule that the parser may read differently from real crawlers gets a visible warning, even with
+   `--list`.
 7. The answers used are the parser's, for my rules, my crawler and the addresses that links use.
 8. Every page is counted once, as reachable, stranded or blocked, and no address is suggested twice.
 9. An orphan has no route at all. A page behind several barriers has one, no one suggestion could
@@ -20,6 +21,8 @@ There are none.
 10. If I drop a line that `--lines` lists, or its whole set, and run again, exactly the promised pages
     come back, exactly that many are unblocked, and no reachable page is lost.
 11. That set brings back every stranded page but the orphans, with no line to spare.
+12. `--list` prints exactly the pages that the report counts as stranded, each once, and nothing else.
+13. A run with `--list` that doesn't fail exits with 4 just when some stranded page isn't an orphan.
 
 ## Other rules
 - A page is a file that ends in .html, .htm, .xhtml or .shtml, or whose first 16 KiB look like an HTML
@@ -64,6 +67,10 @@ There are none.
   parser, a bare `Disallow:` is an Allow that matches everything.
 - With `--full N`, the lines to drop and the pages to open each count their own entries and their own
   "listed above".
+- With `--list`, all the report's warnings go to standard error, and don't change the exit code.
+- A list whose reader closes the pipe early couldn't be written, so it gives 3. A report gives 141.
+- In the list, as in the report, a control character or an invalid byte in a name is shown as U+FFFD.
+  So each page has one line, but two pages whose names differ only in those have lines that look alike.
 - A start that's blocked is a barrier like any other, and one that isn't in the copy is an error.
 - A crawler's name can't have a slash, since the parser would read a whole User-Agent header as Mozilla.
 - Warnings about rules cover every group, and list every line. Other warnings list ten examples.
