@@ -67,6 +67,8 @@ pub spec fn Findings.is_about(self, map: LinkMap, answers: [Bool]) -> Bool {
     }
 }
 
+pub fn Findings.stranded_names(self) -> List<Text> { @stranded.map(page => @names[page]) }
+
 // The stranded pages that no route leads to, even through blocked pages.
 pub fn Findings.orphans(self) -> List<Int> {
   claim every page: Int { result.has(page) == @crawl.site.is_orphan(page) }

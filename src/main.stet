@@ -36,7 +36,8 @@ data Options {
   hosts: List<Host>,  // follow links that name this host, as well as a start's
   full: Size = 10,    // how many suggestions list pages that are already listed
   lines: Bool,        // also say which Disallow lines to drop, and which block each page to open
-}
+  list: Bool,         // print only the stranded pages, one to a line
+} where not (list and lines), "--list and --lines can't be used together"
 
 Options is cli.Cli {
   site as "SITE",
@@ -45,10 +46,14 @@ Options is cli.Cli {
   crawler as "--crawler NAME",
   hosts as "--host NAME",
   full as "--full N",
-  lines as "--lines"
+  lines as "--lines",
+  list as "--list"
 }
 
-fn run(options: Options) -> Text {
+// A list has nothing but pages, so its warnings are kept apart.
+type Output = report(Text) | list(found: Findings, cautions: List<Text>)
+
+fn run(options: Options) -> Output {
   // **The findings rest on the parser's answers,** for the lines of the rules file, the crawler
   // that was named and the addresses of this map.
   claim before Findings.of(map, answers) {
@@ -81,13 +86,31 @@ fn run(options: Options) -> Text {
   cautions = warnings.about_rules(rules, options.crawler)
     + warnings.about_answers(rules, options.crawler, asked, answers)
     + warnings.about_copy(map, found.crawl.is_reached, saved.skipped)
+  if options.list { return :list(found, cautions) }
+
   var trial: Trial? = none
   if options.lines {
     blockers = permissions.explain(rules, options.crawler, asked, answers)
     trial = Trial.new(rules, map, blockers)
   }
 
-  report.text([summary] + cautions + report.lines(found, options.full, trial))
+  :report(report.text([summary] + cautions + report.lines(found, options.full, trial)))
+}
+
+fn print_report(text: Str) -> u8 {
+  io.with_stdout(add => add(text)) catch e { return stop(3, "the report is incomplete: {e}") }
+  0
+}
+
+fn print_list(found: Findings, cautions: [Text]) -> u8 {
+  if not cautions.is_empty() { io.print_error(report.text(cautions).trim_chars("\n")) }
+
+  // Unlike with_stdout, this fails if the reader closes the pipe, and doesn't exit with 141.
+  io.write_stdout(report.text(found.stranded_names())) catch e {
+    return stop(3, "the list is incomplete: {e}")
+  }
+
+  0
 }
 
 fn stop(exit_code: u8, message: Str) -> u8 {
@@ -106,6 +129,8 @@ fn main() -> u8 {
     }
   }
 
-  io.with_stdout(add => add(output)) catch e { return stop(3, "the report is incomplete: {e}") }
-  0
+  match output {
+    :report(text) => print_report(text)
+    :list(found, cautions) => print_list(found, cautions)
+  }
 }

@@ -23,17 +23,21 @@ fn with_blog(scene: fn()) {
 }
 
 // Each page is its name and its markup, and the rules' lines are separated by |.
-fn report_on(pages: [(Str, Str)], rules: Str, arguments: Str = command) -> Text {
-  var report = ""
+fn result_on(pages: [(Str, Str)], rules: Str, arguments: Str) -> CommandResult {
+  var result = CommandResult {}
   scenarios.run(main, autostart: false, () => {
     write_file("robots.txt", rules.replace("|", "\n"))
     for (name, markup) in pages { write_file("site/{name}", markup) }
     result = run_command(arguments)
-    expect result.exit_code == 0
-    report = result.stdout
   })
 
-  report
+  result
+}
+
+fn report_on(pages: [(Str, Str)], rules: Str, arguments: Str = command) -> Text {
+  result = result_on(pages, rules, arguments)
+  expect result.exit_code == 0
+  result.stdout
 }
 
 test "a blocked archive hides its articles" with scenarios {
@@ -876,5 +880,64 @@ test "--lines adds just what the model does, and each edit that it advises holds
       expect run_on(model.website, model.file.without(dropped).join("\n")).lines()[0]
         == audit.summary(model.after(dropped))
     }
+  })
+}
+
+const list_command = "site / --rules robots.txt --crawler Ant --list"
+
+test "the list has orphans, even those that link to each other" with scenarios {
+  pages = [
+    ("index.html", "<a href=/about.html><a href=/admin/>"),
+    ("about.html", "<a href=/>"),
+    ("admin/index.html", "<a href=/about.html>"),
+    ("404.html", "<a href=/><a href=/help.html>"),
+    ("help.html", "<a href=/404.html>"),
+  ]
+
+  expect result_on(pages, "User-agent: *|Disallow: /admin/", list_command)
+    == CommandResult { stdout: "/404.html\n/help.html\n" }
+}
+
+test "the list is empty if no page is stranded" with scenarios {
+  pages = [
+    ("index.html", "<a href=/archive/><a href=/post.html>"),
+    ("archive/index.html", "<a href=/post.html>"),
+    ("post.html", "<a href=/>"),
+  ]
+
+  expect result_on(pages, "User-agent: *|Disallow: /archive/", list_command) == CommandResult {}
+}
+
+test "a page's name can't add a line to the list" with scenarios {
+  pages = [("index.html", ""), ("a\nb.html", ""), ("a\tb.html", ""), ("café .html", "")]
+  expect result_on(pages, "", list_command)
+    == CommandResult { stdout: "/a\u{fffd}b.html\n/a\u{fffd}b.html\n/café .html\n" }
+}
+
+test "a list's warnings go to standard error" with scenarios {
+  pages = [("index.html", "<a href=/a.html><a href=/gone>"), ("a.html", ""), ("404.html", "")]
+  expect result_on(pages, "User-agent: *|Disallow: /*a.html", list_command) == CommandResult {
+    stdout: "/404.html\n",
+    stderr: """
+      WARNING: The parser reads * and $ as plain characters. Real crawlers read them as wildcards.
+           line 2: Disallow: /*a.html
+
+      WARNING: A crawler that follows RFC 9309 would give these addresses the opposite answer.
+           /a.html is taken as allowed
+
+      WARNING: These addresses aren't in the saved copy, so any routes through them are unknown.
+           /gone, linked from /index.html
+
+      """,
+  }
+}
+
+test "a failure gives its own exit code and no list" with scenarios {
+  with_blog(() => {
+    expect_failure("{list_command} --lines", 2, "--list and --lines")
+    expect_failure("{list_command} /missing.html", 2, "the start /missing.html isn't a page")
+
+    write_file("robots.txt", "User-agent: *\nDisallow: //[")
+    expect_failure(list_command, 1, "urllib.robotparser failed")
   })
 }
