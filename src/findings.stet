@@ -77,6 +77,9 @@ pub fn Findings.orphans(self) -> List<Int> {
   @stranded.filter(page => @barriers.crossings[page] is none)
 }
 
+// Whether every stranded page is an orphan, so that none is the fault of the rules.
+pub fn Findings.has_only_orphans(self) -> Bool { @orphans() == @stranded }
+
 // The barriers on the way to the pages that no one opening brings back. Each has the pages that
 // it's the last barrier for.
 pub fn Findings.deep_groups(self) -> List<(Size, List<Int>)> {

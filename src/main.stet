@@ -36,7 +36,7 @@ data Options {
   hosts: List<Host>,  // follow links that name this host, as well as a start's
   full: Size = 10,    // how many suggestions list pages that are already listed
   lines: Bool,        // also say which Disallow lines to drop, and which block each page to open
-  list: Bool,         // print only the stranded pages, one to a line
+  list: Bool,         // print only the stranded pages, and exit with 4 if any isn't an orphan
 } where not (list and lines), "--list and --lines can't be used together"
 
 Options is cli.Cli {
@@ -110,7 +110,7 @@ fn print_list(found: Findings, cautions: [Text]) -> u8 {
     return stop(3, "the list is incomplete: {e}")
   }
 
-  0
+  if found.has_only_orphans() { 0 } else { 4 }
 }
 
 fn stop(exit_code: u8, message: Str) -> u8 {

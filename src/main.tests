@@ -941,3 +941,70 @@ test "a failure gives its own exit code and no list" with scenarios {
     expect_failure(list_command, 1, "urllib.robotparser failed")
   })
 }
+
+test "the list has each kind of stranded page once, and exits with 4" with scenarios {
+  pages = [
+    ("index.html", "<a href=/archive/><a href=/tags/baking.html>"),
+    (
+      "archive/index.html",
+      "<a href=/posts/soup.html><a href=/posts/bread.html><a href=/archive/2019.html>",
+    ),
+    ("archive/2019.html", "<a href=/posts/hello.html>"),
+    ("tags/baking.html", "<a href=/posts/bread.html>"),
+    ("posts/soup.html", "<a href=/>"),
+    ("posts/bread.html", "<a href=/>"),
+    ("posts/hello.html", "<a href=/>"),
+    ("thanks.html", "<a href=/>"),
+  ]
+
+  rules = "User-agent: *|Disallow: /archive/|Disallow: /tags/"
+  expect result_on(pages, rules, list_command) == CommandResult {
+    exit_code: 4,
+    stdout: "/posts/bread.html\n/posts/hello.html\n/posts/soup.html\n/thanks.html\n",
+  }
+}
+
+test "the list is in the order of whole names, whatever --full says" with scenarios {
+  pages = [
+    ("index.html", "<a href=/x.html><a href=/y.html>"),
+    ("x.html", "<a href=/a/b.html><a href=/a.html><a href=/a/>"),
+    ("y.html", "<a href=/a/index.html><a href=/a.html><a href=/Z.html>"),
+    ("a/b.html", ""),
+    ("a.html", ""),
+    ("a/index.html", ""),
+    ("Z.html", ""),
+    ("a-b.html", ""),
+  ]
+
+  rules = "User-agent: *|Disallow: /x.html|Disallow: /y.html"
+  expect result_on(pages, rules, "{list_command} --full {each(0, 1, 99)}") == CommandResult {
+    exit_code: 4,
+    stdout: "/Z.html\n/a-b.html\n/a.html\n/a/b.html\n/a/index.html\n",
+  }
+}
+
+test "a page behind several barriers gives 4, though there's no suggestion" with scenarios {
+  pages = [
+    ("index.html", "<a href=/page/2.html>"),
+    ("page/2.html", "<a href=/page/3.html>"),
+    ("page/3.html", "<a href=/old.html>"),
+    ("old.html", "<a href=/>"),
+  ]
+
+  expect result_on(pages, "User-agent: *|Disallow: /page/", list_command)
+    == CommandResult { exit_code: 4, stdout: "/old.html\n" }
+}
+
+test "a page whose only link is blocked gives 4, though no page is blocked" with scenarios {
+  pages = [("index.html", "<a href='/shoes.html?from=home'>"), ("shoes.html", "<a href=/>")]
+  expect result_on(pages, "User-agent: *|Disallow: /shoes.html?from", list_command)
+    == CommandResult { exit_code: 4, stdout: "/shoes.html\n" }
+}
+
+test "the help explains --list and its exit code" with scenarios {
+  with_blog(() => {
+    expect run_command("--help").stdout
+      .lines()
+      .any(line => line.contains("--list") and line.contains("4 if any isn't an orphan"))
+  })
+}
