@@ -198,10 +198,14 @@ fn with_website(website: Website, scene: fn()) {
   )
 }
 
-fn run_on(website: Website, rules: Str, options: Str = "--full 99") -> Text {
+fn result_for(website: Website, rules: Str, options: Str) -> CommandResult {
   write_file("robots.txt", rules)
   starts = website.starts.map(url => url.text).join(" ")
-  result = run_command("site {starts} --rules robots.txt --crawler Ant {options}")
+  run_command("site {starts} --rules robots.txt --crawler Ant {options}")
+}
+
+fn run_on(website: Website, rules: Str, options: Str = "--full 99") -> Text {
+  result = result_for(website, rules, options)
   expect result.exit_code == 0
   result.stdout
 }
@@ -1006,5 +1010,25 @@ test "the help explains --list and its exit code" with scenarios {
     expect run_command("--help").stdout
       .lines()
       .any(line => line.contains("--list") and line.contains("4 if any isn't an orphan"))
+  })
+}
+
+test "the list and its exit code are the model's, and its count and warnings are the report's" (
+  seed: u64,
+) with scenarios {
+  set_time_limit(120s)
+  website = if each(false, true) { Website.varied(seed) } else { Website.generated(seed) }
+  with_website(website, () => {
+    full_report = run_on(website, website.rules())
+    result = result_for(website, website.rules(), "--list")
+    stranded = website.stranded()
+    expect result.stdout == stranded.map(file => "{file}\n").join("")
+    expect full_report.lines()[0].contains(", {result.stdout.lines().size} stranded,")
+
+    with_route = website.opening(files()).reached()
+    expect result.exit_code == if stranded.any(file => with_route.has(file)) { 4 } else { 0 }
+
+    cautions = full_report.split_text("\n\n").filter(paragraph => paragraph.starts_with("WARNING"))
+    expect result.stderr.trim() == cautions.join("\n\n").trim()
   })
 }

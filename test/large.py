@@ -37,3 +37,10 @@ assert "   Every route to 2,000 stranded pages crosses it." in lines
 assert "/archive/1999.html is barrier 2000, after /archive/1998.html" in lines
 assert len({line.split()[0] for line in lines if line.startswith("     /")}) == POSTS + ARCHIVE_PAGES
 assert not any(line.startswith("WARNING") for line in lines)
+
+# The list is far larger than a pipe's buffer.
+stranded = [f"/posts/{post}.html" for post in range(POSTS)]
+stranded += [f"/old/{page}.html" for page in range(ARCHIVE_PAGES)]
+listed = subprocess.run([*command, "--list"], capture_output=True, text=True)
+assert (listed.returncode, listed.stderr) == (4, ""), (listed.returncode, listed.stderr)
+assert listed.stdout == "".join(f"{name}\n" for name in sorted(stranded))
