@@ -63,6 +63,7 @@ pub fn Crawl.stranded(self) -> List<Int> {
   // **No page with an allowed route is called stranded,** nor is a blocked page, and none is
   // missed.
   claim every page: Int { result.has(page) == @site.is_stranded(page) }
+  claim result == range_list(0, @site.pages.size).filter(page => @site.is_stranded(page))
 
   var stranded = List<Int>()
   for at in 0..@site.pages.size {

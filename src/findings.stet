@@ -31,6 +31,8 @@ pub type Findings {
   claim @barriers.guards.hold_on(@crawl.site)
   claim @barriers.guards.are_counted(@crawl.site, @barriers.guarded_counts)
   claim every page: Int { @stranded.has(page) == @crawl.site.is_stranded(page) }
+  claim @stranded
+    == range_list(0, @crawl.site.pages.size).filter(page => @crawl.site.is_stranded(page))
   claim ranking.are_useful(@crawl, @suggestions) and ranking.are_unalike(@crawl.site, @suggestions)
 
   // **No stranded page is left out:** it's an orphan, it's behind several barriers, or a
@@ -67,7 +69,16 @@ pub spec fn Findings.is_about(self, map: LinkMap, answers: [Bool]) -> Bool {
     }
 }
 
-pub fn Findings.stranded_names(self) -> List<Text> { @stranded.map(page => @names[page]) }
+pub fn Findings.stranded_names(self) -> List<Text> {
+  // **It names every stranded page and no other,** and is as long as the summary says.
+  claim result == @stranded.map(page => @names[page])
+  claim result.size == @crawl.counts().stranded
+
+  // No page is there twice, and they're in the map's order.
+  claim every at in 1..@stranded.size { @stranded[at - 1] < @stranded[at] }
+
+  @stranded.map(page => @names[page])
+}
 
 // The stranded pages that no route leads to, even through blocked pages.
 pub fn Findings.orphans(self) -> List<Int> {
@@ -78,7 +89,11 @@ pub fn Findings.orphans(self) -> List<Int> {
 }
 
 // Whether every stranded page is an orphan, so that none is the fault of the rules.
-pub fn Findings.has_only_orphans(self) -> Bool { @orphans() == @stranded }
+pub fn Findings.has_only_orphans(self) -> Bool {
+  claim result == every page in @stranded { @crawl.site.is_orphan(page) }
+
+  @orphans() == @stranded
+}
 
 // The barriers on the way to the pages that no one opening brings back. Each has the pages that
 // it's the last barrier for.

@@ -76,6 +76,15 @@ fn run(options: Options) -> Output {
       and last permissions.ask(lines, crawler, paths) returned answers
   }
 
+  // A list is made just when it's asked for, from the findings that a report would have.
+  claim if succeeds {
+    match result {
+      :report(_) => not options.list
+      :list(found, _) =>
+        options.list and last Findings.of returned given and identical(given, found)
+    }
+  }
+
   rules = robots_file.lines(io.read(options.rules.path()))
   saved = SavedCopy.load(options.site.path())
   map = LinkMap.of(saved, options.starts, options.hosts.map(host => addresses.host_name(host)))
@@ -103,6 +112,14 @@ fn print_report(text: Str) -> u8 {
 }
 
 fn print_list(found: Findings, cautions: [Text]) -> u8 {
+  // **Unless the list is lost, it's all that's printed, and 4 means that a page has a route.**
+  claim (result == 3) == io.write_stdout failed _
+  claim if result != 3 {
+    io.printed() == report.text(found.stranded_names()).bytes
+      and result
+        == if any page in found.stranded { not found.crawl.site.is_orphan(page) } { 4 } else { 0 }
+  }
+
   if not cautions.is_empty() { io.print_error(report.text(cautions).trim_chars("\n")) }
 
   // Unlike with_stdout, this fails if the reader closes the pipe, and doesn't exit with 141.
@@ -118,6 +135,15 @@ fn stop(exit_code: u8, message: Str) -> u8 {
 }
 
 fn main() -> u8 {
+  // A list that's made is printed, its exit code is the program's, and nothing else gives 4.
+  claim after run(_) returned :list(_, _) { print_list called }
+  claim before print_list(listed, _) {
+    last run returned :list(found, _) and identical(listed, found)
+  }
+
+  claim every print_list(_, _) returned code { result == code }
+  claim result != 4 or print_list called
+
   options = cli.read<Options>("stranded") catch e { return cli.report(e) }
   output = run(options) catch e {
     return match e {
