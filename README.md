@@ -65,7 +65,8 @@ and not of the address given. A route crosses a page if it uses any of that page
 
 Only the first ten suggestions repeat pages that are already listed, and `--full N` changes that. The
 exit code is 0 after any complete report, 1 if a Python parser failed or got a control wrong, 2 for
-bad input, and 3 if the report couldn't be written. NOTES.md says how links and addresses are read.
+bad input, and 3 if the report couldn't be written. Only `--list` gives 4. NOTES.md says how links and
+addresses are read.
 
 Most of the time goes in html.parser: a site of 48,000 pages and 780 MB took under two minutes.
 Each reported barrier whose links vary by address takes a search of its own: 15,000 of them added 7 s.
@@ -106,11 +107,29 @@ Dropping these lines together brings back 3 pages and unblocks 2 pages.
 Each line takes a few crawls of its own. With 500 lines and 25,000 pages, a run took from 1 to 2.8 times
 as long as one without `--lines`. The slowest site had 100 links on each page, and took 136 s.
 
+## A list for scripts
+With `--list`, standard output has the stranded pages and nothing else. Each is there once, orphans
+included, in the order of their whole names, with /Z.html before /a.html. It's empty if no page is stranded.
+For the example, it prints this and exits with 4:
+
+```text
+/posts/bread.html
+/posts/hello.html
+/posts/soup.html
+/thanks.html
+```
+
+- **The exit code is 4 if any listed page isn't an orphan,** and otherwise 0. Failures keep their codes,
+  and come first, so a list that couldn't be written gives 3, even if its reader closed the pipe.
+- The report's warnings go to standard error, and don't change the exit code. Let your script show them:
+  a rule with a wildcard may strand pages for real crawlers that the list doesn't have.
+- `--list` with `--lines` is bad input. `--full` makes no difference to the list.
+
 ## What's proved
 The proofs start from the map of the site, which has the links of each page at each path that it's served
 at, and the two addresses of each link: the one that's asked for, and the one that a redirect ends at.
-They end at the findings, before those are put into words. They hold for any map and any answers from the
-parser, and don't say that a run ends.
+They end at the findings, before those are put into words, or for `--list` at what's printed. They hold
+for any map and any answers from the parser, and don't say that a run ends.
 
 **The parser**
 - It isn't asked about your rules until it has given the known answer to every control, each asked
@@ -146,6 +165,12 @@ address, and take an address to be allowed once all of those are dropped.
 - Every line that can be dropped is ranked: by most pages back, then fewest unblocked, then position.
 - The set brings back every stranded page but the orphans, and wouldn't without any one of its lines.
 
+**The list**
+- It's made from the same findings as the report, and has exactly the stranded pages, each once, in the
+  map's order. It has as many as the summary counts. Turning their names into lines is only tested.
+- Once the list is written, the exit code is 4 if some stranded page isn't an orphan, and otherwise 0.
+  If the write fails it's 3, and nothing but a list gives 4.
+
 ## What's checked on every run
 The first two stop the run with exit code 1 if they fail. The others would be bugs, and stop it with 101.
 - The parser's answers to the controls.
@@ -172,5 +197,7 @@ The first two stop the run with exit code 1 if they fail. The others would be bu
   the "Blocked by" rows, and which set is chosen of those that would do. On generated rules and sites, a
   model edits the file, asks the parser again and has to give the same report. A test then makes each
   edit that's advised, and runs the command again.
+- The list's text, that it's in the order of whole names, and that its warnings are the report's. On
+  generated sites, it's compared with the model crawler's stranded pages, and so is its exit code.
 - The warnings. On generated rules and odd spellings, tests check that some line is warned of whenever
   the parser departs from RFC 9309. Real crawlers have habits of their own that no warning knows.
