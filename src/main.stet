@@ -37,7 +37,7 @@ data Options {
   full: Size = 10,    // how many suggestions list pages that are already listed
   lines: Bool,        // also say which Disallow lines to drop, and which block each page to open
   list: Bool,         // print only the stranded pages, and exit with 4 if any isn't an orphan
-} where not (list and lines), "--list and --lines can't be used together"
+}
 
 Options is cli.Cli {
   site as "SITE",
@@ -145,6 +145,8 @@ fn main() -> u8 {
   claim result != 4 or print_list called
 
   options = cli.read<Options>("stranded") catch e { return cli.report(e) }
+  if options.list and options.lines { return stop(2, "--list and --lines can't be used together") }
+
   output = run(options) catch e {
     return match e {
       io.Error(failure) => stop(2, "{failure}")
