@@ -109,8 +109,8 @@ as long as one without `--lines`. The slowest site had 100 links on each page, a
 
 ## A list for scripts
 With `--list`, standard output has the stranded pages and nothing else. Each is there once, orphans
-included, in the order of their whole names, with /Z.html before /a.html. It's empty if no page is stranded.
-For the example, it prints this and exits with 4:
+included, in the order of their whole names, with /Z.html before /a.html. It's empty if no page is
+stranded. For the example, it prints this and exits with 4:
 
 ```text
 /posts/bread.html
