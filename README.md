@@ -126,30 +126,33 @@ stranded. For the example, it prints this and exits with 4:
 - `--list` with `--lines` is bad input. `--full` makes no difference to the list.
 
 ## What's proved
-The proofs start from the map of the site, which has the links of each page at each path that it's served
-at, and the two addresses of each link: the one that's asked for, and the one that a redirect ends at.
-They end at the findings, before those are put into words, or for `--list` at what's printed. They hold
-for any map and any answers from the parser, and don't say that a run ends.
+The proofs are about the **map** that the program makes of your saved copy: its pages, their addresses,
+and the links found at each address. They hold for any map and any answers from urllib.robotparser.
+
+**That the map matches your site isn't proved.** If the copy loses a redirect, or a link is misread, a
+page can be wrongly called reachable, stranded or an orphan. REVIEWS.md has examples. Making the map is
+only tested, and so is turning the findings into text. Nothing proves that a run ends.
 
 **The parser**
 - It isn't asked about your rules until it has given the known answer to every control, each asked
   with its own rules, crawler and address.
 - The findings use its answers, unchanged, for the lines of your rules file, your crawler and the map's
   addresses.
-- A link is allowed just when both of its addresses are. A page is allowed just when a start or
-  another page's link to it is, or all the addresses that its name implies are.
+- A link is allowed just when its address is, along with any address that it's redirected to.
+- A page is allowed just when a start or another page's link to it is, or all the addresses that its
+  name implies are, such as `/a/` and `/a/index.html`.
 
 **Stranded pages**
 - A page is reachable exactly when a crawler can get to it from a start by allowed addresses, following
   only the links that it finds at each. The stranded pages are exactly the other allowed ones.
-- The summary's three counts are right, and add up, since a page that's reached is an allowed one.
-- The orphans are exactly those that no route leads to, even through blocked pages. The pages behind
-  several barriers are exactly those that have a route, but that no one opening brings back. A
-  suggestion brings back each of the rest.
+- The summary's three counts are right, and add up to the number of pages.
+- The orphans are exactly the stranded pages that no route leads to, even through blocked pages. Those
+  behind several barriers are exactly the ones that have a route, but need more than one barrier opened.
+  A suggestion brings back each of the rest.
 
 **The advice**
-- Allowing the addresses given for a suggestion, and no others, brings back exactly the pages found for
-  it, and loses none.
+- Allowing the addresses given for a suggestion, and no others, brings back exactly the stranded pages
+  found for it, and loses none. An Allow line that opens other addresses too may bring back more.
 - If allowing one link's addresses would bring a page back, a suggestion brings it back. Each count is
   right, and none is zero.
 - No address is suggested twice, and a page is only suggested again if that brings back different pages.
@@ -157,17 +160,16 @@ for any map and any answers from the parser, and don't say that a run ends.
 - A page behind several barriers is under the last of them, and the earlier ones are listed. Allowing
   the addresses given for them all brings it back, and no fewer barriers would.
 
-**The lines to drop.** These proofs also start from the parser's list of the lines that block each
-address, and take an address to be allowed once all of those are dropped.
-- That list is for your rules, your crawler and the map's addresses, and is asked for after the controls.
+**The lines to drop.** These proofs assume that the program has found which lines block each address,
+so that the parser would allow it just when all of those are dropped. Finding them is only tested.
+- Those lines are looked for after the controls, with your rules, your crawler and the map's addresses.
 - Dropping a line or the set brings back exactly the pages found for it, unblocks exactly as many as
   are counted, and loses none.
 - Every line that can be dropped is ranked: by most pages back, then fewest unblocked, then position.
 - The set brings back every stranded page but the orphans, and wouldn't without any one of its lines.
 
 **The list**
-- It's made from the same findings as the report, and has exactly the stranded pages, each once, in the
-  map's order. It has as many as the summary counts. Turning their names into lines is only tested.
+- It has exactly the stranded pages, each once, and so as many as the report's summary counts.
 - Once the list is written, the exit code is 4 if some stranded page isn't an orphan, and otherwise 0.
   If the write fails it's 3, and nothing but a list gives 4.
 
@@ -177,8 +179,8 @@ The first two stop the run with exit code 1 if they fail. The others would be bu
 - With `--lines`, that an address has a line that blocks it just when the parser says that it's blocked.
   Finding those lines uses parts of urllib.robotparser that aren't documented, as they are in Python 3.11.
 - That there's no way round a blocked page that's said to be on every route. The dominators come from a
-  library that isn't proved, so they're checked against the links. It's proved that a wrong one can't
-  pass, and that the stranded pages behind each are counted rightly. A page whose links vary by address
+  library that isn't proved, so they're checked against the links. It's proved that the check catches
+  any way round, so "Every route to N pages" is never too high. A page whose links vary by address
   has a search in place of a dominator, and that's proved to leave no way round.
 - That no address leads to two pages or barriers, and that an allowed link from a start or an allowed page
   leads to an allowed page. The proofs of the advice rest on the first, and the counts on the second.
