@@ -180,8 +180,8 @@ The first two stop the run with exit code 1 if they fail. The others would be bu
   Finding those lines uses parts of urllib.robotparser that aren't documented, as they are in Python 3.11.
 - That there's no way round a blocked page that's said to be on every route. The dominators come from a
   library that isn't proved, so they're checked against the links. It's proved that the check catches
-  any way round, so "Every route to N pages" is never too high. A page whose links vary by address
-  has a search in place of a dominator, and that's proved to leave no way round.
+  any way round, so none of the pages counted in "Every route to N pages" has one. A page whose links
+  vary by address has a search in place of a dominator, and that's proved to leave no way round.
 - That no address leads to two pages or barriers, and that an allowed link from a start or an allowed page
   leads to an allowed page. The proofs of the advice rest on the first, and the counts on the second.
 
