@@ -1,0 +1,69 @@
+#!/usr/bin/env python3
+"""Saves small sites with the wget command in README.md, and runs the built program, $PROGRAM, on them."""
+import os
+import re
+import shutil
+import subprocess
+import sys
+import threading
+from http.server import BaseHTTPRequestHandler, HTTPServer
+from pathlib import Path
+
+if not shutil.which("wget"):
+    Path(os.environ["SKIP_FILE"]).write_text("wget isn't installed")
+    sys.exit()
+
+README = (Path(__file__).parent.parent / "README.md").read_text()
+SAVE = re.search(r"wget -r( (-[le] )?[\w=-]+)*(?=`| https://)", README)[0].split()
+
+# Each address has the links of its page, or else the address that it redirects to.
+site = {}
+
+
+class Handler(BaseHTTPRequestHandler):
+    def do_GET(self):
+        answer = site[self.path]
+        is_redirect = isinstance(answer, str)
+        self.send_response(301 if is_redirect else 200)
+        self.send_header(*(("Location", answer) if is_redirect else ("Content-Type", "text/html")))
+        self.end_headers()
+        if not is_redirect:
+            self.wfile.write(("<html>" + "".join(f'<a href="{link}">x</a>' for link in answer)).encode())
+
+    def log_message(self, *_):
+        pass
+
+
+server = HTTPServer(("127.0.0.1", int(os.environ["PORT"])), Handler)
+threading.Thread(target=server.serve_forever, daemon=True).start()
+
+
+def wget(command, address):
+    url = f"http://127.0.0.1:{server.server_port}{address}"
+    subprocess.run([*command, "--no-config", "--no-proxy", "-q", "-nH", "-P", "site", url], check=True, timeout=20)
+
+
+def save(answers):
+    site.clear()
+    site.update(answers)
+    shutil.rmtree("site", ignore_errors=True)
+    wget(SAVE, "/")
+
+
+def listed(blocked, start="/"):
+    """The exit code, the list and the messages, if the addresses that begin with `blocked` are blocked."""
+    Path("robots.txt").write_text(f"User-agent: *\nDisallow: {blocked}\n")
+    command = [os.environ["PROGRAM"], "site", start, "--rules", "robots.txt", "--crawler", "Ant", "--list"]
+    result = subprocess.run(command, capture_output=True, text=True)
+    return result.returncode, result.stdout.split(), result.stderr
+
+
+def expect(got, expected):
+    assert got == expected, f"expected {expected}, but got {got}, for {site}"
+
+
+save({"/": ["/archive"], "/archive": "/archive/", "/archive/": ["/post.html"], "/post.html": []})
+expect(listed("/archive/"), (4, ["/post.html"], ""))
+
+save({"/": ["/blog"], "/blog": ["/blog/a"], "/blog/a": []})
+expect(listed("/private/"), (0, [], ""))
