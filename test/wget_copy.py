@@ -1,5 +1,6 @@
 #!/usr/bin/env python3
 """Saves small sites with the wget command in README.md, and runs the built program, $PROGRAM, on them."""
+import itertools
 import os
 import re
 import shutil
@@ -67,3 +68,15 @@ expect(listed("/archive/"), (4, ["/post.html"], ""))
 
 save({"/": ["/blog"], "/blog": ["/blog/a"], "/blog/a": []})
 expect(listed("/private/"), (0, [], ""))
+
+# However a section is served and linked, its post is stranded just when the way to it is blocked.
+for (link, served), post in itertools.product(
+    [("/a", "/a"), ("/a", "/a/"), ("/a/", "/a/"), ("/a.php", "/a.php"), ("/a?p=2", "/a?p=2"), ("/a?p=2", "/a/?p=2")],
+    ["/post", "/a/post"],
+):
+    save({"/": [link], link: served, served: [post], post: []})
+    for blocked in ("/private/", "/a/", "/a/?p", "/a?p", "/a."):
+        is_stranded = not post.startswith(blocked) and (link.startswith(blocked) or served.startswith(blocked))
+        code, pages, messages = listed(blocked)
+        has_post = post in [page.removesuffix(".html") for page in pages]
+        expect((blocked, code, has_post, messages), (blocked, 4 if is_stranded else 0, is_stranded, ""))
