@@ -10,8 +10,7 @@ Building needs Python 3.11 or later and a C compiler. Keep the folder main.forei
     tmp/main example/site / --rules example/robots.txt --crawler Googlebot
 
 The operands are the saved copy, whose top is the site's `/`, and one or more starting pages. If the
-site's links name its host, add `--host example.com`, or start from `https://example.com/`. Save the
-copy with its links unchanged and the rules off, as by `wget -r -l inf -e robots=off` with no `-k`.
+site's links name its host, add `--host example.com`, or start from `https://example.com/`.
 Gzipped pages aren't read. If a file ends in .html, .htm, .xhtml or .shtml and holds gzip data, the run
 stops with exit code 2 and asks you to unpack it. A file such as a.html.gz isn't a page.
 
@@ -70,6 +69,27 @@ addresses are read.
 
 Most of the time goes in html.parser: a site of 48,000 pages and 780 MB took under two minutes.
 Each reported barrier whose links vary by address takes a search of its own: 15,000 of them added 7 s.
+
+## Saving the copy
+Save it with the rules off, and with no `-k`, so that its links are unchanged:
+
+    wget -r -l inf -e robots=off -E --trust-server-names https://example.com/
+
+**A copy can't show every redirect, and the program doesn't guess.** It knows only those that add a
+missing slash or drop a doubled one. In these cases you have to help it:
+
+- **`/old` redirects to `/new`.** Only new.html is saved, and you get a warning that `/old` isn't in the
+  copy. If nothing else links to `/new`, it and the pages behind it are called orphans, so `--list` can
+  exit with 0 though a rule blocks the way. Link to `/new` on your site and save it again. Or add an
+  old.html to the copy that holds `<meta http-equiv=refresh content="0; url=/new">`. That counts as one
+  more page, and both addresses then have to be allowed.
+- **`/` redirects to `/en/`.** The copy has no home page, so a run from `/` stops with exit code 2, and
+  says that the start isn't a page of the copy. Start from `/en/`, and links to `/` get the warning above.
+  To try the rules on `/` too, add an index.html that refreshes to `/en/` in the same way, and start from `/`.
+- **A stub at `/index.html` is saved over the home page,** since both get the same file. The home page's
+  links are lost **with no warning**, so the pages behind it are called orphans, and `--list` exits with 0.
+  If many good pages are orphans, look in the copy's index.html. Save the home page again, as by
+  `wget -O example.com/index.html https://example.com/`.
 
 ## Which lines to drop
 With `--lines`, the report also speaks of the lines of your rules. For the example, it adds this after
@@ -190,6 +210,8 @@ The first two stop the run with exit code 1 if they fail. The others would be bu
   Splitting the rules into lines, and the Python on both sides, are only tested too. On generated
   markup, the links are compared with those of the HTML standard's tokenizer. That leaves out odd quoting,
   and all of an `<svg>` but its title and style. A `<script>` that's left open there hides later links.
+- The wget command and the advice on redirects, on small sites that a script serves and saves. It's
+  skipped if wget isn't installed.
 - That the dominators and those searches miss nothing, so that "has another way in" is true and "Every
   route to N pages" isn't too low. They're compared with brute force on generated sites.
 - The report's text. On generated sites with folders, index pages, queries, redirects and links that

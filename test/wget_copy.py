@@ -15,7 +15,7 @@ if not shutil.which("wget"):
     sys.exit()
 
 README = (Path(__file__).parent.parent / "README.md").read_text()
-SAVE = re.search(r"wget -r( (-[le] )?[\w=-]+)*(?=`| https://)", README)[0].split()
+SAVE = re.search(r"wget -r( (-[le] )?[\w=-]+)*(?= https://)", README)[0].split()
 
 # Each address has the links of its page, or else the address that it redirects to.
 site = {}
@@ -80,3 +80,28 @@ for (link, served), post in itertools.product(
         code, pages, messages = listed(blocked)
         has_post = post in [page.removesuffix(".html") for page in pages]
         expect((blocked, code, has_post, messages), (blocked, 4 if is_stranded else 0, is_stranded, ""))
+
+
+def refresh(name, to):
+    Path("site", name).write_text(f'<meta http-equiv=refresh content="0; url={to}">')
+
+
+# These are the redirects that a copy can't show, with what README.md says to do about each.
+save({"/": ["/old"], "/old": "/new", "/new": ["/post.html"], "/post.html": []})
+code, pages, messages = listed("/old")
+expect((code, pages, "/old, linked from /index.html" in messages), (0, ["/new.html", "/post.html"], True))
+refresh("old.html", "/new")
+expect(listed("/private/"), (0, [], ""))
+expect(listed("/old"), (4, ["/new.html", "/post.html"], ""))
+expect(listed("/new"), (4, ["/post.html"], ""))
+
+save({"/": "/en/", "/en/": ["post.html"], "/en/post.html": []})
+expect(listed("/private/"), (2, [], "stranded: the start / isn't a page of the saved copy\n"))
+expect(listed("/private/", start="/en/"), (0, [], ""))
+refresh("index.html", "/en/")
+expect(listed("/private/"), (0, [], ""))
+
+save({"/": ["/index.html", "/a.html"], "/index.html": ["/"], "/a.html": ["/post.html"], "/post.html": []})
+expect(listed("/a"), (0, ["/post.html"], ""))
+wget(["wget", "-O", "site/index.html"], "/")
+expect(listed("/a"), (4, ["/post.html"], ""))
