@@ -1032,3 +1032,11 @@ test "the list and its exit code are the model's, and its count and warnings are
     expect result.stderr.trim() == cautions.join("\n\n").trim()
   })
 }
+
+test "a second crawler or rules file is refused" with scenarios {
+  with_blog(() => {
+    write_file("old.txt", "User-agent: *\nDisallow:\n")
+    expect_failure("{list_command} --crawler Bingbot", 2, "--crawler")
+    expect_failure("{command} --rules=old.txt", 2, "--rules")
+  })
+}
