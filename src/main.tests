@@ -1040,3 +1040,44 @@ test "a second crawler or rules file is refused" with scenarios {
     expect_failure("{command} --rules=old.txt", 2, "--rules")
   })
 }
+
+table Given     | words: Str              | option: Str {
+  rules         | "--rules robots.txt"    | "--rules"
+  rules_joined  | "--rules=robots.txt"    | "--rules"
+  other_rules   | "--rules site/one.html" | "--rules"
+  crawler       | "--crawler Ant"         | "--crawler"
+  other_crawler | "--crawler=Bee"         | "--crawler"
+  host          | "--host a.example"      | "--host"
+  full          | "--full 3"              | "--full"
+  list          | "--list"                | "--list"
+}
+
+test "a run goes ahead just when it names one crawler and one rules file" (
+  before: [Given?; 3],
+  after: [Given?; 2],
+) with scenarios {
+  given =
+    before.filter_map(item => item) + [Given.rules, Given.crawler] + after.filter_map(item => item)
+  repeated = ["--rules", "--crawler"].filter(name => given.count(item => item.option == name) > 1)
+  with_blog(() => {
+    result = run_command("site / {given.map(item => item.words).join(" ")}")
+    if repeated.is_empty() {
+      expect result.stdout.contains("/one.html") and result.stderr == ""
+    } else {
+      expect result.exit_code == 2 and result.stdout == ""
+      expect repeated.any(name => result.stderr.contains(name))
+    }
+  })
+}
+
+test "any other option may be repeated, and the last --full counts" with scenarios {
+  with_blog(() => {
+    write_file("robots.txt", "User-agent: Ant\nDisallow: /archive\n")
+    write_file("site/index.html", "<a href=archive/> <a href=archive.html>")
+    write_file("site/archive.html", "<a href=one.html>")
+    expect run_command("{command} --full 9 --full=0").stdout.contains("listed above")
+    expect not run_command("{command} --full 0 --full=9").stdout.contains("listed above")
+    expect run_command("{list_command} --list") == run_command(list_command)
+    expect run_command("{lines_command} --lines") == run_command(lines_command)
+  })
+}
