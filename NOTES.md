@@ -23,6 +23,7 @@ There are none.
 11. That set brings back every stranded page but the orphans, with no line to spare.
 12. `--list` prints exactly the pages that the report counts as stranded, each once, and nothing else.
 13. A run with `--list` that doesn't fail exits with 4 just when some stranded page isn't an orphan.
+14. No crawler or rules file that I name is silently ignored.
 
 ## Other rules
 - A page is a file that ends in .html, .htm, .xhtml or .shtml, or whose first 16 KiB look like an HTML
@@ -73,6 +74,7 @@ There are none.
   So each page has one line, but two pages whose names differ only in those have lines that look alike.
 - A start that's blocked is a barrier like any other, and one that isn't in the copy is an error.
 - A crawler's name can't have a slash, since the parser would read a whole User-Agent header as Mozilla.
+- If `--full` is repeated, the last one counts.
 - Warnings about rules cover every group, and list every line. Other warnings list ten examples.
 - A linked address that isn't in the copy gets a warning, and is never a barrier. So save the copy
   with the rules turned off, as by `wget -e robots=off`.

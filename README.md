@@ -10,7 +10,8 @@ Building needs Python 3.11 or later and a C compiler. Keep the folder main.forei
     tmp/main example/site / --rules example/robots.txt --crawler Googlebot
 
 The operands are the saved copy, whose top is the site's `/`, and one or more starting pages. If the
-site's links name its host, add `--host example.com`, or start from `https://example.com/`.
+site's links name its host, add `--host example.com`, or start from `https://example.com/`. A run is
+for one crawler and one rules file, so giving `--crawler` or `--rules` twice stops it with exit code 2.
 Gzipped pages aren't read. If a file ends in .html, .htm, .xhtml or .shtml and holds gzip data, the run
 stops with exit code 2 and asks you to unpack it. A file such as a.html.gz isn't a page.
 

@@ -34,7 +34,7 @@ data Options {
   rules: cli.File,    // the robots.txt to try
   crawler: Crawler,   // the crawler's name, such as Googlebot
   hosts: List<Host>,  // follow links that name this host, as well as a start's
-  full: Size = 10,    // how many suggestions list pages that are already listed
+  full: List<Size>,   // how many suggestions list pages that are already listed (10 by default)
   lines: Bool,        // also say which Disallow lines to drop, and which block each page to open
   list: Bool,         // print only the stranded pages, and exit with 4 if any isn't an orphan
 }
@@ -103,7 +103,8 @@ fn run(options: Options) -> Output {
     trial = Trial.new(rules, map, blockers)
   }
 
-  :report(report.text([summary] + cautions + report.lines(found, options.full, trial)))
+  full = options.full.last() else 10
+  :report(report.text([summary] + cautions + report.lines(found, full, trial)))
 }
 
 fn print_report(text: Str) -> u8 {
@@ -144,7 +145,8 @@ fn main() -> u8 {
   claim every print_list(_, _) returned code { result == code }
   claim result != 4 or print_list called
 
-  options = cli.read<Options>("stranded") catch e { return cli.report(e) }
+  // A second --crawler or --rules would replace the first. Flags and Lists can still be repeated.
+  options = cli.read<Options>("stranded", reject_repeats: true) catch e { return cli.report(e) }
   if options.list and options.lines { return stop(2, "--list and --lines can't be used together") }
 
   output = run(options) catch e {
