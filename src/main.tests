@@ -1081,3 +1081,46 @@ test "any other option may be repeated, and the last --full counts" with scenari
     expect run_command("{lines_command} --lines") == run_command(lines_command)
   })
 }
+
+test "a code sample adds no link round a barrier" with scenarios {
+  pages = [
+    (
+      "index.xhtml",
+      """
+        <html xmlns="http://www.w3.org/1999/xhtml"><body><a href="/b.html">x</a>
+        <a href="/feed/">x</a><a href="/plain.html">x</a><a href="/usual.html">x</a>
+        <pre><![CDATA[<p><a href="/p.html">x</a></p>]]></pre></body></html>
+        """,
+    ),
+    (
+      "feed/index.html",
+      """
+        <?xml version="1.0"?><rss>
+        <description><![CDATA[<p><a href="/q.html">x</a></p>]]></description></rss>
+        """,
+    ),
+    ("plain.html", "<html><plaintext></plaintext><a href=/r.html>x</a>"),
+    ("usual.html", "<html><![CDATA[<p><a href=/s.html>x</a></p>]]>"),
+    ("b.html", "<html><a href=/p.html><a href=/q.html><a href=/r.html><a href=/s.html>"),
+    ("p.html", "<html>"),
+    ("q.html", "<html>"),
+    ("r.html", "<html>"),
+    ("s.html", "<html>"),
+  ]
+
+  expect result_on(pages, "User-agent: *|Disallow: /b.", list_command)
+    == CommandResult { exit_code: 4, stdout: "/p.html\n/q.html\n/r.html\n" }
+}
+
+test "a code sample hides no link after it" with scenarios {
+  pages = [
+    ("index.html", "<html><a href=/b.xhtml>x</a><a href=/c.html>x</a>"),
+    ("b.xhtml", "<html><p><![CDATA[A <head> needs a <title>.]]></p><a href='/p.html'>x</a></html>"),
+    ("c.html", "<svg><text><![CDATA[A <head> needs a <script>.]]></text></svg><a href=/q.html>"),
+    ("p.html", "<html>"),
+    ("q.html", "<html>"),
+  ]
+
+  expect result_on(pages, "User-agent: *|Disallow: /b.", list_command)
+    == CommandResult { exit_code: 4, stdout: "/p.html\n" }
+}
