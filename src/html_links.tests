@@ -70,7 +70,8 @@ fn browser_links(page: Str) -> List<Text> {
 // They're separated by |.
 const markup_pieces = """
   <script>|</script>|</SCRIPT x>|</script/>|</ script>|</scripts>|<style>|</style\n>|</style a=b>|
-  <title>|</title/>|<textarea>|</textarea x>|<xmp>|</xmp>|<!--|-->|--!>|<!|<![x|<?|</|<p>|</p>|<|>|-
+  <title>|</title/>|<textarea>|</textarea x>|<xmp>|</xmp>|<!--|-->|--!>|<!|<![x|<?|</|<p>|</p>|<|>|-|
+  <plaintext>|</plaintext>|<![CDATA[|]]>
   """
 
 // The links are numbered after `prefix`. No piece has any of the `unwanted` words.
@@ -110,7 +111,12 @@ test "an element keeps its complete links, and what it leaves open hides none af
 ) {
   var rng = random.new(seed)
   for element in Enclosure.all {
-    unwanted: List<Text> = if element.name.starts_with("svg") { ["title", "style"] } else { [] }
+    unwanted: List<Text> = if element.name.starts_with("svg") {
+      ["title", "style", "plaintext", "CDATA"]
+    } else {
+      []
+    }
+
     inside = generated_markup(edit rng, "in", unwanted)
       + if rng.chance(0.2) { "<p a='" } else { "" }
     after = generated_markup(edit rng)
@@ -138,6 +144,22 @@ test "a base inside an element counts, if it's the first" {
 
 test "a style's CDATA in an svg holds no links" {
   expect links_in("<svg><style><![CDATA[ a>b <a href=a> ]]></style><a href=b></svg>") == "b"
+}
+
+test "a CDATA section can't begin in a comment, in a tag or in lower case" {
+  start = each(
+    "<!-- <![CDATA[ -->",
+    "<style><!-- <![CDATA[ --></style>",
+    "<g a='<![CDATA['>",
+    "<![cdata[>",
+  )
+  expect links_in("<svg>{start}<a href=a>]]>") == "a"
+}
+
+test "a CDATA section that's left open ends with a script or a style, or else with the page" {
+  tag = each("script", "style")
+  start = each("<svg>", "<?xml version='1.0'?>")
+  expect links_in("{start}<{tag}><![CDATA[><a href=a></{tag}><a href=b><![CDATA[><a href=c>") == "b"
 }
 
 test "whatever follows an ampersand, the address is the one that a browser reads" {

@@ -1,5 +1,6 @@
 import file_details
 import glue
+import random
 import system { FakeDisk }
 
 fn disk() -> FakeDisk {
@@ -183,4 +184,64 @@ test "a copy is refused just when a file that's named as a page begins as gzip d
   var is_refused = false
   _ = SavedCopy.load("site") catch GzippedPage { .. } { is_refused = true }
   expect is_refused == (named.says_page and start == [0x1f, 0x8b])
+}
+
+fn found_in(name: Str, contents: Str) -> Found {
+  Fs.files["one/{name}"] = copy contents.bytes
+  pages = SavedCopy.load("one").pages
+  io.remove("one/{name}")
+  pages[0].found
+}
+
+// Where a CDATA section is text, and some places that are nearly the same.
+table Setting   | file: Str      | start: Str                       | is_text: Bool {
+  svg           | "a.html"       | "<svg><g>"                       | true
+  svg_in_svg    | "a.html"       | "<SVG><svg/><svg></svg>"         | true
+  xhtml         | "a.xhtml"      | "<html>"                         | true
+  upper_xhtml   | "A.XHTML"      | ""                               | true
+  declared      | "a.html"       | "<?xml version='1.0'?>"          | true
+  marked        | "a"            | "\u{feff}<?xml\nversion?><html>" | true
+  html          | "a.html"       | "<html>"                         | false
+  after_svg     | "a.html"       | "<svg></svg><svg/>"              | false
+  not_ending    | "a.xhtml.html" | ""                               | false
+  declared_late | "a.html"       | "<p><?xml version='1.0'?>"       | false
+  instruction   | "a.html"       | "<?xml-stylesheet href='a'?>"    | false
+}
+
+const holders: List<Text> = [
+  "g", "script", "style", "title", "textarea", "xmp", "iframe", "noframes", "noembed", "template",
+]
+
+fn code_sample(edit rng: random.Rng) -> Text {
+  tags = (holders + ["svg", "plaintext"]).flat_map(tag => ["<{tag}>", "</{tag}>"])
+  others: List<Text> = ["<!--", "-->", "<![CDATA[", "]] >", "<p a='", "<base href=b>"]
+  pieces = tags + others
+  parts = List.filled_by(8, at => {
+    if rng.chance(0.3) { "<a href=in{at}>" } else { pieces[rng.below(pieces.size)] }
+  })
+
+  parts.join("")
+}
+
+test "whatever is in a CDATA section that's text, it neither adds a link nor hides one" (
+  seed: u64,
+) {
+  var rng = random.new(seed)
+  setting = rng.choice(Setting.all.filter(place => place.is_text)) else panic("there are some")
+  for holder in holders {
+    sections = List.filled_by(2, _ => "<![CDATA[{code_sample(edit rng)}]]>").join("")
+    page = "{setting.start}<a href=a><{holder}>{sections}</{holder}><a href=b></svg><a href=c>"
+    expect (page, found_in(setting.file, page))
+      == (page, Found { base: none, references: ["a", "b", "c"] })
+  }
+}
+
+test "elsewhere a CDATA section ends at its first >, and all that follows <plaintext> is text" {
+  setting = each(Setting.all)
+  expect found_in(setting.file, "{setting.start}<![CDATA[<p><a href=a>]]>").references.is_empty()
+    == setting.is_text
+
+  plain = "{each("<plaintext>", "<PlainText/>")}</plaintext><a href=a>"
+  expect found_in(setting.file, "{setting.start}{plain}").references.is_empty()
+    == not setting.is_text
 }

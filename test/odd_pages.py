@@ -9,7 +9,8 @@ ENDINGS = [
     "<a ", "<a", "<a b='>' ", '<a b=">"/', "<a b=", "</a ", "<!x", "<![x", "<?x", "<!doctype ",
     "<!-- >", "<script>", "<script><!--", "<title>", "&a", "&#1",
     "<iframe>", "<iframe></noframes>", "<noframes><noembed><iframe></noframes>", "<svg><title>",
-    "<svg><style></svg>", "<svg><style><![CDATA[>",
+    "<svg><style></svg>", "<svg><style><![CDATA[>", "<svg><![CDATA[>", "<svg><script><![CDATA[</script>",
+    "<svg><title><![CDATA[</svg>]]>", "<plaintext>",
 ]
 
 Path("site").mkdir()
