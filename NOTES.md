@@ -1,7 +1,10 @@
 # Notes
 
 ## Open questions about the spec
-There are none.
+- Should a.xhtml.html count as ending in .xhtml? That's how the README's wget command saves /a.xhtml.
+  For now the file's own ending decides, so it's only XML if it begins with an XML declaration.
+- Does `<plaintext>` also hide the links after it inside an svg, or in a page that's taken for XML? For
+  now it doesn't, since a browser follows them.
 
 ## Rules that must always hold
 1. A page is called reachable exactly when a crawler can get to it by allowed addresses, following only
@@ -24,6 +27,8 @@ There are none.
 12. `--list` prints exactly the pages that the report counts as stranded, each once, and nothing else.
 13. A run with `--list` that doesn't fail exits with 4 just when some stranded page isn't an orphan.
 14. No crawler or rules file that I name is silently ignored.
+15. A CDATA section that README.md calls text, or what follows `<plaintext>`, neither adds a link nor
+    hides one.
 
 ## Other rules
 - A page is a file that ends in .html, .htm, .xhtml or .shtml, or whose first 16 KiB look like an HTML
@@ -35,6 +40,10 @@ There are none.
 - Whatever is left open inside `<iframe>`, `<noframes>` or `<noembed>` ends at that element's end tag.
   An open `<title>` or `<style>` inside `<svg>` ends at `</svg>`. Complete links inside all four count,
   even in an svg's title or style.
+- A tag that closes itself, such as `<script/>` or `<iframe/>`, is over at once, even in an .html file.
+  So the links after it count. `<plaintext/>` is the exception.
+- A CDATA section that's text and has no `]]>` hides the rest of the page. In a script, style, title,
+  textarea, xmp, iframe, noframes or noembed, it ends with that element.
 - A `nofollow` link is a route like any other.
 - http and https are one site. `www.` makes a different host, so name both if links use both. A
   host that isn't named gets a warning if one of its links matches a page that wasn't reached.

@@ -92,6 +92,14 @@ missing slash or drop a doubled one. In these cases you have to help it:
   If many good pages are orphans, look in the copy's index.html. Save the home page again, as by
   `wget -O example.com/index.html https://example.com/`.
 
+## Text that looks like markup
+The copy has no headers to say which pages are XML, so there's one rule. **A CDATA section is text inside
+an `<svg>`, and throughout a page whose file ends in .xhtml or begins with an XML declaration.** Elsewhere,
+as in HTML, `<![CDATA[` begins a comment that ends at the first `>`, and all that follows `<plaintext>` is
+text. Text neither adds a link nor hides one.
+
+`wget -E` saves /a.xhtml as a.xhtml.html. If that has CDATA and no XML declaration, rename it a.xhtml.
+
 ## Which lines to drop
 With `--lines`, the report also speaks of the lines of your rules. For the example, it adds this after
 the warnings, and a "Blocked by line" row under each "To open it" for every line that has to go:

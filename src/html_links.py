@@ -18,30 +18,44 @@ COMMENT = re.compile(r"<!--(?:-?>|.*?--!?>)", re.S)
 # A tag as browsers read it. One that's never closed runs to the end of the page.
 TAG = re.compile(r"""<[^\s/>]+(?:[\s/]+|[^>][^\s/>=]*(?:\s*=\s*(?:"[^"]*"?|'[^']*'?|[^\s>]*))?)*>?""", re.A)
 
+XML_DECLARATION = re.compile(r"<\?xml\s", re.A)
+CDATA_START, CDATA_END = "<![CDATA[", "]]>"
+
 # These elements hold only text, up to their end tags.
-NAME_END = r"(?=[\t\n\f\r />])"
-END_TAGS = {tag: re.compile(f"</{tag}{NAME_END}", re.I) for tag in ("style", "textarea", "title", "xmp")}
-SCRIPT_MARK = re.compile(f"<!(?=--)|-->|</?script{NAME_END}", re.I)
+TEXT_ELEMENTS = {"script", "style", "textarea", "title", "xmp"}
 
 # These elements may hold links, but whatever is left open in one ends with it.
-ENCLOSURES = {tag: re.compile(f"</{tag}{NAME_END}", re.I) for tag in ("iframe", "noembed", "noframes")}
-SVG_ENCLOSURES = ENCLOSURES | {tag: re.compile(f"</(?:{tag}|svg){NAME_END}", re.I) for tag in ("style", "title")}
-CDATA = re.compile(r"<!\[CDATA\[.*?(?:]]>|\Z)", re.S)
+ENCLOSURES = {"iframe", "noembed", "noframes"}
+SVG_ENCLOSURES = {"style", "title"}
+
+# All that bears on where such an element ends.
+NAME_END = r"(?=[\t\n\f\r />])"
+MARKS = {
+    tag: re.compile(rf"<!(?=--)|-->|<!\[CDATA\[|</?(?i:{tag}|svg){NAME_END}")
+    for tag in TEXT_ELEMENTS | ENCLOSURES
+}
 
 
 class LinkParser(HTMLParser):
     # parse_starttag skips such elements' text, since html.parser misses end tags like </script x>.
     CDATA_CONTENT_ELEMENTS = RCDATA_CONTENT_ELEMENTS = ()
 
-    def __init__(self, svg_depth=0):
+    def __init__(self, is_xml, svg_depth=0):
         super().__init__()
+        self.is_xml = is_xml
         self.base = None
         self.references = []
         self.opened = None
         self.svg_depth = svg_depth
         self.never_closed = set()
 
+    def is_in_xml(self):
+        """Whether a CDATA section is text here, and <plaintext> is an element like any other."""
+        return self.is_xml or self.svg_depth > 0
+
     def read(self, text):
+        self.last_cdata_end = text.rfind(CDATA_END)
+
         # No link comes after the last >, and html.parser would look for another at every <.
         self.feed(text[:text.rfind(">") + 1])
         self.close()
@@ -52,31 +66,67 @@ class LinkParser(HTMLParser):
         if end < 0:
             # html.parser would try again at each later tag, reading to the end of the page every time.
             return TAG.match(self.rawdata, start).end()
+        if self.lasttag == "plaintext" and not self.is_in_xml():
+            return len(self.rawdata)
         if self.opened == "script":
-            return script_end(self.rawdata, end)
-        enclosures = SVG_ENCLOSURES if self.svg_depth else ENCLOSURES
-        if self.opened in enclosures:
-            return self.parse_enclosed(end, enclosures[self.opened])
-        if self.opened in END_TAGS:
-            end_tag = END_TAGS[self.opened].search(self.rawdata, end)
-            return end_tag.start() if end_tag else len(self.rawdata)
+            return self.script_end(end)
+        if self.opened in ENCLOSURES:
+            return self.parse_enclosed(end, [f"</{self.opened}"])
+        if self.opened in SVG_ENCLOSURES and self.svg_depth:
+            return self.parse_enclosed(end, [f"</{self.opened}", "</svg"])
+        if self.opened in TEXT_ELEMENTS:
+            return self.find_mark(end, [f"</{self.opened}"]) or len(self.rawdata)
         return end
 
-    def parse_enclosed(self, start, end_pattern):
+    def marks(self, start):
+        """Each mark after the tag that has just been opened, with its position, unless it's in CDATA."""
+        in_comment = False
+        while mark := MARKS[self.opened].search(self.rawdata, start):
+            start = mark.end()
+            if mark[0] in ("<!", "-->"):
+                in_comment = mark[0] == "<!"
+            if mark[0] != CDATA_START:
+                yield mark[0].lower(), mark.start()
+            elif self.is_in_xml() and not in_comment and start <= self.last_cdata_end:
+                start = self.cdata_end(start)
+
+    def find_mark(self, start, wanted):
+        return next((at for mark, at in self.marks(start) if mark in wanted), None)
+
+    def cdata_end(self, start):
+        end = self.rawdata.find(CDATA_END, start)
+        return end + len(CDATA_END) if end >= 0 else len(self.rawdata)
+
+    def script_end(self, start):
+        """Inside <!-- and -->, a script may write out another, whose end tag isn't its own."""
+        in_comment = in_inner_script = False
+        for mark, at in self.marks(start):
+            if mark == "<!":
+                in_comment = True
+            elif mark == "-->":
+                in_comment = in_inner_script = False
+            elif mark == "<script":
+                in_inner_script = in_comment
+            elif mark == "</script":
+                if not in_inner_script:
+                    return at
+                in_inner_script = False
+        return len(self.rawdata)
+
+    def parse_enclosed(self, start, end_tags):
         """Reads what's in the element that has just been opened by itself, if that has an end."""
-        end_tag = self.opened not in self.never_closed and end_pattern.search(self.rawdata, start)
-        if not end_tag:
+        end = self.opened not in self.never_closed and self.find_mark(start, end_tags)
+        if not end:
             # Searching again at each later one would read to the end of the page every time.
             self.never_closed.add(self.opened)
             return start
 
-        inside = self.rawdata[start:end_tag.start()]
-        inner = LinkParser(self.svg_depth)
-        inner.read(CDATA.sub("", inside) if self.svg_depth else inside)
+        inner = LinkParser(self.is_xml, self.svg_depth)
+        inner.read(self.rawdata[start:end])
         self.references += inner.references
         if self.base is None:
             self.base = inner.base
-        return end_tag.start()
+        return end
 
     def handle_endtag(self, tag):
         """A tag such as <script/> is over at once, as in XHTML and SVG."""
@@ -98,30 +148,15 @@ class LinkParser(HTMLParser):
             self.references.append(reference)
 
     def parse_marked_section(self, start, report=1):
-        """Treats <![...> as a comment, as browsers do. html.parser raises an error for most."""
+        """Unless it's text, <![...> is a comment, as in browsers. html.parser raises an error for most."""
+        if self.is_in_xml() and self.rawdata.startswith(CDATA_START, start):
+            return self.cdata_end(start)
         return self.parse_bogus_comment(start)
 
     def parse_comment(self, start, report=1):
         """Also ends a comment at <!--> and --!>, where html.parser would hide the links that follow."""
         comment = COMMENT.match(self.rawdata, start)
         return comment.end() if comment else len(self.rawdata)
-
-
-def script_end(text, start):
-    """Inside <!-- and -->, a script may write out another, whose end tag isn't its own."""
-    in_comment = in_inner_script = False
-    for mark in SCRIPT_MARK.finditer(text, start):
-        if mark[0] == "<!":
-            in_comment = True
-        elif mark[0] == "-->":
-            in_comment = in_inner_script = False
-        elif not mark[0].startswith("</"):
-            in_inner_script = in_comment
-        elif in_inner_script:
-            in_inner_script = False
-        else:
-            return mark.start()
-    return len(text)
 
 
 def reference_in(tag, values):
@@ -169,7 +204,8 @@ def respelled(character):
     return f"&#{code};" if unescape(f"&#{code};") else chr(code)
 
 
-def find(page):
-    parser = LinkParser()
-    parser.read(CHARACTER.sub(respelled, decode(page)))
+def find(page, is_xhtml):
+    text = decode(page)
+    parser = LinkParser(is_xhtml or bool(XML_DECLARATION.match(text)))
+    parser.read(CHARACTER.sub(respelled, text))
     return Found(parser.base, list(dict.fromkeys(parser.references)))

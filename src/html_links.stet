@@ -5,5 +5,6 @@ import glue
 pub data Found { base: Text?, references: List<Text> }
 
 pub port HtmlLinks {
-  find(page: [u8]) readonly -> Found fails glue.LibraryError
+  // `is_xhtml` is what the file's name says.
+  find(page: [u8], is_xhtml: Bool) readonly -> Found fails glue.LibraryError
 }

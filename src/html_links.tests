@@ -1,7 +1,8 @@
 import html
 import random
 
-fn links_in(page: [u8]) -> Text { HtmlLinks.find(page).references.join(" ") }
+fn found_in(page: [u8]) -> Found { HtmlLinks.find(page, is_xhtml: false) }
+fn links_in(page: [u8]) -> Text { found_in(page).references.join(" ") }
 
 test "each kind of link is found, once" {
   expect links_in(`<A HREF=a>x</A><area href='b'><iframe src="c"></iframe><frame src=d><a href=a>`)
@@ -28,7 +29,7 @@ test "odd markup doesn't hide the links after it" {
 }
 
 test "the first base and the first of a repeated attribute count" {
-  expect HtmlLinks.find("<base target=x><base href=/a/><base href=/b/><a href=c href=d>")
+  expect found_in("<base target=x><base href=/a/><base href=/b/><a href=c href=d>")
     == Found { base: "/a/", references: ["c"] }
 }
 
@@ -47,7 +48,7 @@ test "a page is read in its own encoding" {
 }
 
 test "any bytes can be parsed" (before: List<u8>, after: List<u8>) {
-  _ = HtmlLinks.find(concat([before, "<a href=\"", after]))
+  _ = found_in(concat([before, "<a href=\"", after]))
 }
 
 test "a script ends where it does in a browser" {
@@ -90,7 +91,7 @@ test "whatever markup is around them, the links are those that a browser finds" 
   var rng = random.new(seed)
   for _ in 0..20 {
     page = generated_markup(edit rng)
-    expect (page, HtmlLinks.find(page).references) == (page, browser_links(page))
+    expect (page, found_in(page).references) == (page, browser_links(page))
   }
 }
 
@@ -121,8 +122,7 @@ test "an element keeps its complete links, and what it leaves open hides none af
       + if rng.chance(0.2) { "<p a='" } else { "" }
     after = generated_markup(edit rng)
     page = "{element.start}{inside}{element.end}{after}"
-    expect (page, HtmlLinks.find(page).references)
-      == (page, browser_links(inside) + browser_links(after))
+    expect (page, found_in(page).references) == (page, browser_links(inside) + browser_links(after))
   }
 }
 
@@ -138,8 +138,7 @@ test "an element that never ends keeps its links" {
 }
 
 test "a base inside an element counts, if it's the first" {
-  expect HtmlLinks.find("<noframes><base href=a></noframes><iframe><base href=b></iframe>").base
-    == "a"
+  expect found_in("<noframes><base href=a></noframes><iframe><base href=b></iframe>").base == "a"
 }
 
 test "a style's CDATA in an svg holds no links" {
@@ -165,7 +164,7 @@ test "a CDATA section that's left open ends with a script or a style, or else wi
 test "whatever follows an ampersand, the address is the one that a browser reads" {
   name = each("amp", "eacute", "sect", "section", "notin", "euro", "x", "#38", "#x2F", "#", "")
   page = "<a href='a&{name}{each("", ";", "=", ".", "1", "1;", "&")}'>"
-  expect HtmlLinks.find(page).references == browser_links(page)
+  expect found_in(page).references == browser_links(page)
 }
 
 test "a character's number may be a control's, or of any length" {

@@ -13,6 +13,8 @@ pub fn has_page_extension(name: Str) -> Bool {
   extension(name) is some(ending) and page_extensions.has(ending)
 }
 
+pub fn has_xhtml_extension(name: Str) -> Bool { extension(name) == "xhtml" }
+
 // A mirror of a dynamic site has pages with names such as /about and /index.php?page=2. Under
 // those, any markup will do, and so will a document after a server's notice. Under a name such as
 // /wiki/Node.js, it has to be a document from the start.

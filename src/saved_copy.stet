@@ -3,7 +3,7 @@
 import io
 import system { Stat }
 import ./html_links { Found, HtmlLinks }
-import ./page_files { has_page_extension, looks_like_page, sniffed_bytes }
+import ./page_files { has_page_extension, has_xhtml_extension, looks_like_page, sniffed_bytes }
 
 // Each link to a folder gives all that's in it another name, so those multiply. This many in one
 // name allow for /latest/api/, where both are links.
@@ -76,7 +76,10 @@ fn SavedCopy.add_file(edit self, path: Path, name: Str) {
 
   contents = io.read(path)
   if has_page_extension(file) and contents.starts_with(gzip_start) { fail GzippedPage { name } }
-  found = HtmlLinks.find(contents) catch e { fail UnreadablePage { name, message: e.message } }
+  found = HtmlLinks.find(contents, has_xhtml_extension(file)) catch e {
+    fail UnreadablePage { name, message: e.message }
+  }
+
   @pages.push(SavedPage { name, found })
 }
 

@@ -34,7 +34,9 @@ test "a missing folder is an error, and not an empty site" {
 type BrokenParser {}
 
 BrokenParser is HtmlLinks {
-  fn find(self, _page: [u8]) -> Found { fail glue.LibraryError { message: "broken" } }
+  fn find(self, _page: [u8], _is_xhtml: Bool) -> Found {
+    fail glue.LibraryError { message: "broken" }
+  }
 }
 
 test "a page that can't be parsed is named" with HtmlLinks = BrokenParser {} {
