@@ -1124,3 +1124,25 @@ test "a code sample hides no link after it" with scenarios {
   expect result_on(pages, "User-agent: *|Disallow: /b.", list_command)
     == CommandResult { exit_code: 4, stdout: "/p.html\n" }
 }
+
+test "an svg's xlink:href is a link, and its open script hides none after it" with scenarios {
+  pages = [
+    (
+      "index.html",
+      """
+        <html><svg><a xlink:href="/a.html"><text>x</text></a>
+        <a xlink:href="/d.html" href="/c.html"><text>x</text></a></svg>
+        <a xlink:href="/e.html">x</a><a href="/b.html">x</a>
+        """,
+    ),
+    ("b.html", "<html><svg><script></svg><a href=/p.html>x</a>"),
+    ("a.html", "<html>"),
+    ("c.html", "<html>"),
+    ("d.html", "<html>"),
+    ("e.html", "<html>"),
+    ("p.html", "<html>"),
+  ]
+
+  expect result_on(pages, "User-agent: *|Disallow: /b.", list_command)
+    == CommandResult { exit_code: 4, stdout: "/d.html\n/e.html\n/p.html\n" }
+}
