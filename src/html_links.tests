@@ -64,7 +64,8 @@ test "a character's name is read as in a browser, with or without its semicolon"
 fn browser_links(page: Str) -> List<Text> {
   html.tokens(page).filter_map(token => {
     :start(tag) = token else return none
-    if tag.name == "a" { Text(try tag.get("href")) } else { none }
+    if tag.name != "a" { return none }
+    Text(try (tag.get("href") else if tag.foreign { tag.get("xlink:href") } else { none }))
   })
 }
 
@@ -124,6 +125,38 @@ test "an element keeps its complete links, and what it leaves open hides none af
     page = "{element.start}{inside}{element.end}{after}"
     expect (page, found_in(page).references) == (page, browser_links(inside) + browser_links(after))
   }
+}
+
+const svg_pieces: List<Text> = [
+  "<g>", "</g>", "<svg/>", "<SVG></svg>", "<script/>", "<!-- </svg> -->", "<![CDATA[></svg>]]>",
+]
+
+fn generated_svg(edit rng: random.Rng, prefix: Str) -> Text {
+  parts = List.filled_by(rng.below(4), _ => svg_pieces[rng.below(svg_pieces.size)])
+  attributes: List<Text> = [
+    "href={prefix}h",
+    "xlink:href={prefix}x",
+    "XLink:Href={prefix}y",
+    "href",
+  ]
+  "{parts.join("")}<{if rng.chance(0.2) { "use" } else { "a" }} {rng.sample(attributes, rng.below(3)).join(" ")}>"
+}
+
+test "the links in and after an svg are those that a browser finds" (seed: u64) {
+  var rng = random.new(seed)
+  for script_end in ["", "</script>"] {
+    script = "<script>go(a < b){rng.sample(svg_pieces, 3).join("")}{script_end}"
+    inside = generated_svg(edit rng, "a") + script
+    last = if script_end.is_empty() { "" } else { generated_svg(edit rng, "b") }
+    page = "<svg>{inside}{last}</svg><a xlink:href=c>{generated_markup(edit rng)}"
+    expect (page, found_in(page).references) == (page, Set.of(browser_links(page)).keys())
+  }
+}
+
+test "a script in an svg holds no links" {
+  text = each("", "<svg></svg>", "<!-- </svg> -->", "<![CDATA[</svg>]]>")
+  expect links_in("<svg><script>w('{text}<a href=a>'){each("</script>", "</svg>")}<a href=b>")
+    == "b"
 }
 
 test "an end tag closes nothing outside its own element" {

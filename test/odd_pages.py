@@ -10,7 +10,7 @@ ENDINGS = [
     "<!-- >", "<script>", "<script><!--", "<title>", "&a", "&#1",
     "<iframe>", "<iframe></noframes>", "<noframes><noembed><iframe></noframes>", "<svg><title>",
     "<svg><style></svg>", "<svg><style><![CDATA[>", "<svg><![CDATA[>", "<svg><script><![CDATA[</script>",
-    "<svg><title><![CDATA[</svg>]]>", "<plaintext>",
+    "<svg><title><![CDATA[</svg>]]>", "<plaintext>", "<svg><script></svg>", "<svg><script><svg ",
 ]
 
 Path("site").mkdir()
