@@ -218,7 +218,7 @@ The first two stop the run with exit code 1 if they fail. The others would be bu
 - Making the map: reading the saved copy, finding links, and resolving them to addresses and files.
   Splitting the rules into lines, and the Python on both sides, are only tested too. On generated
   markup, the links are compared with those of the HTML standard's tokenizer. That leaves out odd quoting,
-  and all of an `<svg>` but its title and style. A `<script>` that's left open there hides later links.
+  and HTML inside an `<svg>`. Generated code samples in CDATA have to leave the links as they were.
 - The wget command and the advice on redirects, on small sites that a script serves and saves. It's
   skipped if wget isn't installed.
 - That the dominators and those searches miss nothing, so that "has another way in" is true and "Every

@@ -14,6 +14,7 @@ CHARSET = re.compile(rb"<meta[^>]+charset\s*=\s*[\"']?([\w-]+)", re.I)
 REFRESH = re.compile(r"""\s*[\d.]+[\s;,]+(?:url\s*=\s*)?(?:"([^"]*)|'([^']*)|(.*))""", re.I | re.S)
 CHARACTER = re.compile(r"&(?:([A-Za-z0-9]+[;=]?)|#0*([0-9]+);?|#[xX]0*([0-9A-Fa-f]+);?)")
 COMMENT = re.compile(r"<!--(?:-?>|.*?--!?>)", re.S)
+SELF_CLOSING = re.compile(r"<[^<>]*/>")
 
 # A tag as browsers read it. One that's never closed runs to the end of the page.
 TAG = re.compile(r"""<[^\s/>]+(?:[\s/]+|[^>][^\s/>=]*(?:\s*=\s*(?:"[^"]*"?|'[^']*'?|[^\s>]*))?)*>?""", re.A)
@@ -98,8 +99,12 @@ class LinkParser(HTMLParser):
         return end + len(CDATA_END) if end >= 0 else len(self.rawdata)
 
     def script_end(self, start):
-        """Inside <!-- and -->, a script may write out another, whose end tag isn't its own."""
+        """Inside <!-- and -->, a script may write out another, whose end tag isn't its own.
+
+        A script in an svg also ends with that svg, though not with one that it writes out.
+        """
         in_comment = in_inner_script = False
+        inner_svgs = 0
         for mark, at in self.marks(start):
             if mark == "<!":
                 in_comment = True
@@ -111,6 +116,13 @@ class LinkParser(HTMLParser):
                 if not in_inner_script:
                     return at
                 in_inner_script = False
+            elif self.svg_depth and not in_comment:
+                if mark == "</svg":
+                    if not inner_svgs:
+                        return at
+                    inner_svgs -= 1
+                elif not SELF_CLOSING.match(self.rawdata, at):
+                    inner_svgs += 1
         return len(self.rawdata)
 
     def parse_enclosed(self, start, end_tags):
@@ -141,6 +153,8 @@ class LinkParser(HTMLParser):
 
         # If an attribute is repeated, the first counts.
         values = {name: value or "" for name, value in reversed(attrs)}
+        if tag == "a" and self.svg_depth and "xlink:href" in values:
+            values.setdefault("href", values["xlink:href"])
         if tag == "base" and self.base is None:
             self.base = values.get("href")
         reference = reference_in(tag, values)
