@@ -1146,3 +1146,21 @@ test "an svg's xlink:href is a link, and its open script hides none after it" wi
   expect result_on(pages, "User-agent: *|Disallow: /b.", list_command)
     == CommandResult { exit_code: 4, stdout: "/d.html\n/e.html\n/p.html\n" }
 }
+
+test "a base in an iframe or a template isn't the page's" with scenarios {
+  pages = [
+    (
+      "index.html",
+      """
+        <html><iframe><base href="/o/"></iframe>
+        <template><base href="/o/"><a href="c.html">x</a></template><a href="a.html">x</a>
+        """,
+    ),
+    ("a.html", "<html>"),
+    ("c.html", "<html>"),
+    ("o/a.html", "<html>"),
+  ]
+
+  expect result_on(pages, "User-agent: *|Disallow: /b.", list_command)
+    == CommandResult { stdout: "/o/a.html\n" }
+}
