@@ -170,8 +170,28 @@ test "an element that never ends keeps its links" {
   expect links_in("{each("<iframe>", "<noframes>", "<noembed>", "<svg><title>")}<a href=a>") == "a"
 }
 
-test "a base inside an element counts, if it's the first" {
-  expect found_in("<noframes><base href=a></noframes><iframe><base href=b></iframe>").base == "a"
+const inert_tags: List<Text> = ["iframe", "noframes", "noembed", "template"]
+
+// Each part is a base and a link, inside its elements. The last part's may be left open.
+test "the base is the first that's outside every iframe, noframes, noembed and template" (
+  seed: u64,
+) {
+  var rng = random.new(seed), page = "", first: Text? = none
+  for at in 0..3 {
+    around = rng.sample(inert_tags + ["div"], rng.below(3))
+    if first is none and not around.any(tag => inert_tags.has(tag)) { first = "b{at}" }
+    closed = rng.sample(["<template></template>", "<template/>", "<iframe/>", "<p>"], 1).join("")
+    page.add("{around.map(tag => "<{tag}>").join("")}{closed}<base href=b{at}><a href={at}>")
+    if at < 2 or rng.chance(0.5) { page.add(around.reversed().map(tag => "</{tag}>").join("")) }
+    if rng.chance(0.2) { page.add("</template>") }
+  }
+
+  expect (page, found_in(page)) == (page, Found { base: first, references: ["0", "1", "2"] })
+}
+
+test "a base in an svg's title counts, unless the svg is in a template" {
+  svg = "<svg><title><base href=a></title></svg>"
+  expect found_in(svg).base == "a" and found_in("<template>{svg}</template>").base is none
 }
 
 test "a style's CDATA in an svg holds no links" {
