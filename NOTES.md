@@ -40,6 +40,8 @@
 - Whatever is left open inside `<iframe>`, `<noframes>` or `<noembed>` ends at that element's end tag.
   An open `<title>` or `<style>` inside `<svg>` ends at `</svg>`. Complete links inside all four count,
   even in an svg's title or style.
+- A `<base>` inside `<iframe>`, `<noframes>`, `<noembed>` or `<template>` isn't the page's, even if that
+  element is never closed. Links inside a template count.
 - An svg lasts from `<svg>` to `</svg>`, whatever is between. There `<a xlink:href>` is a link, unless it
   has `href` too. A script there holds no links, and if it's left open it ends with the svg.
 - A tag that closes itself, such as `<script/>` or `<iframe/>`, is over at once, even in an .html file.

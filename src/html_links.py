@@ -48,11 +48,16 @@ class LinkParser(HTMLParser):
         self.references = []
         self.opened = None
         self.svg_depth = svg_depth
+        self.template_depth = 0
         self.never_closed = set()
 
     def is_in_xml(self):
         """Whether a CDATA section is text here, and <plaintext> is an element like any other."""
         return self.is_xml or self.svg_depth > 0
+
+    def takes_base(self):
+        """Only the first <base> counts, and none that's in a template or an enclosure."""
+        return self.base is None and not self.template_depth and ENCLOSURES.isdisjoint(self.never_closed)
 
     def read(self, text):
         self.last_cdata_end = text.rfind(CDATA_END)
@@ -136,7 +141,7 @@ class LinkParser(HTMLParser):
         inner = LinkParser(self.is_xml, self.svg_depth)
         inner.read(self.rawdata[start:end])
         self.references += inner.references
-        if self.base is None:
+        if self.opened in SVG_ENCLOSURES and self.takes_base():
             self.base = inner.base
         return end
 
@@ -145,17 +150,21 @@ class LinkParser(HTMLParser):
         self.opened = None
         if tag == "svg" and self.svg_depth:
             self.svg_depth -= 1
+        if tag == "template" and self.template_depth:
+            self.template_depth -= 1
 
     def handle_starttag(self, tag, attrs):
         self.opened = tag
         if tag == "svg":
             self.svg_depth += 1
+        if tag == "template":
+            self.template_depth += 1
 
         # If an attribute is repeated, the first counts.
         values = {name: value or "" for name, value in reversed(attrs)}
         if tag == "a" and self.svg_depth and "xlink:href" in values:
             values.setdefault("href", values["xlink:href"])
-        if tag == "base" and self.base is None:
+        if tag == "base" and self.takes_base():
             self.base = values.get("href")
         reference = reference_in(tag, values)
         if reference is not None:
