@@ -1164,3 +1164,14 @@ test "a base in an iframe or a template isn't the page's" with scenarios {
   expect result_on(pages, "User-agent: *|Disallow: /b.", list_command)
     == CommandResult { stdout: "/o/a.html\n" }
 }
+
+test "a page in ISO-2022-JP keeps its links after Japanese text" with scenarios {
+  pages = [
+    ("index.html", "<html><a href=/b.html>x</a>"),
+    ("b.html", "<html><meta charset='iso-2022-jp'><p>\u{1b}$B<L??\u{1b}(B <a href='/p.html'>x</a>"),
+    ("p.html", "<html>"),
+  ]
+
+  expect result_on(pages, "User-agent: *|Disallow: /b.", list_command)
+    == CommandResult { exit_code: 4, stdout: "/p.html\n" }
+}
