@@ -47,6 +47,46 @@ test "a page is read in its own encoding" {
   expect links_in(concat(["<meta charset={wrong}><a href=caf", [0xe9], ">"])) == "café"
 }
 
+// The ways that a page can say what it's in. Each has @ for the encoding's name.
+const declarations: List<Text> = [
+  "<meta charset=@>",
+  "<META http-equiv=Content-Type content='text/html; charset=@'>",
+  "<?xml version='1.0' encoding='@'?>",
+  "<!-- <meta charset=utf-8> --><meta charset='@'>",
+  "<svg><![CDATA[<meta charset=utf-8>]]></svg><meta charset=@>",
+]
+
+// Its bytes may be any that print, and their number is odd if the text was cut short.
+fn japanese_text(edit rng: random.Rng) -> Text {
+  escape = rng.choice(["$B", "$@", "(I"]) else panic("there are three")
+  bytes = List.filled_by(rng.below(9), _ => rng.choice(`<<<>!-"'/&#aL?0`.char_list()) else '<')
+  "\u{1b}{escape}{bytes.map(byte => "{byte}").join("")}\u{1b}({if rng.chance(0.5) { "B" } else { "J" }}"
+}
+
+test "no text in ISO-2022-JP adds a link or hides one" (seed: u64) {
+  var rng = random.new(seed)
+  for declaration in declarations {
+    start = declaration.replace("@", if rng.chance(0.5) { "ISO-2022-JP" } else { "csiso2022jp" })
+    links = List.filled_by(3, at => {
+      "{japanese_text(edit rng)}<a title='{japanese_text(edit rng)}' href={at}>"
+    })
+
+    page = "{start}{links.join("")}<a href='\u{1b}$B<L??\u{1b}(I1\u{1b}(B'>"
+    expect (page, links_in(page)) == (page, "0 1 2 写真ｱ")
+  }
+}
+
+test "a page that's valid UTF-8 is read as that, unless it says and shows that it's ISO-2022-JP" {
+  expect links_in("<meta charset={each("iso-2022-jp", "latin1", "utf-7")}><a href=é+b>") == "é+b"
+  expect links_in("<meta charset=utf-7><a href=a+b>") == "a+b"
+  expect links_in("<p>\u{1b}$B <a href=a>") == "a"
+}
+
+test "an encoding that's named in a code sample isn't the page's" {
+  sample = each("<svg><![CDATA[><meta charset=koi8-r>]]>", "<plaintext><meta charset=koi8-r>")
+  expect links_in(concat(["<a href=caf", [0xe9], ">{sample}"])) == "café"
+}
+
 test "any bytes can be parsed" (before: List<u8>, after: List<u8>) {
   _ = found_in(concat([before, "<a href=\"", after]))
 }
