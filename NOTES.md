@@ -48,6 +48,9 @@
   So the links after it count. `<plaintext/>` is the exception.
 - A CDATA section that's text and has no `]]>` hides the rest of the page. In a script, style, title,
   textarea, xmp, iframe, noframes or noembed, it ends with that element.
+- A page says what it's in by a byte-order mark, or else in its first 4 KiB by a `<meta>` that isn't in a
+  comment or a code sample, or else by its XML declaration. One that's valid UTF-8 is read as that,
+  unless it says ISO-2022-JP and has that encoding's escapes. Any other is windows-1252 if it doesn't say.
 - A `nofollow` link is a route like any other.
 - http and https are one site. `www.` makes a different host, so name both if links use both. A
   host that isn't named gets a warning if one of its links matches a page that wasn't reached.

@@ -11,6 +11,8 @@ LINK_ATTRIBUTES = {"a": "href", "area": "href", "frame": "src", "iframe": "src"}
 PAGE_RELATIONS = {"alternate", "canonical", "next", "prev"}
 
 CHARSET = re.compile(rb"<meta[^>]+charset\s*=\s*[\"']?([\w-]+)", re.I)
+XML_ENCODING = re.compile(rb"<\?xml\s[^>]*encoding\s*=\s*[\"']([\w-]+)")
+NOT_MARKUP = re.compile(rb"<!(?=--).*?(?:-->|\Z)|<!\[CDATA\[.*?(?:]]>|\Z)|<(?i:plaintext).*", re.S)
 REFRESH = re.compile(r"""\s*[\d.]+[\s;,]+(?:url\s*=\s*)?(?:"([^"]*)|'([^']*)|(.*))""", re.I | re.S)
 CHARACTER = re.compile(r"&(?:([A-Za-z0-9]+[;=]?)|#0*([0-9]+);?|#[xX]0*([0-9A-Fa-f]+);?)")
 COMMENT = re.compile(r"<!--(?:-?>|.*?--!?>)", re.S)
@@ -198,21 +200,26 @@ def decode(page):
         return page.decode("utf-16", "replace")
     if page.startswith(codecs.BOM_UTF8):
         return page.decode("utf-8-sig", "replace")
+    declared = declared_encoding(page)
+    if declared == "iso2022_jp" and b"\x1b" in page:
+        # Python would take an escape for the rest of a letter that's cut short, and lose all after it.
+        return "".join(run.decode("iso2022_jp_ext", "replace") for run in re.split(b"(?=\x1b)", page))
     try:
         return page.decode("utf-8")
     except UnicodeDecodeError:
-        return page.decode(declared_encoding(page), "replace")
+        return page.decode(declared or "cp1252", "replace")
 
 
 def declared_encoding(page):
-    """The encoding that a <meta> names, if the tag could be written in it, or else a browser's default."""
-    declared = CHARSET.search(page, 0, 4096)
+    """The encoding that a <meta> or else an XML declaration names, if a tag could be written in it."""
+    head = NOT_MARKUP.sub(b"", page[:4096])
+    declared = CHARSET.search(head) or XML_ENCODING.match(head)
     try:
         if declared and b"<meta>".decode(declared[1].decode(), "replace") == "<meta>":
-            return declared[1].decode()
+            return codecs.lookup(declared[1].decode()).name
     except (LookupError, UnicodeError):
         pass
-    return "windows-1252"
+    return None
 
 
 def respelled(character):
