@@ -1175,3 +1175,37 @@ test "a page in ISO-2022-JP keeps its links after Japanese text" with scenarios 
   expect result_on(pages, "User-agent: *|Disallow: /b.", list_command)
     == CommandResult { exit_code: 4, stdout: "/p.html\n" }
 }
+
+test "a query's own file comes before a plain page, though it takes a redirect" with scenarios {
+  pages = [
+    ("index.html", "<a href=/blog><a href='/blog?page=2'><a href=/news><a href='/news?page=2'>"),
+    ("blog/index.html?page=2", "<html><a href=/p.html>x</a>"),
+    ("news/index.html?page=2.html", "<html><a href=/q.html>x</a>"),
+    ("blog.html", "<html>"),
+    ("news.html", "<html>"),
+    ("p.html", "<html>"),
+    ("q.html", "<html>"),
+  ]
+
+  expect result_on(pages, "User-agent: *|Disallow: /news/", list_command)
+    == CommandResult { exit_code: 4, stdout: "/q.html\n" }
+}
+
+test "a long query finds the file whose name wget has cut" with scenarios {
+  long = "?l={"a".repeat(260)}"
+  cut = long[..235]
+  links = "<a href=/s><a href='/s{long}'><a href=/shop/t><a href='/shop/t{long}'>"
+  (first, second) = ("s{cut}", "shop/t{cut}.html")
+  pages = [
+    ("index.html", links[..]),
+    (first[..], "<html><a href=/p.html>x</a>"),
+    (second[..], "<html><a href=/q.html>x</a>"),
+    ("s.html", "<html>"),
+    ("shop/t.html", "<html>"),
+    ("p.html", "<html>"),
+    ("q.html", "<html>"),
+  ]
+
+  expect result_on(pages, "User-agent: *|Disallow: /shop/", list_command)
+    == CommandResult { exit_code: 4, stdout: "/q.html\n" }
+}
