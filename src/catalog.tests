@@ -110,3 +110,53 @@ test "an address finds the file that wget saves for it, whose name gives it back
   expect Catalog.new([name], []).locate(address) == Located { page: 0, served_at: address }
   expect own_addresses(name) == [address]
 }
+
+test "whatever its length and wherever it's cut, a name that wget saves beats the plain page" (
+  pieces: [Piece; 3],
+  has_ending: Bool,
+) {
+  folder = "/{"d".repeat(each(1, 240))}/"
+  (path, stem) = each(("s", "s"), ("", "index.html"))
+  for padding in 215..240 {
+    query = "a".repeat(padding) + pieces.map(piece => piece.in_query).join("")
+    whole = "{stem}?{"a".repeat(padding)}{pieces.map(piece => piece.saved).join("")}"
+    saved = system.decode_file_name(whole.bytes.first_items(236))
+    name = "{folder}{saved}{if has_ending { ".html" } else { "" }}"
+    address = Address { path: folder + path, query }
+    expect Catalog.new([name, folder + stem], []).locate(address)
+      == Located { page: 0, served_at: address }
+  }
+}
+
+test "a long name with no query is found too, whole before cut" {
+  address = Address { path: "/{"a".repeat(240)}.html" }
+  cut = "/{"a".repeat(236)}{each("", ".html")}"
+  expect Catalog.new([cut], []).locate(address)?.page == 0
+  expect Catalog.new([cut, address.path], []).locate(address)?.page == 1
+}
+
+test "an address gets its query's whole name, or else its cut one, or else a plain page" (
+  is_saved: [Bool; 6],
+) {
+  query = "q".repeat(240)
+  best_first: List<Text> = [
+    "/a?{query}",
+    "/a/index.html?{query}",
+    "/a?{query[..234]}",
+    "/a/index.html?{query[..225]}.html",
+    "/a.html",
+    "/a/index.html",
+  ]
+
+  var saved = List<Text>()
+  for at, name in best_first {
+    if is_saved[at] { saved.push(name) }
+  }
+
+  expect Catalog.new(saved, []).locate(Address { path: "/a", query }) == saved.first().map(name => {
+    Located {
+      page: 0,
+      served_at: Address { path: if name.starts_with("/a/") { "/a/" } else { "/a" }, query },
+    }
+  })
+}

@@ -14,6 +14,9 @@ pub table Url  | text: Str           | served: Str         | file: Str          
   a_folder     | "/a/"               | "/a/"               | "/a/index.html"     | true
   a_index      | "/a/index.html"     | "/a/index.html"     | "/a/index.html"     | true
   a_doubled    | "/a//"              | "/a/"               | "/a/index.html"     | false
+  a_last       | "/a/?p=3"           | "/a/?p=3"           | "/a/index.html?p=3" | true
+  a_last_index | "/a/index.html?p=3" | "/a/index.html?p=3" | "/a/index.html?p=3" | true
+  a_last_bare  | "/a?p=3"            | "/a/?p=3"           | "/a/index.html?p=3" | false
   b_folder     | "/b/"               | "/b/"               | "/b/index.html"     | true
   b_index      | "/b/index.html"     | "/b/index.html"     | "/b/index.html"     | true
   b_bare       | "/b"                | "/b/"               | "/b/index.html"     | false
