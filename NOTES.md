@@ -57,7 +57,10 @@
 - An address finds its file as on a static server: `/a/` is that folder's index, `/a` may be a.html,
   and a missing or doubled slash is a redirect, whose two ends both have to be allowed. In a file's
   name, `%2F` and escaped control characters are read as wget writes them.
-- A query picks the file that wget saved for it. If there's none, it gets the plain page, unwarned.
+- A query picks the file that wget saved for it, even if that takes a redirect, so `/blog?page=2` gets
+  `blog/index.html?page=2` before blog.html. If there's none, it gets the plain page, unwarned.
+- If no file has a long name whole, with a query or without, the address gets the one that wget cut to 236
+  bytes, perhaps with .html added. Folders aren't counted or cut.
 - The parser's answer counts. Where real crawlers may differ, the report warns, and doesn't correct it.
 - The rules apply to the address that a link uses, with its query. A page is allowed if a start or
   another page's link to it is, or if all the addresses that its name implies are (`/a/` and

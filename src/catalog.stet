@@ -7,11 +7,15 @@ const index_names: List<Text> = [
   "index.html", "index.htm", "index.xhtml", "index.shtml", "index.php",
 ]
 
+// wget cuts a file's name, without its folders, to this.
+const max_name_bytes = 236
+
 // A file that isn't a page, such as a picture, has no number.
 data File { page: Size? }
 
-// The files are under the names that wget would give them.
-pub type Catalog { files: Map<Text, File> }
+// The files are under the names that wget would give them. Most copies have no name that's long
+// enough to have been cut, and those aren't searched for one.
+pub type Catalog { files: Map<Text, File>, has_long_names: Bool }
 
 // A page is `served_at` a different address if the server would redirect there.
 pub data Located { page: Size, served_at: Address }
@@ -20,7 +24,8 @@ pub fn Catalog.new(page_names: [Text], other_files: [Text]) -> Catalog {
   var files = Map<Text, File>()
   for name in other_files { files[with_controls_escaped(name)] = File { page: none } }
   for page, name in page_names { files[with_controls_escaped(name)] = File { page } }
-  Catalog { files }
+  has_long_names = files.any((name, _) => name.size > max_name_bytes)
+  Catalog { files, has_long_names }
 }
 
 pub fn Catalog.locate(self, address: Address) -> Located? {
@@ -33,37 +38,56 @@ pub fn Catalog.has_other_file(self, address: Address) -> Bool {
   @serve(address) is some((file, _)) and file.page is none
 }
 
+// wget saves /list?page=2 under that very name. If there's no such file, the query is ignored, as a
+// static server ignores it.
 fn Catalog.serve(self, address: Address) -> (File, Address)? {
-  var served_at = address
-  while served_at.path.contains("//") { served_at.path = served_at.path.replace("//", "/") }
-  if @file_at(served_at) is some(file) { return (file, served_at) }
-  if served_at.path.ends_with("/") { return none }
-
-  served_at.path.push('/')
-  (try @file_at(served_at), served_at)
+  var tidied = address
+  while tidied.path.contains("//") { tidied.path = tidied.path.replace("//", "/") }
+  query = address.query else return @search(tidied, "")
+  @search(tidied, "?{saved_as(query)}") else @search(tidied, "")
 }
 
-fn Catalog.file_at(self, address: Address) -> File? {
-  for name in candidates(address) {
-    if @files.get(name) is some(file) { return file }
+// A whole name comes before one that's cut, and then the address before a redirect that adds a
+// slash.
+fn Catalog.search(self, address: Address, suffix: Str) -> (File, Address)? {
+  path = address.path.split('/').map(part => saved_as(part)).join("/")
+  for is_cut in [false, true] {
+    if is_cut and not @has_long_names { break }
+    if @file_at(path, suffix, is_cut) is some(file) { return (file, address) }
+    if not path.ends_with("/") and @file_at("{path}/", suffix, is_cut) is some(file) {
+      return (file, Address { ..address, path: "{address.path}/" })
+    }
   }
 
   none
 }
 
-// The files that may hold an address, best first. wget saves /list?page=2 under that very name, and
-// may add .html. If there's no such file, the query is ignored, as a static server ignores it.
-fn candidates(address: Address) -> List<Text> {
-  path = address.path.split('/').map(part => saved_as(part)).join("/")
-  plain: List<Text> = if path.ends_with("/") {
-    index_names.map(index => path + index) + [path]
+// wget may add .html to a name that has a query or is cut.
+fn Catalog.file_at(self, path: Str, suffix: Str, is_cut: Bool) -> File? {
+  for plain in plain_names(path) {
+    name = (if is_cut { cut_name(plain + suffix) } else { plain + suffix }) else continue
+    if @files.get(name) is some(file) { return file }
+    if name != plain and @files.get("{name}.html") is some(file) { return file }
+  }
+
+  none
+}
+
+// The files that may hold a path, best first.
+fn plain_names(path: Str) -> List<Text> {
+  if path.ends_with("/") {
+    index_names.map(index => path + index) + [Text(path)]
   } else {
     [path, "{path}.html", "{path}.htm"]
   }
+}
 
-  query = address.query else return plain
-  suffix = saved_as(query)
-  plain.flat_map(name => ["{name}?{suffix}", "{name}?{suffix}.html"]) + plain
+// It's none if the name is short enough already. The cut may fall inside a character or an escape.
+fn cut_name(name: Str) -> Text? {
+  (folder, some(file)) = name.cut_last('/') else panic("a file's name begins with /")
+  bytes = system.raw_name_bytes(file)
+  if bytes.size <= max_name_bytes { return none }
+  "{folder}/{system.decode_file_name(bytes[..max_name_bytes])}"
 }
 
 // wget decodes a query or a part of a path, apart from slashes and control characters.
