@@ -31,12 +31,13 @@ TEXT_ELEMENTS = {"script", "style", "textarea", "title", "xmp"}
 ENCLOSURES = {"iframe", "noembed", "noframes"}
 SVG_ENCLOSURES = {"style", "title"}
 
-# All that bears on where such an element ends.
+# All that may bear on where such an element ends. Where only end tags do, they're ten times quicker to find.
 NAME_END = r"(?=[\t\n\f\r />])"
 MARKS = {
     tag: re.compile(rf"<!(?=--)|-->|<!\[CDATA\[|</?(?i:{tag}|svg){NAME_END}")
     for tag in TEXT_ELEMENTS | ENCLOSURES
 }
+END_TAGS = {tag: re.compile(f"</(?i:{tag}|svg){NAME_END}") for tag in MARKS}
 
 
 class LinkParser(HTMLParser):
@@ -88,8 +89,9 @@ class LinkParser(HTMLParser):
 
     def marks(self, start):
         """Each mark after the tag that has just been opened, with its position, unless it's in CDATA."""
+        patterns = MARKS if self.opened == "script" or self.is_in_xml() else END_TAGS
         in_comment = False
-        while mark := MARKS[self.opened].search(self.rawdata, start):
+        while mark := patterns[self.opened].search(self.rawdata, start):
             start = mark.end()
             if mark[0] in ("<!", "-->"):
                 in_comment = mark[0] == "<!"
