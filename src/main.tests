@@ -1209,3 +1209,30 @@ test "a long query finds the file whose name wget has cut" with scenarios {
   expect result_on(pages, "User-agent: *|Disallow: /shop/", list_command)
     == CommandResult { exit_code: 4, stdout: "/q.html\n" }
 }
+
+// The home page links to s.php and to s.php?q=é. The file with that query links to a post.
+fn result_in_latin1(saved_as: [u8], rules: Str) -> CommandResult {
+  var result = CommandResult {}
+  scenarios.run(main, autostart: false, () => {
+    write_file("robots.txt", "User-agent: *\n{rules}")
+    write_file("site/index.html", concat([
+      "<meta charset=iso-8859-1><a href=s.php><a href='s.php?q=",
+      [0xe9],
+      "'>",
+    ]))
+    write_file("site/s.php", "<html>")
+    write_file("site/s.php?q={system.decode_file_name(saved_as)}", "<html><a href=post.html>")
+    write_file("site/post.html", "")
+    result = run_command(list_command)
+  })
+
+  result
+}
+
+test "a query is sent in its page's encoding, and finds its file under either name" with scenarios {
+  saved_as: List<u8> = each([0xe9], [0xc3, 0xa9])
+  expect result_in_latin1(saved_as, "Disallow: /s.php?q=%C3%A9") == CommandResult {}
+
+  blocked = result_in_latin1(saved_as, "Disallow: /s.php?q=%E9")
+  expect blocked.exit_code == 4 and blocked.stdout.contains("/post.html\n")
+}
