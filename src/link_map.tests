@@ -1,6 +1,7 @@
 import random
+import system
 import ./findings { Findings }
-import ./html_links { Found }
+import ./html_links { Found, HtmlLinks }
 import ./saved_copy { SavedPage }
 import ./wandering { generated_pages, wander }
 
@@ -121,5 +122,50 @@ test "what's reached and promised is what a crawler of whole addresses gets" (se
       expect found.stranded.filter(number => after[number])
         == found.crawl.brought_back(suggestion.page).sorted()
     }
+  }
+}
+
+// A query as a page spells it, with its bytes escaped, as a browser sends it, and in UTF-8.
+table Query   | start: Str                       | spelled: Str        | sent: Str        | in_utf8: Str {
+  latin1      | "<meta charset=iso-8859-1>"      | "%E9"               | "%E9"            | "é"
+  mixed       | "<meta charset=latin1>"          | "%E9+%25FF&amp;%FC" | "%E9+%FF&%FC"    | "é+%FF&ü"
+  reference   | "<meta charset=iso-8859-1>"      | "&eacute;"          | "%E9"            | "é"
+  euro        | "<meta charset=iso-8859-1>"      | "&euro;"            | "%80"            | "€"
+  control     | "<meta charset=iso-8859-1>"      | "%81"               | "%81"            | "%C2%81"
+  ascii       | "<meta charset=us-ascii>"        | "&eacute;"          | "%E9"            | "é"
+  lacking     | "<meta charset=iso-8859-1>"      | "&#1076;"           | "%26%231076%3B"  | "д"
+  xml         | "<?xml encoding='koi8-r'?>"      | "%C4%C1"            | "%C4%C1"         | "да"
+  two_bytes   | "<meta charset=shift_jis>"       | "%83%5C%83@"        | "%83%5C%83@"     | "ソァ"
+  escapes     | "<meta charset=iso-2022-jp>"     | "%1B$B#A%1B(B"      | "%1B$B%23A%1B(B" | "Ａ"
+  undeclared  | ""                               | "%E9"               | "%E9"            | "é"
+  utf8        | "<meta charset=utf-8>"           | "&eacute;"          | "%C3%A9"         | "é"
+  misdeclared | "<meta charset=iso-8859-1>"      | "%C3%A9"            | "%C3%A9"         | "é"
+  only_ascii  | "<!-- <meta charset=latin1> -->" | "&eacute;"          | "%C3%A9"         | "é"
+}
+
+fn file_for(query: Str) -> Text { "/é?{system.decode_file_name(addresses.decoded(query))}" }
+
+test "a query asks for what a browser sends, and gets that file, its UTF-8 one or the plain page" {
+  query = each(Query.all)
+  (before, after) = each(
+    ("<a href='", "#&eacute;'>"),
+    ("<meta http-equiv=refresh content='0;url=", " '>"),
+    ("<a href=''><base href='", "'>"),
+  )
+
+  home = concat([query.start, before, "&eacute;?", addresses.decoded(query.spelled), after])
+  best_first: List<Text> = [file_for(query.sent), file_for(query.in_utf8), "/é"]
+  saved = Set.of(best_first[each(0..3)..]).keys()
+
+  // The other start has the same address spelled out, which has to lead to the same page.
+  pages = saved.map(name => page(name)) + [
+    page("/a.html", "é?{query.sent}"),
+    SavedPage { name: "/index.html", found: HtmlLinks.find(home, is_xhtml: false) },
+  ]
+
+  map = LinkMap.of(SavedCopy { pages }, ["/a.html", "/"], [])
+  for start in map.starts {
+    expect map.visits[start.to].hops.map(hop => (map.addresses()[hop.asked], map.page_at(hop)))
+      == [("/%C3%A9?{query.sent}", 0)]
   }
 }
