@@ -59,6 +59,9 @@
   name, `%2F` and escaped control characters are read as wget writes them.
 - A query picks the file that wget saved for it, even if that takes a redirect, so `/blog?page=2` gets
   `blog/index.html?page=2` before blog.html. If there's none, it gets the plain page, unwarned.
+- A link's query is sent in its page's encoding, as by a browser, and the rules apply to that. So in
+  ISO-8859-1, `s.php?q=é` asks for `s.php?q=%E9`. If no file has that name, it gets the one that has the
+  name in UTF-8, and so does any other link to that address. A path is always sent in UTF-8.
 - If no file has a long name whole, with a query or without, the address gets the one that wget cut to 236
   bytes, perhaps with .html added. Folders aren't counted or cut.
 - The parser's answer counts. Where real crawlers may differ, the report warns, and doesn't correct it.

@@ -15,18 +15,40 @@ data File { page: Size? }
 
 // The files are under the names that wget would give them. Most copies have no name that's long
 // enough to have been cut, and those aren't searched for one.
-pub type Catalog { files: Map<Text, File>, has_long_names: Bool }
+pub type Catalog {
+  files: Map<Text, File>,
+  has_long_names: Bool,
+
+  // How links spell each query that's sent in another encoding. This is for the whole copy, and not
+  // for one page's links, since an address has to get the same file whichever page links to it.
+  utf8_queries: Map<Text, List<Text>>,
+}
 
 // A page is `served_at` a different address if the server would redirect there.
 pub data Located { page: Size, served_at: Address }
 
-pub fn Catalog.new(page_names: [Text], other_files: [Text]) -> Catalog {
+// `reencoded` pairs links as they're sent with their spellings in UTF-8.
+pub fn Catalog.new(
+  page_names: [Text],
+  other_files: [Text],
+  reencoded: [(Text, Text)] = [],
+) -> Catalog {
   var files = Map<Text, File>()
   for name in other_files { files[with_controls_escaped(name)] = File { page: none } }
   for page, name in page_names { files[with_controls_escaped(name)] = File { page } }
   has_long_names = files.any((name, _) => name.size > max_name_bytes)
-  Catalog { files, has_long_names }
+
+  var utf8_queries = Map<Text, List<Text>>()
+  for (sent, spelled) in reencoded {
+    if query_of(sent) is some(query) and query_of(spelled) is some(in_utf8) {
+      utf8_queries.get_or_insert(query, []).push_unique(in_utf8)
+    }
+  }
+
+  Catalog { files, has_long_names, utf8_queries }
 }
+
+fn query_of(reference: Str) -> Text? { Address {}.resolve(reference)?.query }
 
 pub fn Catalog.locate(self, address: Address) -> Located? {
   (file, served_at) = try @serve(address)
@@ -43,19 +65,22 @@ pub fn Catalog.has_other_file(self, address: Address) -> Bool {
 fn Catalog.serve(self, address: Address) -> (File, Address)? {
   var tidied = address
   while tidied.path.contains("//") { tidied.path = tidied.path.replace("//", "/") }
-  query = address.query else return @search(tidied, "")
-  @search(tidied, "?{saved_as(query)}") else @search(tidied, "")
+  query = address.query else return @search(tidied, [""])
+  spellings = [query] + (@utf8_queries.get(query) else [])
+  @search(tidied, spellings.map(text => "?{saved_as(text)}")) else @search(tidied, [""])
 }
 
 // A whole name comes before one that's cut, and then the address before a redirect that adds a
 // slash.
-fn Catalog.search(self, address: Address, suffix: Str) -> (File, Address)? {
+fn Catalog.search(self, address: Address, suffixes: [Text]) -> (File, Address)? {
   path = address.path.split('/').map(part => saved_as(part)).join("/")
   for is_cut in [false, true] {
     if is_cut and not @has_long_names { break }
-    if @file_at(path, suffix, is_cut) is some(file) { return (file, address) }
-    if not path.ends_with("/") and @file_at("{path}/", suffix, is_cut) is some(file) {
-      return (file, Address { ..address, path: "{address.path}/" })
+    for suffix in suffixes {
+      if @file_at(path, suffix, is_cut) is some(file) { return (file, address) }
+      if not path.ends_with("/") and @file_at("{path}/", suffix, is_cut) is some(file) {
+        return (file, Address { ..address, path: "{address.path}/" })
+      }
     }
   }
 

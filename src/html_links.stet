@@ -1,8 +1,10 @@
 // Asks Python's html.parser for a page's links. html_links.py answers the port.
 import glue
 
-// `references` are as the page spells them, each once, and `base` is the <base href> that counts.
-pub data Found { base: Text?, references: List<Text> }
+// `references` are the page's links, each once, and `base` is the <base href> that counts. They're
+// as the page spells them, but with their queries escaped in its encoding, if that isn't UTF-8.
+// `reencoded` pairs each that's changed by that with its spelling in UTF-8.
+pub data Found { base: Text?, references: List<Text>, reencoded: List<(Text, Text)> = [] }
 
 pub port HtmlLinks {
   // `is_xhtml` is what the file's name says.

@@ -56,7 +56,11 @@ pub fn LinkMap.of(saved: SavedCopy, starts: [Text], hosts: [Text]) -> LinkMap {
   names = saved.pages.map(page => page.name)
   var mapper = Mapper {
     map: LinkMap { names },
-    catalog: Catalog.new(names, saved.other_files),
+    catalog: Catalog.new(
+      names,
+      saved.other_files,
+      saved.pages.flat_map(page => page.found.reencoded),
+    ),
     hosts: Set.of(hosts),
   }
 
