@@ -160,3 +160,13 @@ test "an address gets its query's whole name, or else its cut one, or else a pla
     }
   })
 }
+
+test "a name may end just before an escape that the cut would split, and nowhere else" {
+  piece = each(Piece.all)
+  size = each(232..236)
+  query = "a".repeat(size - "s?".size)
+  address = Address { path: "/s", query: "{query}{piece.in_query}bbbb" }
+  is_split = size > 233 and piece.saved.size == 3
+  expect (Catalog.new(["/s?{query}{each("", ".html")}"], []).locate(address) is not none)
+    == is_split
+}

@@ -105,3 +105,11 @@ save({"/": ["/index.html", "/a.html"], "/index.html": ["/"], "/a.html": ["/post.
 expect(listed("/a"), (0, ["/post.html"], ""))
 wget(["wget", "-O", "site/index.html"], "/")
 expect(listed("/a"), (4, ["/post.html"], ""))
+
+# Each file is found wherever wget's cut falls. A cut inside an escape such as %2F is left to
+# catalog.tests, since wget then may leave stray bytes from its memory in the name.
+queries = [f"/s{at}{size}?{'a' * size}{ending}bb" for size in range(226, 233)
+           for at, ending in enumerate(["a", "%252F", "%C3%A9", "%E9"])]
+save({"/": queries} | {query: [] for query in queries})
+expect(len(os.listdir("site")), len(queries) + 1)
+expect(listed("/private/"), (0, [], ""))
