@@ -63,7 +63,9 @@
   ISO-8859-1, `s.php?q=é` asks for `s.php?q=%E9`. If no file has that name, it gets the one that has the
   name in UTF-8, and so does any other link to that address. A path is always sent in UTF-8.
 - If no file has a long name whole, with a query or without, the address gets the one that wget cut to 236
-  bytes, perhaps with .html added. Folders aren't counted or cut.
+  bytes, perhaps with .html added. If that would split an escape such as `%2F`, the name may also end
+  just before it, but one that wget has filled out with stray bytes isn't found. Folders aren't counted
+  or cut.
 - The parser's answer counts. Where real crawlers may differ, the report warns, and doesn't correct it.
 - The rules apply to the address that a link uses, with its query. A page is allowed if a start or
   another page's link to it is, or if all the addresses that its name implies are (`/a/` and

@@ -7,8 +7,9 @@ const index_names: List<Text> = [
   "index.html", "index.htm", "index.xhtml", "index.shtml", "index.php",
 ]
 
-// wget cuts a file's name, without its folders, to this.
+// The size of a file's name, without its folders, once wget has cut it.
 const max_name_bytes = 236
+const min_cut_bytes = max_name_bytes - 2
 
 // A file that isn't a page, such as a picture, has no number.
 data File { page: Size? }
@@ -36,7 +37,7 @@ pub fn Catalog.new(
   var files = Map<Text, File>()
   for name in other_files { files[with_controls_escaped(name)] = File { page: none } }
   for page, name in page_names { files[with_controls_escaped(name)] = File { page } }
-  has_long_names = files.any((name, _) => name.size > max_name_bytes)
+  has_long_names = files.any((name, _) => name.size > min_cut_bytes)
 
   var utf8_queries = Map<Text, List<Text>>()
   for (sent, spelled) in reencoded {
@@ -89,10 +90,14 @@ fn Catalog.search(self, address: Address, suffixes: [Text]) -> (File, Address)? 
 
 // wget may add .html to a name that has a query or is cut.
 fn Catalog.file_at(self, path: Str, suffix: Str, is_cut: Bool) -> File? {
-  for plain in plain_names(path) {
-    name = (if is_cut { cut_name(plain + suffix) } else { plain + suffix }) else continue
+  var names = plain_names(path)
+  for edit name in names { name.add(suffix) }
+  if is_cut { names = names.flat_map(name => cut_names(name)) }
+  for edit name in names {
     if @files.get(name) is some(file) { return file }
-    if name != plain and @files.get("{name}.html") is some(file) { return file }
+    if suffix.is_empty() and not is_cut { continue }
+    name.add(".html")
+    if @files.get(name) is some(file) { return file }
   }
 
   none
@@ -107,12 +112,19 @@ fn plain_names(path: Str) -> List<Text> {
   }
 }
 
-// It's none if the name is short enough already. The cut may fall inside a character or an escape.
-fn cut_name(name: Str) -> Text? {
+// There are none if the name is short enough. A cut may fall inside a character, but wget 1.21
+// stops short of an escape that it would split.
+fn cut_names(name: Str) -> List<Text> {
   (folder, some(file)) = name.cut_last('/') else panic("a file's name begins with /")
   bytes = system.raw_name_bytes(file)
-  if bytes.size <= max_name_bytes { return none }
-  "{folder}/{system.decode_file_name(bytes[..max_name_bytes])}"
+  if bytes.size <= max_name_bytes { return [] }
+
+  var sizes: List<Size> = [max_name_bytes]
+  for at in min_cut_bytes..max_name_bytes {
+    if bytes[at] == '%' and is_saved_escape(bytes[at..].first_items(3)) { sizes.push(at) }
+  }
+
+  sizes.map(size => "{folder}/{system.decode_file_name(bytes[..size])}")
 }
 
 // wget decodes a query or a part of a path, apart from slashes and control characters.
