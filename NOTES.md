@@ -50,7 +50,8 @@
   textarea, xmp, iframe, noframes or noembed, it ends with that element.
 - A page says what it's in by a byte-order mark, or else in its first 4 KiB by a `<meta>` that isn't in a
   comment or a code sample, or else by its XML declaration. One that's valid UTF-8 is read as that,
-  unless it says ISO-2022-JP and has that encoding's escapes. Any other is windows-1252 if it doesn't say.
+  unless it says ISO-2022-JP and has that encoding's escapes. One that isn't, and doesn't say, is read
+  as windows-1252.
 - A `nofollow` link is a route like any other.
 - http and https are one site. `www.` makes a different host, so name both if links use both. A
   host that isn't named gets a warning if one of its links matches a page that wasn't reached.

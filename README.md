@@ -154,6 +154,12 @@ stranded. For the example, it prints this and exits with 4:
   a rule with a wildcard may strand pages for real crawlers that the list doesn't have.
 - `--list` with `--lines` is bad input. `--full` makes no difference to the list.
 
+## Limits
+- `--list` exits with 0 when everything is blocked, since no page is then stranded. A misspelled crawler
+  gets no warning.
+- Links with non-ASCII letters can be misread in pages that aren't UTF-8.
+- Whether a file without a page's ending is a page is a guess, from its name and how it begins.
+
 ## What's proved
 The proofs are about the **map** that the program makes of your saved copy: its pages, their addresses,
 and the links found at each address. They hold for any map and any answers from urllib.robotparser.
@@ -219,8 +225,9 @@ The first two stop the run with exit code 1 if they fail. The others would be bu
   Splitting the rules into lines, and the Python on both sides, are only tested too. On generated
   markup, the links are compared with those of the HTML standard's tokenizer. That leaves out odd quoting,
   and HTML inside an `<svg>`. Generated code samples in CDATA have to leave the links as they were.
-- The wget command and the advice on redirects, on small sites that a script serves and saves. It's
-  skipped if wget isn't installed.
+- The wget command, the advice on redirects and the names that wget cuts, on small sites that a script
+  serves and saves. It's skipped if wget isn't installed.
+- That a second `--crawler` or `--rules` is refused, on generated command lines.
 - That the dominators and those searches miss nothing, so that "has another way in" is true and "Every
   route to N pages" isn't too low. They're compared with brute force on generated sites.
 - The report's text. On generated sites with folders, index pages, queries, redirects and links that

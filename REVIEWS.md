@@ -1,4 +1,7 @@
 # Reviews
+Each review is of the commit that it names. Since then, bugs 1, 2, 3 and 6 have been dealt with, as have a
+repeated `--crawler` or `--rules` and a script left open in an svg. The owner accepts the rest, which
+includes `<script/>` and `<iframe/>` being over at once.
 
 ## 2027-01-06, at 10cff5f
 All runs were of the built program, from `/`, for Googlebot, with the rules under `User-agent: *`.
