@@ -1236,3 +1236,255 @@ test "a query is sent in its page's encoding, and finds its file under either na
   blocked = result_in_latin1(saved_as, "Disallow: /s.php?q=%E9")
   expect blocked.exit_code == 4 and blocked.stdout.contains("/post.html\n")
 }
+
+test "an overruled rule and a misspelled one are each warned of, and so is the address in doubt"
+    with scenarios {
+  pages = [
+    ("index.html", "<html><a href='/docs/'>x</a>"),
+    ("docs/index.html", "<html><a href='guide.html'>x</a><a href='/post.html'>x</a>"),
+    ("docs/guide.html", "<html>"),
+    ("post.html", "<html>"),
+  ]
+
+  rules = "User-agent: *|Disallow: /docs/|Allow: /docs/guide.html|Dissallow: /tmp/"
+  expect report_on(pages, rules) == """
+    4 pages for Ant: 1 reachable, 1 stranded, 2 blocked
+
+    WARNING: The parser obeys an earlier rule in place of these. Real crawlers obey the longest.
+         line 3: Allow: /docs/guide.html
+
+    WARNING: The parser ignores these lines. Real crawlers may obey them, even if misspelled.
+         line 4: Dissallow: /tmp/
+
+    WARNING: A crawler that follows RFC 9309 would give these addresses the opposite answer.
+         /docs/guide.html is taken as blocked
+
+    PAGES TO OPEN, BEST FIRST
+    Each count is for opening that page alone. A rule that opens others too may bring back more.
+
+    1. /docs/index.html brings back 1 page
+       To open it, allow /docs/
+       Every route to 1 stranded page crosses it.
+         /post.html
+
+    """
+}
+
+test "each doubt about the copy has its own warning" with scenarios {
+  unsaved = List.filled_by(12, at => "<a href='/x{at + 1}'>x</a>").join("")
+  home = "<html><a href='https://example.com/a.html'>x</a><a href='index.html%3Fp=2.html'>x</a>"
+    + "<a href='/logo.png'>x</a>{unsaved}"
+  pages = [
+    ("index.html", home[..]),
+    ("index.html?p=2.html", "<html>"),
+    ("a.html", "<html>"),
+    ("logo.png", "PNG"),
+  ]
+
+  rules = "User-agent: *|Disallow: /private/"
+  expect report_on(pages, rules) == """
+    3 pages for Ant: 2 reachable, 1 stranded, 0 blocked
+
+    WARNING: Links to these hosts weren't followed. If one is this site, name it with --host.
+         example.com, which has a link that would lead to /a.html
+
+    WARNING: These addresses aren't in the saved copy, so any routes through them are unknown.
+         /x1, linked from /index.html
+         /x2, linked from /index.html
+         /x3, linked from /index.html
+         /x4, linked from /index.html
+         /x5, linked from /index.html
+         /x6, linked from /index.html
+         /x7, linked from /index.html
+         /x8, linked from /index.html
+         /x9, linked from /index.html
+         /x10, linked from /index.html
+         and 2 more
+
+    WARNING: These links look rewritten by wget -k, so rules may miss them. Save the site without it.
+         /index.html%3Fp=2.html
+
+    ORPHANS
+    No route leads to these, even through blocked pages. They need a link, and not a new rule.
+
+         /a.html
+
+    """
+}
+
+test "a refresh to a blocked redirect needs both ends allowed" with scenarios {
+  pages = [
+    ("index.html", "<html><a href='/old'>x</a>"),
+    ("old.html", "<meta http-equiv=refresh content='0; url=/archive'>"),
+    ("archive/index.html", "<html><a href='../post.html'>x</a>"),
+    ("post.html", "<html>"),
+  ]
+
+  rules = "User-agent: *|Disallow: /archive"
+  expect report_on(pages, rules) == """
+    4 pages for Ant: 2 reachable, 1 stranded, 1 blocked
+
+    PAGES TO OPEN, BEST FIRST
+    Each count is for opening that page alone. A rule that opens others too may bring back more.
+
+    1. /archive/index.html brings back 1 page
+       To open it, allow /archive and /archive/
+       Every route to 1 stranded page crosses it.
+         /post.html
+
+    """
+}
+
+test "a page that's a barrier at two addresses is listed at each" with scenarios {
+  pages = [
+    ("index.html", "<html><a href='/a'>x</a><a href='/a.html'>x</a>"),
+    ("a.html", "<html><a href='?p=2'>x</a><a href='?p=3'>x</a>"),
+    ("a.html?p=2", "<html><a href='/x1.html'>x</a>"),
+    ("a.html?p=3", "<html><a href='/x2.html'>x</a>"),
+    ("x1.html", "<html><a href='/b.html'>x</a>"),
+    ("x2.html", "<html><a href='/c.html'>x</a>"),
+    ("b.html", "<html>"),
+    ("c.html", "<html>"),
+  ]
+
+  rules = "User-agent: *|Allow: /a?p=2|Allow: /a.html?p=3|Disallow: /a|Disallow: /x"
+  expect report_on(pages, rules) == """
+    8 pages for Ant: 1 reachable, 4 stranded, 3 blocked
+
+    PAGES TO OPEN, BEST FIRST
+    Each count is for opening that page alone. A rule that opens others too may bring back more.
+
+    1. /a.html brings back 1 page
+       To open it, allow /a
+       Every route to 4 stranded pages crosses it.
+         /a.html?p=2
+
+    2. /a.html brings back 1 page
+       To open it, allow /a.html
+       Every route to 4 stranded pages crosses it.
+         /a.html?p=3
+
+    BEHIND SEVERAL BARRIERS
+    No one page brings these back. Open the barrier that a page is under, and those before that.
+
+    /a.html is barrier 1
+       To open it, allow /a
+       Every route to 4 stranded pages crosses it.
+
+    /a.html is barrier 1
+       To open it, allow /a.html
+       Every route to 4 stranded pages crosses it.
+
+    /x1.html is barrier 2, after /a.html at /a
+       To open it, allow /x1.html
+       Every route to 1 stranded page crosses it.
+         /b.html
+
+    /x2.html is barrier 2, after /a.html at /a.html
+       To open it, allow /x2.html
+       Every route to 1 stranded page crosses it.
+         /c.html
+
+    """
+}
+
+test "a.xhtml.html isn't XML, and <plaintext> hides nothing in an svg or an XML page"
+    with scenarios {
+  pages = [
+    (
+      "index.html",
+      """
+        <html><a href="/a.xhtml">x</a><a href="/b.xhtml">x</a>
+        <a href="/c.html">x</a><a href="/d.html">x</a>
+        """,
+    ),
+    ("a.xhtml.html", "<html><![CDATA[<p><a href='/p.html'>x</a>]]>"),
+    (
+      "b.xhtml",
+      """
+        <html><plaintext><a href="/q.html">x</a></plaintext>
+        <![CDATA[<p><a href="/t.html">x</a>]]></html>
+        """,
+    ),
+    (
+      "c.html",
+      """
+        <html><svg><plaintext><a href="/r.html">x</a></svg><script src="x.js"/>
+        <a href="/s.html">x</a>
+        """,
+    ),
+    ("d.html", "<html><noframes><base href='/o/'><a href='u.html'>x</a>"),
+    ("p.html", "<html>"),
+    ("q.html", "<html>"),
+    ("r.html", "<html>"),
+    ("s.html", "<html>"),
+    ("t.html", "<html>"),
+    ("u.html", "<html>"),
+    ("o/u.html", "<html>"),
+  ]
+
+  rules = "User-agent: *|Disallow: /private/"
+  expect result_on(pages, rules, list_command) == CommandResult { stdout: "/o/u.html\n/t.html\n" }
+}
+
+test "with the last --full at 0, no suggestion repeats a page" with scenarios {
+  pages = [
+    ("index.html", "<html><a href='/x.html'>x</a><a href='/y.html'>x</a>"),
+    ("x.html", "<html><a href='/a.html'>x</a><a href='/b.html'>x</a>"),
+    ("y.html", "<html><a href='/b.html'>x</a>"),
+    ("a.html", "<html>"),
+    ("b.html", "<html>"),
+  ]
+
+  rules = "User-agent: *|Disallow: /x|Disallow: /y"
+  expect report_on(pages, rules, "{command} --full 9 --full 0") == """
+    5 pages for Ant: 1 reachable, 2 stranded, 2 blocked
+
+    PAGES TO OPEN, BEST FIRST
+    Each count is for opening that page alone. A rule that opens others too may bring back more.
+
+    1. /x.html brings back 2 pages
+       To open it, allow /x.html
+       Every route to 1 stranded page crosses it.
+         /a.html
+         /b.html (has another way in)
+
+    2. /y.html brings back 1 page
+       To open it, allow /y.html
+       It isn't the only way in to any stranded page.
+         1 page listed above
+
+    """
+}
+
+test "the rules apply to a query as it's sent, and a file beside a folder comes before its index"
+    with scenarios {
+  pages = [
+    (
+      "index.html",
+      """
+        <html><meta charset="iso-8859-1"><a href="/s.php">x</a>
+        <a href="/s.php?q=&eacute;">x</a><a href="/a?p=2">x</a>
+        """,
+    ),
+    ("s.php", "<html>"),
+    ("s.php?q=é", "<html><a href='/post.html'>x</a>"),
+    ("post.html", "<html>"),
+    ("a.html?p=2", "<html>"),
+    ("a/index.html?p=2", "<html>"),
+  ]
+
+  rules = "User-agent: *|Disallow: /s.php?q=%E9"
+  result = result_on(pages, rules, list_command)
+  expect result.exit_code == 4 and result.stdout == "/a/index.html?p=2\n/post.html\n/s.php?q=é\n"
+  expect result.stderr.contains("WARNING")
+}
+
+test "a rule that the parser can't read stops the run" with scenarios {
+  pages = [("index.html", "<html>")]
+
+  rules = "User-agent: *|Disallow: //[x"
+  result = result_on(pages, rules, command)
+  expect result.exit_code == 1 and result.stdout == ""
+  expect result.stderr.contains("urllib.robotparser")
+}
