@@ -1,2 +1,2 @@
 # List every package with its version, as pip freeze does, those that your own packages need included.
-# files: src/page_encoding.py
+# files: src/browser_markup.py src/element_ends.py src/page_encoding.py
