@@ -2,158 +2,179 @@
 import server/scenarios { CommandResult, run_command, write_file }
 import ./audit { audit }
 import ./line_audit { LineModel }
+import ./rule_files { split }
+import ./site { Site }
 import ./sketches { RandomSite, model_stranded }
 import ./websites { Website, files }
 
-const command = "site / --rules robots.txt --crawler Ant"
+pub const command = "site / --rules robots.txt --crawler Ant"
+pub const lines_command = "site / --rules robots.txt --crawler Ant --lines"
+pub const list_command = "site / --rules robots.txt --crawler Ant --list"
 
-fn with_blog(scene: fn()) {
-  scenarios.run(
-    main,
-    autostart: false,
-    files: [
-      ("robots.txt", "User-agent: Ant\nDisallow: /archive/\n"),
-      ("site/index.html", "<a href=archive/>Archive</a>"),
-      ("site/archive/index.html", "<a href=../one.html>1</a> <a href=/two.html>2</a>"),
-      ("site/one.html", ""),
-      ("site/two.html", ""),
-    ],
-    scene,
-  )
+// The files that a run finds on its machine, by their paths.
+pub type Setup { files: Map<Text, List<u8>> }
+
+// Each page is its name in the folder site, and its markup. The rules' lines are separated by |.
+pub fn Setup.new(pages: [(Str, Str)], rules: Str) -> Setup {
+  files = Map.of(pages, ((name, markup)) => ("site/{name}", copy markup.bytes))
+  Setup { files }.with_rules(rules)
 }
 
-// Each page is its name and its markup, and the rules' lines are separated by |.
-fn result_on(pages: [(Str, Str)], rules: Str, arguments: Str) -> CommandResult {
+// A blocked archive has the only links to two posts.
+pub fn Setup.blog() -> Setup {
+  pages = [
+    ("index.html", "<a href=archive/>Archive</a>"),
+    ("archive/index.html", "<a href=../one.html>1</a> <a href=/two.html>2</a>"),
+    ("one.html", ""),
+    ("two.html", ""),
+  ]
+
+  Setup(pages, "User-agent: Ant|Disallow: /archive/|")
+}
+
+pub fn Setup.of_website(website: Website, rules: Str) -> Setup {
+  var setup = Setup([("b/d/notes.txt", ""), ("a/a.png", "")], rules)
+  for file in files() {
+    links = website.references(file).map(reference => "<a href='{reference}'>")
+    setup = setup.with_file("site{file}", "<html>{links.join("")}")
+  }
+
+  setup
+}
+
+pub fn command_for(website: Website, options: Str = "--full 99") -> Text {
+  "site {website.starts.map(url => url.text).join(" ")} --rules robots.txt --crawler Ant {options}"
+}
+
+pub fn Setup.with_file(take self, path: Str, contents: [u8]) -> Setup {
+  @files[path] = copy contents
+  self
+}
+
+pub fn Setup.with_rules(take self, rules: Str) -> Setup {
+  @with_file("robots.txt", split(rules).join("\n"))
+}
+
+// Each run has a new machine.
+pub fn Setup.run(self, arguments: Str = command) -> CommandResult {
   var result = CommandResult {}
   scenarios.run(main, autostart: false, () => {
-    write_file("robots.txt", rules.replace("|", "\n"))
-    for (name, markup) in pages { write_file("site/{name}", markup) }
+    for path, contents in @files { write_file(path, contents) }
     result = run_command(arguments)
   })
 
   result
 }
 
-fn report_on(pages: [(Str, Str)], rules: Str, arguments: Str = command) -> Text {
-  result = result_on(pages, rules, arguments)
+// What's printed by a run that has to exit with 0.
+pub fn Setup.report(self, arguments: Str = command) -> Text {
+  result = @run(arguments)
   expect result.exit_code == 0
   result.stdout
 }
 
+pub fn Setup.expect_failure(self, arguments: Str, exit_code: Int, message: Str) {
+  result = @run(arguments)
+  expect result.exit_code == exit_code and result.stdout == "" and result.stderr.contains(message)
+}
+
 test "a blocked archive hides its articles" with scenarios {
-  with_blog(() => {
-    expect run_command(command) == CommandResult {
-      stdout: """
-        4 pages for Ant: 1 reachable, 2 stranded, 1 blocked
+  blog = Setup.blog()
+  expect blog.run() == CommandResult {
+    stdout: """
+      4 pages for Ant: 1 reachable, 2 stranded, 1 blocked
 
-        PAGES TO OPEN, BEST FIRST
-        Each count is for opening that page alone. A rule that opens others too may bring back more.
+      PAGES TO OPEN, BEST FIRST
+      Each count is for opening that page alone. A rule that opens others too may bring back more.
 
-        1. /archive/index.html brings back 2 pages
-           To open it, allow /archive/
-           Every route to 2 stranded pages crosses it.
-             /one.html
-             /two.html
+      1. /archive/index.html brings back 2 pages
+         To open it, allow /archive/
+         Every route to 2 stranded pages crosses it.
+           /one.html
+           /two.html
 
-        """,
-    }
-  })
+      """,
+  }
 }
 
 test "the crawler and every start count" with scenarios {
-  with_blog(() => {
-    expect run_command("site / --rules robots.txt --crawler Bee").stdout
-      == "4 pages for Bee: 4 reachable, 0 stranded, 0 blocked\n"
-    expect run_command("site index.html one.html /two --rules robots.txt --crawler Ant").stdout
-      == "4 pages for Ant: 3 reachable, 0 stranded, 1 blocked\n"
-  })
+  blog = Setup.blog()
+  expect blog.report("site / --rules robots.txt --crawler Bee")
+    == "4 pages for Bee: 4 reachable, 0 stranded, 0 blocked\n"
+  expect blog.report("site index.html one.html /two --rules robots.txt --crawler Ant")
+    == "4 pages for Ant: 3 reachable, 0 stranded, 1 blocked\n"
 }
 
 test "suggestions that tie are in the order of their names, across folders" with scenarios {
-  with_blog(() => {
-    write_file("robots.txt", "User-agent: Ant\nDisallow: /archive\n")
-    write_file("site/index.html", "<a href=archive/> <a href=archive.html>")
-    write_file("site/archive.html", "<a href=one.html> <a href=two.html>")
-    expect run_command(command).stdout.lines().filter(line => line.contains(" brings back "))
-      == ["1. /archive.html brings back 2 pages", "2. /archive/index.html brings back 2 pages"]
-  })
+  blog = Setup.blog()
+    .with_rules("User-agent: Ant|Disallow: /archive")
+    .with_file("site/index.html", "<a href=archive/> <a href=archive.html>")
+    .with_file("site/archive.html", "<a href=one.html> <a href=two.html>")
+  expect blog.report().lines().filter(line => line.contains(" brings back "))
+    == ["1. /archive.html brings back 2 pages", "2. /archive/index.html brings back 2 pages"]
 }
 
 test "a wildcard is warned of, even though nothing seems stranded" with scenarios {
-  with_blog(() => {
-    write_file("robots.txt", "User-agent: *\nDisallow: /*ive/$\n")
-    expect run_command(command).stdout == """
-      4 pages for Ant: 4 reachable, 0 stranded, 0 blocked
+  blog = Setup.blog().with_rules("User-agent: *|Disallow: /*ive/$")
+  expect blog.report() == """
+    4 pages for Ant: 4 reachable, 0 stranded, 0 blocked
 
-      WARNING: The parser reads * and $ as plain characters. Real crawlers read them as wildcards.
-           line 2: Disallow: /*ive/$
+    WARNING: The parser reads * and $ as plain characters. Real crawlers read them as wildcards.
+         line 2: Disallow: /*ive/$
 
-      WARNING: A crawler that follows RFC 9309 would give these addresses the opposite answer.
-           /archive/ is taken as allowed
+    WARNING: A crawler that follows RFC 9309 would give these addresses the opposite answer.
+         /archive/ is taken as allowed
 
-      """
-  })
+    """
 }
 
 test "a host that may be the site's own is pointed out, and followed once it's named"
     with scenarios {
-  with_blog(() => {
-    write_file("site/index.html", "<a href=https://a.example/one.html><a href=https://b.example/>")
-    expect run_command(command).stdout
-      .contains("--host.\n     a.example, which has a link that would lead to /one.html\n\n")
+  blog = Setup.blog()
+    .with_file("site/index.html", "<a href=https://a.example/one.html><a href=https://b.example/>")
+  expect blog.report()
+    .contains("--host.\n     a.example, which has a link that would lead to /one.html\n\n")
 
-    named = run_command("{command} --host A.example").stdout
-    expect named.contains("2 reachable") and not named.contains("WARNING")
-  })
+  named = blog.report("{command} --host A.example")
+  expect named.contains("2 reachable") and not named.contains("WARNING")
 }
 
 test "links to pages that weren't saved are pointed out, up to ten" with scenarios {
-  with_blog(() => {
-    write_file("site/a.png", "")
-    write_file("site/one.html", List.filled_by(12, at => "<a href=a.png><a href=x{at}>").join(""))
-    expect run_command(command).stdout
-      .contains("     /x9, linked from /one.html\n     and 2 more\n")
-  })
-}
-
-fn expect_failure(arguments: Str, exit_code: Int, message: Str) {
-  result = run_command(arguments)
-  expect result.exit_code == exit_code and result.stdout == "" and result.stderr.contains(message)
+  blog = Setup.blog()
+    .with_file("site/a.png", "")
+    .with_file("site/one.html", List.filled_by(12, at => "<a href=a.png><a href=x{at}>").join(""))
+  expect blog.report().contains("     /x9, linked from /one.html\n     and 2 more\n")
 }
 
 test "bad input gives a message and no report" with scenarios {
-  with_blog(() => {
-    expect_failure("site / --rules nothing --crawler Ant", 2, "\"nothing\": no such file")
-    expect_failure("nothing / --rules robots.txt --crawler Ant", 2, "\"nothing\": no such file")
-    expect_failure("site /x --rules robots.txt --crawler Ant", 2, "the start /x isn't a page")
-    expect_failure("site --rules robots.txt --crawler Ant", 2, "START")
-    expect_failure("site / --rules robots.txt --crawler Mozilla/5.0", 2, "such as Googlebot")
-    expect_failure("{command} --host https://a.example", 2, "such as example.com")
+  blog = Setup.blog()
+  blog.expect_failure("site / --rules nothing --crawler Ant", 2, "\"nothing\": no such file")
+  blog.expect_failure("nothing / --rules robots.txt --crawler Ant", 2, "\"nothing\": no such file")
+  blog.expect_failure("site /x --rules robots.txt --crawler Ant", 2, "the start /x isn't a page")
+  blog.expect_failure("site --rules robots.txt --crawler Ant", 2, "START")
+  blog.expect_failure("site / --rules robots.txt --crawler Mozilla/5.0", 2, "such as Googlebot")
+  blog.expect_failure("{command} --host https://a.example", 2, "such as example.com")
 
-    write_file("robots.txt", "User-agent: *\nDisallow: //[")
-    expect_failure(command, 1, "urllib.robotparser failed")
-  })
+  unreadable = blog.with_rules("User-agent: *|Disallow: //[")
+  unreadable.expect_failure(command, 1, "urllib.robotparser failed")
 }
 
 test "a gzipped page stops the run" with scenarios {
-  with_blog(() => {
-    write_file("site/archive/index.html", [0x1f, 0x8b, 8, 0])
-    expect_failure(command, 2, "/archive/index.html holds gzip data, so unpack it")
-  })
+  blog = Setup.blog().with_file("site/archive/index.html", [0x1f, 0x8b, 8, 0])
+  blog.expect_failure(command, 2, "/archive/index.html holds gzip data, so unpack it")
 }
 
 // Pages are /p0.html and so on, and a link that's blocked though its page isn't has a query.
-fn save_site(random: RandomSite, extra_rules: Str) {
-  var rules = "User-agent: *\n{extra_rules}"
-  site = random.build()
+fn setup_of(site: Site, extra_rules: Str) -> Setup {
+  var setup = Setup([("notes.txt", "")], ""), rules = "User-agent: *|{extra_rules}"
   for number, page in site.pages {
-    rules.add("Disallow: /p{number}.html{if page.is_allowed { "?x" } else { "" }}\n")
+    rules.add("Disallow: /p{number}.html{if page.is_allowed { "?x" } else { "" }}|")
     links =
       page.links.map(link => "<a href=p{link.to}.html{if link.is_allowed { "" } else { "?x" }}>")
-    write_file("site/p{number}.html", links.join(""))
+    setup = setup.with_file("site/p{number}.html", links.join(""))
   }
 
-  write_file("robots.txt", rules)
+  setup.with_rules(rules)
 }
 
 // The numbers of the pages that some of a report lists.
@@ -165,83 +186,49 @@ fn listed(text: Str) -> List<Int> {
 test "taking any advice in a report brings back just what it promised" (random: RandomSite)
     with scenarios {
   set_time_limit(120s)
-  scenarios.run(main, autostart: false, files: [("site/notes.txt", "")], () => {
-    arguments = "site {random.starts.map(page => "p{page}").join(".html ")}.html --rules robots.txt --crawler Ant"
-    save_site(random, "")
-    first = run_command(arguments).stdout
-    stranded = listed(first)
-    expect stranded == model_stranded(random.build())
+  site = random.build()
+  starts = random.starts.map(page => "p{page}.html").join(" ")
+  arguments = "site {starts} --rules robots.txt --crawler Ant"
+  first = setup_of(site, "").report(arguments)
+  stranded = listed(first)
+  expect stranded == model_stranded(site)
 
-    for paragraph in first.split_text("\n\n") {
-      if not paragraph.contains(" brings back ") { continue }
-      advice = paragraph.lines()[1].trim_prefix("   To open it, allow ")
-      save_site(random, "Allow: {advice}\n")
-      still_stranded = listed(run_command(arguments).stdout)
-      expect stranded.filter(page => not still_stranded.has(page)) == listed(paragraph)
-    }
-  })
-}
-
-fn with_website(website: Website, scene: fn()) {
-  scenarios.run(
-    main,
-    autostart: false,
-    files: [("site/b/d/notes.txt", ""), ("site/a/a.png", "")],
-    () => {
-      for file in files() {
-        links = website.references(file).map(reference => "<a href='{reference}'>")
-        write_file("site{file}", "<html>{links.join("")}")
-      }
-
-      scene()
-    },
-  )
-}
-
-fn result_for(website: Website, rules: Str, options: Str) -> CommandResult {
-  write_file("robots.txt", rules)
-  starts = website.starts.map(url => url.text).join(" ")
-  run_command("site {starts} --rules robots.txt --crawler Ant {options}")
-}
-
-fn run_on(website: Website, rules: Str, options: Str = "--full 99") -> Text {
-  result = result_for(website, rules, options)
-  expect result.exit_code == 0
-  result.stdout
+  for paragraph in first.split_text("\n\n") {
+    if not paragraph.contains(" brings back ") { continue }
+    advice = paragraph.lines()[1].trim_prefix("   To open it, allow ")
+    still_stranded = listed(setup_of(site, "Allow: {advice}|").report(arguments))
+    expect stranded.filter(page => not still_stranded.has(page)) == listed(paragraph)
+  }
 }
 
 test "the advice holds with folders and redirects, and behind several barriers" (seed: u64)
     with scenarios {
   set_time_limit(120s)
   website = if each(false, true) { Website.varied(seed) } else { Website.generated(seed) }
-  with_website(website, () => audit(website, changed => run_on(changed, changed.rules())))
+  audit(website, changed => Setup.of_website(changed, changed.rules()).report(command_for(changed)))
 }
 
 test "a page with no .html is read, though a long comment comes first" with scenarios {
-  with_blog(() => {
-    write_file("site/index.html", "<a href=list.php>")
-    write_file("site/list.php", "<!-- {"licence ".repeat(200)}--><!DOCTYPE html><a href=one.html>")
-    expect not run_command(command).stdout.contains("/one.html")
-  })
+  blog = Setup.blog()
+    .with_file("site/index.html", "<a href=list.php>")
+    .with_file("site/list.php", "<!-- {"licence ".repeat(200)}--><!DOCTYPE html><a href=one.html>")
+  expect not blog.report().contains("/one.html")
 }
 
 test "a host is pointed out though its links are all like /?p=1" with scenarios {
-  with_blog(() => {
-    write_file("site/index.html", "<a href=https://a.example/?p=1>")
-    write_file("site/index.html?p=1", "<html>")
-    expect run_command(command).stdout
-      .contains("     a.example, which has a link that would lead to /index.html?p=1\n")
-  })
+  blog = Setup.blog()
+    .with_file("site/index.html", "<a href=https://a.example/?p=1>")
+    .with_file("site/index.html?p=1", "<html>")
+  expect blog.report()
+    .contains("     a.example, which has a link that would lead to /index.html?p=1\n")
 }
 
 test "a copy whose links wget has converted is warned of" with scenarios {
-  with_blog(() => {
-    write_file("robots.txt", "User-agent: *\nDisallow: /?p=\n")
-    write_file("site/index.html", "<a href=index.html%3Fp=2.html>")
-    write_file("site/index.html?p=2.html", "<a href=one.html>")
-    expect run_command(command).stdout
-      .contains("Save the site without it.\n     /index.html%3Fp=2.html\n")
-  })
+  blog = Setup.blog()
+    .with_rules("User-agent: *|Disallow: /?p=")
+    .with_file("site/index.html", "<a href=index.html%3Fp=2.html>")
+    .with_file("site/index.html?p=2.html", "<a href=one.html>")
+  expect blog.report().contains("Save the site without it.\n     /index.html%3Fp=2.html\n")
 }
 
 test "markup that's left open ends with the element that it's in" with scenarios {
@@ -255,7 +242,7 @@ test "markup that's left open ends with the element that it's in" with scenarios
     ("hidden.html", "<html>"),
   ]
 
-  expect report_on(pages, "User-agent: *|Disallow: /private/") == """
+  expect Setup(pages, "User-agent: *|Disallow: /private/").report() == """
     7 pages for Ant: 6 reachable, 1 stranded, 0 blocked
 
     ORPHANS
@@ -276,19 +263,14 @@ test "every start's host and every --host is the site's own" with scenarios {
     ("d.html", ""),
   ]
   arguments = "site https://a.example/ https://b.example/ --rules robots.txt --crawler Ant"
-  expect report_on(
-    pages,
-    "User-agent: *|Disallow: /private/",
-    "{arguments} --host c.example --host d.example",
-  ) == "5 pages for Ant: 5 reachable, 0 stranded, 0 blocked\n"
+  expect Setup(pages, "User-agent: *|Disallow: /private/")
+      .report("{arguments} --host c.example --host d.example")
+    == "5 pages for Ant: 5 reachable, 0 stranded, 0 blocked\n"
 }
 
 test "the warnings are for the crawler that's named" with scenarios {
-  expect report_on(
-    [("index.html", "<html>")],
-    "User-agent: Googlebot|Disallow: /private/",
-    "site / --rules robots.txt --crawler Googlebot-Image",
-  ) == """
+  setup = Setup([("index.html", "<html>")], "User-agent: Googlebot|Disallow: /private/")
+  expect setup.report("site / --rules robots.txt --crawler Googlebot-Image") == """
     1 page for Googlebot-Image: 1 reachable, 0 stranded, 0 blocked
 
     WARNING: The parser and real crawlers may disagree on whether these name this crawler.
@@ -299,11 +281,10 @@ test "the warnings are for the crawler that's named" with scenarios {
 
 test "a crawler that the rules name exactly gets no warning" with scenarios {
   crawler = each("Googlebot", "Ant")
-  expect report_on(
-    [("index.html", "<html>")],
-    "User-agent: {crawler}|Disallow: /||User-agent: *|Allow: /",
-    "site / --rules robots.txt --crawler {crawler}",
-  ) == "1 page for {crawler}: 0 reachable, 0 stranded, 1 blocked\n"
+  setup =
+    Setup([("index.html", "<html>")], "User-agent: {crawler}|Disallow: /||User-agent: *|Allow: /")
+  expect setup.report("site / --rules robots.txt --crawler {crawler}")
+    == "1 page for {crawler}: 0 reachable, 0 stranded, 1 blocked\n"
 }
 
 test "a folder's address finds each kind of index" with scenarios {
@@ -314,7 +295,7 @@ test "a folder's address finds each kind of index" with scenarios {
     ("hat.html", ""),
   ]
 
-  expect report_on(pages, "User-agent: *|Disallow: /private/")
+  expect Setup(pages, "User-agent: *|Disallow: /private/").report()
     == "3 pages for Ant: 3 reachable, 0 stranded, 0 blocked\n"
 }
 
@@ -328,7 +309,7 @@ test "an address that only an orphan uses lends no links to the others" with sce
   ]
 
   rules = "User-agent: *|Disallow: /a/?p="
-  expect report_on(pages, rules) == """
+  expect Setup(pages, rules).report() == """
     5 pages for Ant: 2 reachable, 3 stranded, 0 blocked
 
     PAGES TO OPEN, BEST FIRST
@@ -359,7 +340,7 @@ test "a promise has only the links of the address that's given" with scenarios {
   ]
 
   rules = "User-agent: *|Allow: /a/index.html?p=|Disallow: /a/"
-  expect report_on(pages, rules) == """
+  expect Setup(pages, rules).report() == """
     6 pages for Ant: 1 reachable, 4 stranded, 1 blocked
 
     PAGES TO OPEN, BEST FIRST
@@ -400,7 +381,7 @@ test "a reachable page is suggested if another of its addresses brings pages bac
   ]
 
   rules = "User-agent: *|Disallow: /a/?p=|Allow: /a/index.html?p=|Disallow: /a/index.html"
-  expect report_on(pages, rules) == """
+  expect Setup(pages, rules).report() == """
     4 pages for Ant: 2 reachable, 2 stranded, 0 blocked
 
     PAGES TO OPEN, BEST FIRST
@@ -432,7 +413,7 @@ test "a page's addresses that bring back different pages are each suggested" wit
   ]
 
   rules = "User-agent: *|Allow: /a/?p=2|Allow: /a/index.html?p=3|Disallow: /a/|Disallow: /b.html"
-  expect report_on(pages, rules) == """
+  expect Setup(pages, rules).report() == """
     6 pages for Ant: 1 reachable, 3 stranded, 2 blocked
 
     PAGES TO OPEN, BEST FIRST
@@ -459,13 +440,11 @@ test "a page's addresses that bring back different pages are each suggested" wit
     """
 }
 
-const lines_command = "site / --rules robots.txt --crawler Ant --lines"
-
 test "the lines that block either end of a redirect are each given once, in file order"
     with scenarios {
   pages = [("index.html", "<a href=/a//>"), ("a/index.html", "<a href=/b.html>"), ("b.html", "")]
   rules = "User-agent: *|Disallow: /a|Disallow: /c|\tDisallow:\t/a// # doubled|Disallow: /a/"
-  expect report_on(pages, rules, lines_command).contains("""
+  expect Setup(pages, rules).report(lines_command).contains("""
        To open it, allow /a// and /a/
        Blocked by line 2: Disallow: /a
        Blocked by line 4: Disallow: /a// # doubled
@@ -475,11 +454,10 @@ test "the lines that block either end of a redirect are each given once, in file
 }
 
 test "the help explains --lines" with scenarios {
-  with_blog(() => {
-    expect run_command("--help").stdout
-      .lines()
-      .any(line => line.contains("--lines") and line.contains("lines to drop"))
-  })
+  blog = Setup.blog()
+  expect blog.report("--help")
+    .lines()
+    .any(line => line.contains("--lines") and line.contains("lines to drop"))
 }
 
 test "a line that brings back more is first, though no one page under it does" with scenarios {
@@ -494,7 +472,7 @@ test "a line that brings back more is first, though no one page under it does" w
   ]
 
   rules = "User-agent: *|Disallow: /tag|Disallow: /*.pdf|Disallow: /page/"
-  expect report_on(pages, rules, "{lines_command} --full 0").contains("""
+  expect Setup(pages, rules).report("{lines_command} --full 0").contains("""
          line 3: Disallow: /*.pdf
 
     LINES TO DROP, BEST FIRST
@@ -519,7 +497,7 @@ test "a bare Disallow: is only asked for if the group would have no rule" with s
   (rest, is_needed) =
     each(("Crawl-delay: 5", true), ("|Allow: /x", true), ("Allow: /x", false), ("Disallow:", false))
 
-  report = report_on(pages, "User-agent: Ant|Disallow: /a|{rest}", lines_command)
+  report = Setup(pages, "User-agent: Ant|Disallow: /a|{rest}").report(lines_command)
   expect report.contains("1. Line 2 brings back 1 page and unblocks 1 page\n")
   expect report.contains("\n   Leave a bare Disallow: so that") == is_needed
 }
@@ -538,7 +516,7 @@ test "one line brings back what no one page to open does" with scenarios {
   ]
 
   rules = "User-agent: *|Disallow: /admin/|Disallow: /tag/|Disallow: /page/"
-  expect report_on(pages, rules, lines_command) == """
+  expect Setup(pages, rules).report(lines_command) == """
     9 pages for Ant: 1 reachable, 4 stranded, 4 blocked
 
     LINES TO DROP, BEST FIRST
@@ -607,7 +585,7 @@ test "the set has the lines of barriers in a row, and two that block one address
   ]
 
   rules = "User-agent: *|Disallow: /old/|Disallow: /cart|Disallow: /list/|Disallow: /old/2019"
-  expect report_on(pages, rules, lines_command) == """
+  expect Setup(pages, rules).report(lines_command) == """
     5 pages for Ant: 1 reachable, 1 stranded, 3 blocked
 
     TO BRING BACK EVERY STRANDED PAGE THAT HAS A ROUTE
@@ -643,7 +621,7 @@ test "a group's only rule gives way to a bare Disallow:" with scenarios {
   ]
 
   rules = "# Crawl rules|User-agent: *|Disallow: /||User-agent: Ant|  disallow:\t/archive/ # slow"
-  expect report_on(pages, rules, lines_command) == """
+  expect Setup(pages, rules).report(lines_command) == """
     3 pages for Ant: 1 reachable, 1 stranded, 1 blocked
 
     LINES TO DROP, BEST FIRST
@@ -685,7 +663,7 @@ test "lines tie by what they unblock, and each section counts --full by itself" 
   ]
 
   rules = "User-agent: *|Disallow: /big/|Disallow: /n.html|Disallow: /m.html"
-  expect report_on(pages, rules, "{lines_command} --full 1") == """
+  expect Setup(pages, rules).report("{lines_command} --full 1") == """
     8 pages for Ant: 1 reachable, 3 stranded, 4 blocked
 
     LINES TO DROP, BEST FIRST
@@ -745,7 +723,7 @@ test "a wildcard line keeps its warning, and a line may unblock no page" with sc
   ]
 
   rules = "User-agent: *|Disallow: /*.pdf$|Disallow: /post.html?ref="
-  expect report_on(pages, rules, lines_command) == """
+  expect Setup(pages, rules).report(lines_command) == """
     3 pages for Ant: 2 reachable, 1 stranded, 0 blocked
 
     WARNING: The parser reads * and $ as plain characters. Real crawlers read them as wildcards.
@@ -784,7 +762,7 @@ test "a line that an earlier Allow overrules doesn't block the address" with sce
   ]
 
   rules = "User-agent: *|Disallow: /docs/toc|Allow: /docs/|Disallow: /"
-  expect report_on(pages, rules, lines_command) == """
+  expect Setup(pages, rules).report(lines_command) == """
     4 pages for Ant: 0 reachable, 1 stranded, 3 blocked
 
     TO BRING BACK EVERY STRANDED PAGE THAT HAS A ROUTE
@@ -820,7 +798,7 @@ test "only the line that blocks the address in use is dropped" with scenarios {
   ]
 
   rules = "User-agent: *|Disallow: /a/index.html?p=|Disallow: /a/?p="
-  expect report_on(pages, rules, lines_command) == """
+  expect Setup(pages, rules).report(lines_command) == """
     5 pages for Ant: 2 reachable, 2 stranded, 1 blocked
 
     LINES TO DROP, BEST FIRST
@@ -861,7 +839,7 @@ test "there's nothing to drop if every stranded page is an orphan" with scenario
   ]
 
   rules = "User-agent: *|Disallow: /admin/"
-  expect report_on(pages, rules, lines_command) == """
+  expect Setup(pages, rules).report(lines_command) == """
     4 pages for Ant: 2 reachable, 1 stranded, 1 blocked
 
     ORPHANS
@@ -876,18 +854,14 @@ test "--lines adds just what the model does, and each edit that it advises holds
     with scenarios {
   set_time_limit(120s)
   model = LineModel.generated(seed)
-  with_website(model.website, () => {
-    rules = model.file.lines.join("\n")
-    expect run_on(model.website, rules, "--full 99 --lines")
-      == model.report(run_on(model.website, rules))
-    for dropped in model.advised() {
-      expect run_on(model.website, model.file.without(dropped).join("\n")).lines()[0]
-        == audit.summary(model.after(dropped))
-    }
-  })
+  setup = Setup.of_website(model.website, model.file.lines.join("|"))
+  arguments = command_for(model.website)
+  expect setup.report("{arguments} --lines") == model.report(setup.report(arguments))
+  for dropped in model.advised() {
+    edited = setup.with_rules(model.file.without(dropped).join("|"))
+    expect edited.report(arguments).lines()[0] == audit.summary(model.after(dropped))
+  }
 }
-
-const list_command = "site / --rules robots.txt --crawler Ant --list"
 
 test "the list has orphans, even those that link to each other" with scenarios {
   pages = [
@@ -898,7 +872,7 @@ test "the list has orphans, even those that link to each other" with scenarios {
     ("help.html", "<a href=/404.html>"),
   ]
 
-  expect result_on(pages, "User-agent: *|Disallow: /admin/", list_command)
+  expect Setup(pages, "User-agent: *|Disallow: /admin/").run(list_command)
     == CommandResult { stdout: "/404.html\n/help.html\n" }
 }
 
@@ -909,18 +883,18 @@ test "the list is empty if no page is stranded" with scenarios {
     ("post.html", "<a href=/>"),
   ]
 
-  expect result_on(pages, "User-agent: *|Disallow: /archive/", list_command) == CommandResult {}
+  expect Setup(pages, "User-agent: *|Disallow: /archive/").run(list_command) == CommandResult {}
 }
 
 test "a page's name can't add a line to the list" with scenarios {
   pages = [("index.html", ""), ("a\nb.html", ""), ("a\tb.html", ""), ("café .html", "")]
-  expect result_on(pages, "", list_command)
+  expect Setup(pages, "").run(list_command)
     == CommandResult { stdout: "/a\u{fffd}b.html\n/a\u{fffd}b.html\n/café .html\n" }
 }
 
 test "a list's warnings go to standard error" with scenarios {
   pages = [("index.html", "<a href=/a.html><a href=/gone>"), ("a.html", ""), ("404.html", "")]
-  expect result_on(pages, "User-agent: *|Disallow: /*a.html", list_command) == CommandResult {
+  expect Setup(pages, "User-agent: *|Disallow: /*a.html").run(list_command) == CommandResult {
     stdout: "/404.html\n",
     stderr: """
       WARNING: The parser reads * and $ as plain characters. Real crawlers read them as wildcards.
@@ -937,13 +911,12 @@ test "a list's warnings go to standard error" with scenarios {
 }
 
 test "a failure gives its own exit code and no list" with scenarios {
-  with_blog(() => {
-    expect_failure("{list_command} --lines", 2, "--list and --lines")
-    expect_failure("{list_command} /missing.html", 2, "the start /missing.html isn't a page")
+  blog = Setup.blog()
+  blog.expect_failure("{list_command} --lines", 2, "--list and --lines")
+  blog.expect_failure("{list_command} /missing.html", 2, "the start /missing.html isn't a page")
 
-    write_file("robots.txt", "User-agent: *\nDisallow: //[")
-    expect_failure(list_command, 1, "urllib.robotparser failed")
-  })
+  unreadable = blog.with_rules("User-agent: *|Disallow: //[")
+  unreadable.expect_failure(list_command, 1, "urllib.robotparser failed")
 }
 
 test "the list has each kind of stranded page once, and exits with 4" with scenarios {
@@ -962,7 +935,7 @@ test "the list has each kind of stranded page once, and exits with 4" with scena
   ]
 
   rules = "User-agent: *|Disallow: /archive/|Disallow: /tags/"
-  expect result_on(pages, rules, list_command) == CommandResult {
+  expect Setup(pages, rules).run(list_command) == CommandResult {
     exit_code: 4,
     stdout: "/posts/bread.html\n/posts/hello.html\n/posts/soup.html\n/thanks.html\n",
   }
@@ -981,7 +954,7 @@ test "the list is in the order of whole names, whatever --full says" with scenar
   ]
 
   rules = "User-agent: *|Disallow: /x.html|Disallow: /y.html"
-  expect result_on(pages, rules, "{list_command} --full {each(0, 1, 99)}") == CommandResult {
+  expect Setup(pages, rules).run("{list_command} --full {each(0, 1, 99)}") == CommandResult {
     exit_code: 4,
     stdout: "/Z.html\n/a-b.html\n/a.html\n/a/b.html\n/a/index.html\n",
   }
@@ -995,22 +968,21 @@ test "a page behind several barriers gives 4, though there's no suggestion" with
     ("old.html", "<a href=/>"),
   ]
 
-  expect result_on(pages, "User-agent: *|Disallow: /page/", list_command)
+  expect Setup(pages, "User-agent: *|Disallow: /page/").run(list_command)
     == CommandResult { exit_code: 4, stdout: "/old.html\n" }
 }
 
 test "a page whose only link is blocked gives 4, though no page is blocked" with scenarios {
   pages = [("index.html", "<a href='/shoes.html?from=home'>"), ("shoes.html", "<a href=/>")]
-  expect result_on(pages, "User-agent: *|Disallow: /shoes.html?from", list_command)
+  expect Setup(pages, "User-agent: *|Disallow: /shoes.html?from").run(list_command)
     == CommandResult { exit_code: 4, stdout: "/shoes.html\n" }
 }
 
 test "the help explains --list and its exit code" with scenarios {
-  with_blog(() => {
-    expect run_command("--help").stdout
-      .lines()
-      .any(line => line.contains("--list") and line.contains("4 if any isn't an orphan"))
-  })
+  blog = Setup.blog()
+  expect blog.report("--help")
+    .lines()
+    .any(line => line.contains("--list") and line.contains("4 if any isn't an orphan"))
 }
 
 test "the list and its exit code are the model's, and its count and warnings are the report's" (
@@ -1018,27 +990,24 @@ test "the list and its exit code are the model's, and its count and warnings are
 ) with scenarios {
   set_time_limit(120s)
   website = if each(false, true) { Website.varied(seed) } else { Website.generated(seed) }
-  with_website(website, () => {
-    full_report = run_on(website, website.rules())
-    result = result_for(website, website.rules(), "--list")
-    stranded = website.stranded()
-    expect result.stdout == stranded.map(file => "{file}\n").join("")
-    expect full_report.lines()[0].contains(", {result.stdout.lines().size} stranded,")
+  setup = Setup.of_website(website, website.rules())
+  full_report = setup.report(command_for(website))
+  result = setup.run(command_for(website, "--list"))
+  stranded = website.stranded()
+  expect result.stdout == stranded.map(file => "{file}\n").join("")
+  expect full_report.lines()[0].contains(", {result.stdout.lines().size} stranded,")
 
-    with_route = website.opening(files()).reached()
-    expect result.exit_code == if stranded.any(file => with_route.has(file)) { 4 } else { 0 }
+  with_route = website.opening(files()).reached()
+  expect result.exit_code == if stranded.any(file => with_route.has(file)) { 4 } else { 0 }
 
-    cautions = full_report.split_text("\n\n").filter(paragraph => paragraph.starts_with("WARNING"))
-    expect result.stderr.trim() == cautions.join("\n\n").trim()
-  })
+  cautions = full_report.split_text("\n\n").filter(paragraph => paragraph.starts_with("WARNING"))
+  expect result.stderr.trim() == cautions.join("\n\n").trim()
 }
 
 test "a second crawler or rules file is refused" with scenarios {
-  with_blog(() => {
-    write_file("old.txt", "User-agent: *\nDisallow:\n")
-    expect_failure("{list_command} --crawler Bingbot", 2, "--crawler")
-    expect_failure("{command} --rules=old.txt", 2, "--rules")
-  })
+  blog = Setup.blog().with_file("old.txt", "User-agent: *\nDisallow:\n")
+  blog.expect_failure("{list_command} --crawler Bingbot", 2, "--crawler")
+  blog.expect_failure("{command} --rules=old.txt", 2, "--rules")
 }
 
 table Given     | words: Str              | option: Str {
@@ -1059,27 +1028,25 @@ test "a run goes ahead just when it names one crawler and one rules file" (
   given =
     before.filter_map(item => item) + [Given.rules, Given.crawler] + after.filter_map(item => item)
   repeated = ["--rules", "--crawler"].filter(name => given.count(item => item.option == name) > 1)
-  with_blog(() => {
-    result = run_command("site / {given.map(item => item.words).join(" ")}")
-    if repeated.is_empty() {
-      expect result.stdout.contains("/one.html") and result.stderr == ""
-    } else {
-      expect result.exit_code == 2 and result.stdout == ""
-      expect repeated.any(name => result.stderr.contains(name))
-    }
-  })
+  blog = Setup.blog()
+  result = blog.run("site / {given.map(item => item.words).join(" ")}")
+  if repeated.is_empty() {
+    expect result.stdout.contains("/one.html") and result.stderr == ""
+  } else {
+    expect result.exit_code == 2 and result.stdout == ""
+    expect repeated.any(name => result.stderr.contains(name))
+  }
 }
 
 test "any other option may be repeated, and the last --full counts" with scenarios {
-  with_blog(() => {
-    write_file("robots.txt", "User-agent: Ant\nDisallow: /archive\n")
-    write_file("site/index.html", "<a href=archive/> <a href=archive.html>")
-    write_file("site/archive.html", "<a href=one.html>")
-    expect run_command("{command} --full 9 --full=0").stdout.contains("listed above")
-    expect not run_command("{command} --full 0 --full=9").stdout.contains("listed above")
-    expect run_command("{list_command} --list") == run_command(list_command)
-    expect run_command("{lines_command} --lines") == run_command(lines_command)
-  })
+  blog = Setup.blog()
+    .with_rules("User-agent: Ant|Disallow: /archive")
+    .with_file("site/index.html", "<a href=archive/> <a href=archive.html>")
+    .with_file("site/archive.html", "<a href=one.html>")
+  expect blog.report("{command} --full 9 --full=0").contains("listed above")
+  expect not blog.report("{command} --full 0 --full=9").contains("listed above")
+  expect blog.run("{list_command} --list") == blog.run(list_command)
+  expect blog.run("{lines_command} --lines") == blog.run(lines_command)
 }
 
 test "a code sample adds no link round a barrier" with scenarios {
@@ -1108,7 +1075,7 @@ test "a code sample adds no link round a barrier" with scenarios {
     ("s.html", "<html>"),
   ]
 
-  expect result_on(pages, "User-agent: *|Disallow: /b.", list_command)
+  expect Setup(pages, "User-agent: *|Disallow: /b.").run(list_command)
     == CommandResult { exit_code: 4, stdout: "/p.html\n/q.html\n/r.html\n" }
 }
 
@@ -1121,7 +1088,7 @@ test "a code sample hides no link after it" with scenarios {
     ("q.html", "<html>"),
   ]
 
-  expect result_on(pages, "User-agent: *|Disallow: /b.", list_command)
+  expect Setup(pages, "User-agent: *|Disallow: /b.").run(list_command)
     == CommandResult { exit_code: 4, stdout: "/p.html\n" }
 }
 
@@ -1143,7 +1110,7 @@ test "an svg's xlink:href is a link, and its open script hides none after it" wi
     ("p.html", "<html>"),
   ]
 
-  expect result_on(pages, "User-agent: *|Disallow: /b.", list_command)
+  expect Setup(pages, "User-agent: *|Disallow: /b.").run(list_command)
     == CommandResult { exit_code: 4, stdout: "/d.html\n/e.html\n/p.html\n" }
 }
 
@@ -1161,7 +1128,7 @@ test "a base in an iframe or a template isn't the page's" with scenarios {
     ("o/a.html", "<html>"),
   ]
 
-  expect result_on(pages, "User-agent: *|Disallow: /b.", list_command)
+  expect Setup(pages, "User-agent: *|Disallow: /b.").run(list_command)
     == CommandResult { stdout: "/o/a.html\n" }
 }
 
@@ -1172,7 +1139,7 @@ test "a page in ISO-2022-JP keeps its links after Japanese text" with scenarios 
     ("p.html", "<html>"),
   ]
 
-  expect result_on(pages, "User-agent: *|Disallow: /b.", list_command)
+  expect Setup(pages, "User-agent: *|Disallow: /b.").run(list_command)
     == CommandResult { exit_code: 4, stdout: "/p.html\n" }
 }
 
@@ -1187,7 +1154,7 @@ test "a query's own file comes before a plain page, though it takes a redirect" 
     ("q.html", "<html>"),
   ]
 
-  expect result_on(pages, "User-agent: *|Disallow: /news/", list_command)
+  expect Setup(pages, "User-agent: *|Disallow: /news/").run(list_command)
     == CommandResult { exit_code: 4, stdout: "/q.html\n" }
 }
 
@@ -1206,34 +1173,19 @@ test "a long query finds the file whose name wget has cut" with scenarios {
     ("q.html", "<html>"),
   ]
 
-  expect result_on(pages, "User-agent: *|Disallow: /shop/", list_command)
+  expect Setup(pages, "User-agent: *|Disallow: /shop/").run(list_command)
     == CommandResult { exit_code: 4, stdout: "/q.html\n" }
 }
 
-// The home page links to s.php and to s.php?q=é. The file with that query links to a post.
-fn result_in_latin1(saved_as: [u8], rules: Str) -> CommandResult {
-  var result = CommandResult {}
-  scenarios.run(main, autostart: false, () => {
-    write_file("robots.txt", "User-agent: *\n{rules}")
-    write_file("site/index.html", concat([
-      "<meta charset=iso-8859-1><a href=s.php><a href='s.php?q=",
-      [0xe9],
-      "'>",
-    ]))
-    write_file("site/s.php", "<html>")
-    write_file("site/s.php?q={system.decode_file_name(saved_as)}", "<html><a href=post.html>")
-    write_file("site/post.html", "")
-    result = run_command(list_command)
-  })
-
-  result
-}
-
 test "a query is sent in its page's encoding, and finds its file under either name" with scenarios {
+  home = concat(["<meta charset=iso-8859-1><a href=s.php><a href='s.php?q=", [0xe9], "'>"])
   saved_as: List<u8> = each([0xe9], [0xc3, 0xa9])
-  expect result_in_latin1(saved_as, "Disallow: /s.php?q=%C3%A9") == CommandResult {}
+  setup = Setup([("s.php", "<html>"), ("post.html", "")], "User-agent: *|Disallow: /s.php?q=%C3%A9")
+    .with_file("site/index.html", home)
+    .with_file("site/s.php?q={system.decode_file_name(saved_as)}", "<html><a href=post.html>")
+  expect setup.run(list_command) == CommandResult {}
 
-  blocked = result_in_latin1(saved_as, "Disallow: /s.php?q=%E9")
+  blocked = setup.with_rules("User-agent: *|Disallow: /s.php?q=%E9").run(list_command)
   expect blocked.exit_code == 4 and blocked.stdout.contains("/post.html\n")
 }
 
@@ -1247,7 +1199,7 @@ test "an overruled rule and a misspelled one are each warned of, and so is the a
   ]
 
   rules = "User-agent: *|Disallow: /docs/|Allow: /docs/guide.html|Dissallow: /tmp/"
-  expect report_on(pages, rules) == """
+  expect Setup(pages, rules).report() == """
     4 pages for Ant: 1 reachable, 1 stranded, 2 blocked
 
     WARNING: The parser obeys an earlier rule in place of these. Real crawlers obey the longest.
@@ -1282,7 +1234,7 @@ test "each doubt about the copy has its own warning" with scenarios {
   ]
 
   rules = "User-agent: *|Disallow: /private/"
-  expect report_on(pages, rules) == """
+  expect Setup(pages, rules).report() == """
     3 pages for Ant: 2 reachable, 1 stranded, 0 blocked
 
     WARNING: Links to these hosts weren't followed. If one is this site, name it with --host.
@@ -1321,7 +1273,7 @@ test "a refresh to a blocked redirect needs both ends allowed" with scenarios {
   ]
 
   rules = "User-agent: *|Disallow: /archive"
-  expect report_on(pages, rules) == """
+  expect Setup(pages, rules).report() == """
     4 pages for Ant: 2 reachable, 1 stranded, 1 blocked
 
     PAGES TO OPEN, BEST FIRST
@@ -1348,7 +1300,7 @@ test "a page that's a barrier at two addresses is listed at each" with scenarios
   ]
 
   rules = "User-agent: *|Allow: /a?p=2|Allow: /a.html?p=3|Disallow: /a|Disallow: /x"
-  expect report_on(pages, rules) == """
+  expect Setup(pages, rules).report() == """
     8 pages for Ant: 1 reachable, 4 stranded, 3 blocked
 
     PAGES TO OPEN, BEST FIRST
@@ -1424,7 +1376,7 @@ test "a.xhtml.html isn't XML, and <plaintext> hides nothing in an svg or an XML 
   ]
 
   rules = "User-agent: *|Disallow: /private/"
-  expect result_on(pages, rules, list_command) == CommandResult { stdout: "/o/u.html\n/t.html\n" }
+  expect Setup(pages, rules).run(list_command) == CommandResult { stdout: "/o/u.html\n/t.html\n" }
 }
 
 test "with the last --full at 0, no suggestion repeats a page" with scenarios {
@@ -1437,7 +1389,7 @@ test "with the last --full at 0, no suggestion repeats a page" with scenarios {
   ]
 
   rules = "User-agent: *|Disallow: /x|Disallow: /y"
-  expect report_on(pages, rules, "{command} --full 9 --full 0") == """
+  expect Setup(pages, rules).report("{command} --full 9 --full 0") == """
     5 pages for Ant: 1 reachable, 2 stranded, 2 blocked
 
     PAGES TO OPEN, BEST FIRST
@@ -1475,7 +1427,7 @@ test "the rules apply to a query as it's sent, and a file beside a folder comes 
   ]
 
   rules = "User-agent: *|Disallow: /s.php?q=%E9"
-  result = result_on(pages, rules, list_command)
+  result = Setup(pages, rules).run(list_command)
   expect result.exit_code == 4 and result.stdout == "/a/index.html?p=2\n/post.html\n/s.php?q=é\n"
   expect result.stderr.contains("WARNING")
 }
@@ -1484,7 +1436,7 @@ test "a rule that the parser can't read stops the run" with scenarios {
   pages = [("index.html", "<html>")]
 
   rules = "User-agent: *|Disallow: //[x"
-  result = result_on(pages, rules, command)
+  result = Setup(pages, rules).run()
   expect result.exit_code == 1 and result.stdout == ""
   expect result.stderr.contains("urllib.robotparser")
 }
