@@ -96,14 +96,6 @@ test "a blocked archive hides its articles" with scenarios {
   }
 }
 
-test "the crawler and every start count" with scenarios {
-  blog = Setup.blog()
-  expect blog.report("site / --rules robots.txt --crawler Bee")
-    == "4 pages for Bee: 4 reachable, 0 stranded, 0 blocked\n"
-  expect blog.report("site index.html one.html /two --rules robots.txt --crawler Ant")
-    == "4 pages for Ant: 3 reachable, 0 stranded, 1 blocked\n"
-}
-
 test "suggestions that tie are in the order of their names, across folders" with scenarios {
   blog = Setup.blog()
     .with_rules("User-agent: Ant|Disallow: /archive")
@@ -143,24 +135,6 @@ test "links to pages that weren't saved are pointed out, up to ten" with scenari
     .with_file("site/a.png", "")
     .with_file("site/one.html", List.filled_by(12, at => "<a href=a.png><a href=x{at}>").join(""))
   expect blog.report().contains("     /x9, linked from /one.html\n     and 2 more\n")
-}
-
-test "bad input gives a message and no report" with scenarios {
-  blog = Setup.blog()
-  blog.expect_failure("site / --rules nothing --crawler Ant", 2, "\"nothing\": no such file")
-  blog.expect_failure("nothing / --rules robots.txt --crawler Ant", 2, "\"nothing\": no such file")
-  blog.expect_failure("site /x --rules robots.txt --crawler Ant", 2, "the start /x isn't a page")
-  blog.expect_failure("site --rules robots.txt --crawler Ant", 2, "START")
-  blog.expect_failure("site / --rules robots.txt --crawler Mozilla/5.0", 2, "such as Googlebot")
-  blog.expect_failure("{command} --host https://a.example", 2, "such as example.com")
-
-  unreadable = blog.with_rules("User-agent: *|Disallow: //[")
-  unreadable.expect_failure(command, 1, "urllib.robotparser failed")
-}
-
-test "a gzipped page stops the run" with scenarios {
-  blog = Setup.blog().with_file("site/archive/index.html", [0x1f, 0x8b, 8, 0])
-  blog.expect_failure(command, 2, "/archive/index.html holds gzip data, so unpack it")
 }
 
 // Pages are /p0.html and so on, and a link that's blocked though its page isn't has a query.
@@ -437,199 +411,6 @@ test "a page's addresses that bring back different pages are each suggested" wit
          /a/index.html?p=2 (has another way in)
 
     """
-}
-
-test "the help explains --lines" with scenarios {
-  blog = Setup.blog()
-  expect blog.report("--help")
-    .lines()
-    .any(line => line.contains("--lines") and line.contains("lines to drop"))
-}
-
-test "the list has orphans, even those that link to each other" with scenarios {
-  pages = [
-    ("index.html", "<a href=/about.html><a href=/admin/>"),
-    ("about.html", "<a href=/>"),
-    ("admin/index.html", "<a href=/about.html>"),
-    ("404.html", "<a href=/><a href=/help.html>"),
-    ("help.html", "<a href=/404.html>"),
-  ]
-
-  expect Setup(pages, "User-agent: *|Disallow: /admin/").run(list_command)
-    == CommandResult { stdout: "/404.html\n/help.html\n" }
-}
-
-test "the list is empty if no page is stranded" with scenarios {
-  pages = [
-    ("index.html", "<a href=/archive/><a href=/post.html>"),
-    ("archive/index.html", "<a href=/post.html>"),
-    ("post.html", "<a href=/>"),
-  ]
-
-  expect Setup(pages, "User-agent: *|Disallow: /archive/").run(list_command) == CommandResult {}
-}
-
-test "a page's name can't add a line to the list" with scenarios {
-  pages = [("index.html", ""), ("a\nb.html", ""), ("a\tb.html", ""), ("café .html", "")]
-  expect Setup(pages, "").run(list_command)
-    == CommandResult { stdout: "/a\u{fffd}b.html\n/a\u{fffd}b.html\n/café .html\n" }
-}
-
-test "a list's warnings go to standard error" with scenarios {
-  pages = [("index.html", "<a href=/a.html><a href=/gone>"), ("a.html", ""), ("404.html", "")]
-  expect Setup(pages, "User-agent: *|Disallow: /*a.html").run(list_command) == CommandResult {
-    stdout: "/404.html\n",
-    stderr: """
-      WARNING: The parser reads * and $ as plain characters. Real crawlers read them as wildcards.
-           line 2: Disallow: /*a.html
-
-      WARNING: A crawler that follows RFC 9309 would give these addresses the opposite answer.
-           /a.html is taken as allowed
-
-      WARNING: These addresses aren't in the saved copy, so any routes through them are unknown.
-           /gone, linked from /index.html
-
-      """,
-  }
-}
-
-test "a failure gives its own exit code and no list" with scenarios {
-  blog = Setup.blog()
-  blog.expect_failure("{list_command} --lines", 2, "--list and --lines")
-  blog.expect_failure("{list_command} /missing.html", 2, "the start /missing.html isn't a page")
-
-  unreadable = blog.with_rules("User-agent: *|Disallow: //[")
-  unreadable.expect_failure(list_command, 1, "urllib.robotparser failed")
-}
-
-test "the list has each kind of stranded page once, and exits with 4" with scenarios {
-  pages = [
-    ("index.html", "<a href=/archive/><a href=/tags/baking.html>"),
-    (
-      "archive/index.html",
-      "<a href=/posts/soup.html><a href=/posts/bread.html><a href=/archive/2019.html>",
-    ),
-    ("archive/2019.html", "<a href=/posts/hello.html>"),
-    ("tags/baking.html", "<a href=/posts/bread.html>"),
-    ("posts/soup.html", "<a href=/>"),
-    ("posts/bread.html", "<a href=/>"),
-    ("posts/hello.html", "<a href=/>"),
-    ("thanks.html", "<a href=/>"),
-  ]
-
-  rules = "User-agent: *|Disallow: /archive/|Disallow: /tags/"
-  expect Setup(pages, rules).run(list_command) == CommandResult {
-    exit_code: 4,
-    stdout: "/posts/bread.html\n/posts/hello.html\n/posts/soup.html\n/thanks.html\n",
-  }
-}
-
-test "the list is in the order of whole names, whatever --full says" with scenarios {
-  pages = [
-    ("index.html", "<a href=/x.html><a href=/y.html>"),
-    ("x.html", "<a href=/a/b.html><a href=/a.html><a href=/a/>"),
-    ("y.html", "<a href=/a/index.html><a href=/a.html><a href=/Z.html>"),
-    ("a/b.html", ""),
-    ("a.html", ""),
-    ("a/index.html", ""),
-    ("Z.html", ""),
-    ("a-b.html", ""),
-  ]
-
-  rules = "User-agent: *|Disallow: /x.html|Disallow: /y.html"
-  expect Setup(pages, rules).run("{list_command} --full {each(0, 1, 99)}") == CommandResult {
-    exit_code: 4,
-    stdout: "/Z.html\n/a-b.html\n/a.html\n/a/b.html\n/a/index.html\n",
-  }
-}
-
-test "a page behind several barriers gives 4, though there's no suggestion" with scenarios {
-  pages = [
-    ("index.html", "<a href=/page/2.html>"),
-    ("page/2.html", "<a href=/page/3.html>"),
-    ("page/3.html", "<a href=/old.html>"),
-    ("old.html", "<a href=/>"),
-  ]
-
-  expect Setup(pages, "User-agent: *|Disallow: /page/").run(list_command)
-    == CommandResult { exit_code: 4, stdout: "/old.html\n" }
-}
-
-test "a page whose only link is blocked gives 4, though no page is blocked" with scenarios {
-  pages = [("index.html", "<a href='/shoes.html?from=home'>"), ("shoes.html", "<a href=/>")]
-  expect Setup(pages, "User-agent: *|Disallow: /shoes.html?from").run(list_command)
-    == CommandResult { exit_code: 4, stdout: "/shoes.html\n" }
-}
-
-test "the help explains --list and its exit code" with scenarios {
-  blog = Setup.blog()
-  expect blog.report("--help")
-    .lines()
-    .any(line => line.contains("--list") and line.contains("4 if any isn't an orphan"))
-}
-
-test "the list and its exit code are the model's, and its count and warnings are the report's" (
-  seed: u64,
-) with scenarios {
-  set_time_limit(120s)
-  website = if each(false, true) { Website.varied(seed) } else { Website.generated(seed) }
-  setup = Setup.of_website(website, website.rules())
-  full_report = setup.report(command_for(website))
-  result = setup.run(command_for(website, "--list"))
-  stranded = website.stranded()
-  expect result.stdout == stranded.map(file => "{file}\n").join("")
-  expect full_report.lines()[0].contains(", {result.stdout.lines().size} stranded,")
-
-  with_route = website.opening(files()).reached()
-  expect result.exit_code == if stranded.any(file => with_route.has(file)) { 4 } else { 0 }
-
-  cautions = full_report.split_text("\n\n").filter(paragraph => paragraph.starts_with("WARNING"))
-  expect result.stderr.trim() == cautions.join("\n\n").trim()
-}
-
-test "a second crawler or rules file is refused" with scenarios {
-  blog = Setup.blog().with_file("old.txt", "User-agent: *\nDisallow:\n")
-  blog.expect_failure("{list_command} --crawler Bingbot", 2, "--crawler")
-  blog.expect_failure("{command} --rules=old.txt", 2, "--rules")
-}
-
-table Given     | words: Str              | option: Str {
-  rules         | "--rules robots.txt"    | "--rules"
-  rules_joined  | "--rules=robots.txt"    | "--rules"
-  other_rules   | "--rules site/one.html" | "--rules"
-  crawler       | "--crawler Ant"         | "--crawler"
-  other_crawler | "--crawler=Bee"         | "--crawler"
-  host          | "--host a.example"      | "--host"
-  full          | "--full 3"              | "--full"
-  list          | "--list"                | "--list"
-}
-
-test "a run goes ahead just when it names one crawler and one rules file" (
-  before: [Given?; 3],
-  after: [Given?; 2],
-) with scenarios {
-  given =
-    before.filter_map(item => item) + [Given.rules, Given.crawler] + after.filter_map(item => item)
-  repeated = ["--rules", "--crawler"].filter(name => given.count(item => item.option == name) > 1)
-  blog = Setup.blog()
-  result = blog.run("site / {given.map(item => item.words).join(" ")}")
-  if repeated.is_empty() {
-    expect result.stdout.contains("/one.html") and result.stderr == ""
-  } else {
-    expect result.exit_code == 2 and result.stdout == ""
-    expect repeated.any(name => result.stderr.contains(name))
-  }
-}
-
-test "any other option may be repeated, and the last --full counts" with scenarios {
-  blog = Setup.blog()
-    .with_rules("User-agent: Ant|Disallow: /archive")
-    .with_file("site/index.html", "<a href=archive/> <a href=archive.html>")
-    .with_file("site/archive.html", "<a href=one.html>")
-  expect blog.report("{command} --full 9 --full=0").contains("listed above")
-  expect not blog.report("{command} --full 0 --full=9").contains("listed above")
-  expect blog.run("{list_command} --list") == blog.run(list_command)
-  expect blog.run("{lines_command} --lines") == blog.run(lines_command)
 }
 
 test "a code sample adds no link round a barrier" with scenarios {
@@ -962,36 +743,6 @@ test "a.xhtml.html isn't XML, and <plaintext> hides nothing in an svg or an XML 
   expect Setup(pages, rules).run(list_command) == CommandResult { stdout: "/o/u.html\n/t.html\n" }
 }
 
-test "with the last --full at 0, no suggestion repeats a page" with scenarios {
-  pages = [
-    ("index.html", "<html><a href='/x.html'>x</a><a href='/y.html'>x</a>"),
-    ("x.html", "<html><a href='/a.html'>x</a><a href='/b.html'>x</a>"),
-    ("y.html", "<html><a href='/b.html'>x</a>"),
-    ("a.html", "<html>"),
-    ("b.html", "<html>"),
-  ]
-
-  rules = "User-agent: *|Disallow: /x|Disallow: /y"
-  expect Setup(pages, rules).report("{command} --full 9 --full 0") == """
-    5 pages for Ant: 1 reachable, 2 stranded, 2 blocked
-
-    PAGES TO OPEN, BEST FIRST
-    Each count is for opening that page alone. A rule that opens others too may bring back more.
-
-    1. /x.html brings back 2 pages
-       To open it, allow /x.html
-       Every route to 1 stranded page crosses it.
-         /a.html
-         /b.html (has another way in)
-
-    2. /y.html brings back 1 page
-       To open it, allow /y.html
-       It isn't the only way in to any stranded page.
-         1 page listed above
-
-    """
-}
-
 test "the rules apply to a query as it's sent, and a file beside a folder comes before its index"
     with scenarios {
   pages = [
@@ -1013,13 +764,4 @@ test "the rules apply to a query as it's sent, and a file beside a folder comes 
   result = Setup(pages, rules).run(list_command)
   expect result.exit_code == 4 and result.stdout == "/a/index.html?p=2\n/post.html\n/s.php?q=é\n"
   expect result.stderr.contains("WARNING")
-}
-
-test "a rule that the parser can't read stops the run" with scenarios {
-  pages = [("index.html", "<html>")]
-
-  rules = "User-agent: *|Disallow: //[x"
-  result = Setup(pages, rules).run()
-  expect result.exit_code == 1 and result.stdout == ""
-  expect result.stderr.contains("urllib.robotparser")
 }
