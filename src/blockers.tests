@@ -1,7 +1,7 @@
 // These tests ask the real parser.
 import random
 import ./permissions
-import ./rule_files { RuleFile, split }
+import ./rule_files { RuleFile, rule_lines }
 import ./websites { Url }
 
 fn blockers_for(lines: [Text], addresses: [Text]) -> Blockers {
@@ -10,7 +10,7 @@ fn blockers_for(lines: [Text], addresses: [Text]) -> Blockers {
 
 // The lines that block the address, counted from 1.
 fn blocking(rules: Str, address: Str) -> List<Int> {
-  found = blockers_for(split(rules), [address])
+  found = blockers_for(rule_lines(rules), [address])
   found.lists[found.list_numbers[0]].map(line => line + 1)
 }
 
@@ -31,7 +31,7 @@ test "a line blocks what the parser says it does" {
 
 test "a crawler that has no group has no lines to drop" {
   rules = each("", "User-agent: Bee|Disallow: /", "Disallow: //[x", "User-agent: Ant||Disallow: /")
-  found = blockers_for(split(rules), ["/"])
+  found = blockers_for(rule_lines(rules), ["/"])
   expect found.droppable == [] and found.answers_without([]) == [true]
 }
 

@@ -1,7 +1,7 @@
 // Runs the real main and the real Python on a simulated machine. The tests that do so are in
 // command/, with a file for each subject.
 import server/scenarios { CommandResult, run_command, write_file }
-import ./rule_files { split }
+import ./rule_files { rule_lines }
 import ./websites { Website, files }
 
 pub const command = "site / --rules robots.txt --crawler Ant"
@@ -49,7 +49,7 @@ pub fn Setup.with_file(take self, path: Str, contents: [u8]) -> Setup {
 }
 
 pub fn Setup.with_rules(take self, rules: Str) -> Setup {
-  @with_file("robots.txt", split(rules).join("\n"))
+  @with_file("robots.txt", rule_lines(rules).join("\n"))
 }
 
 // Each run has a new machine.

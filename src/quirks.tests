@@ -1,8 +1,8 @@
-// Lists the quirks of a file whose lines are separated by |, with their line numbers.
+import ./rule_files { rule_lines }
+
+// Lists the quirks of a file, with their line numbers.
 fn quirks_in(file: Str, crawler: Str = "Ant") -> Text {
-  find(robots_file.lines(file.replace("|", "\n")), crawler)
-    .map(seen => "{seen.quirk.name}:{seen.index + 1}")
-    .join(" ")
+  find(rule_lines(file), crawler).map(seen => "{seen.quirk.name}:{seen.index + 1}").join(" ")
 }
 
 test "plain rules get no warning" {

@@ -1,5 +1,9 @@
-// Generated rules with several groups and odd lines, and a model of a webmaster who drops some.
+// Rules for tests, some generated with several groups and odd lines, and a model of a webmaster who
+// drops some.
 import random
+
+// Tests write rules on one line, with | for each line break.
+pub fn rule_lines(rules: Str) -> List<Text> { rules.split('|').map(line => Text(line)) }
 
 const paths: List<Text> = [
   "/", "/a", "/a.html", "/a.html?", "/a.html?p=", "/a?p=2", "/a/", "/a//", "/b", "/b/", "/b/?",
@@ -29,11 +33,11 @@ pub fn RuleFile.generated(seed: u64) -> RuleFile {
     pick(edit rng, ["User-agent: *", "User-agent: Moth|User-agent: *"])
   }
 
-  var file = RuleFile { lines: split("{before}|{agents}") }
+  var file = RuleFile { lines: rule_lines("{before}|{agents}") }
   for _ in 0..rng.between(1, 7) { file.add_rule(edit rng) }
   if rng.chance(0.5) { file.lines.push("") }
   file.lines.extend(
-    split(
+    rule_lines(
       "User-agent: {pick(edit rng, ["*", "Bee", if is_named { "Ant" } else { "*" }])}|Disallow: /"
     )
   )
@@ -60,8 +64,6 @@ fn RuleFile.add_rule(edit self, edit rng: random.Rng) {
 fn pick(edit rng: random.Rng, choices: [Text]) -> Text {
   rng.choice(choices) else panic("there are choices")
 }
-
-pub fn split(lines: Str) -> List<Text> { lines.split('|').map(line => Text(line)) }
 
 pub fn RuleFile.needs_bare_rule(self, dropped: [Size]) -> Bool {
   @rules.all(rule => dropped.has(rule))

@@ -1,9 +1,8 @@
 import ./permissions
 import ./quirks
+import ./rule_files { rule_lines }
 
-fn allows(file: Str, address: Str) -> Bool {
-  Reading.of(robots_file.lines(file.replace("|", "\n")), "Ant").allows(address)
-}
+fn allows(file: Str, address: Str) -> Bool { Reading.of(rule_lines(file), "Ant").allows(address) }
 
 test "the longest rule wins, and Allow wins a tie" {
   expect allows("User-agent: *|Disallow: /a|Allow: /a/b", "/a/b")

@@ -1,11 +1,9 @@
 import ./findings { Findings }
 import ./html_links { Found }
-import ./robots_file
+import ./rule_files { rule_lines }
 import ./saved_copy { SavedCopy, SavedPage }
 
-fn warned(file: Str) -> List<Text> {
-  about_rules(robots_file.lines(file.replace("|", "\n")), "Ant")
-}
+fn warned(file: Str) -> List<Text> { about_rules(rule_lines(file), "Ant") }
 
 // A file whose last line has the quirk. A new quirk can't be added without one.
 fn example_of(quirk: Quirk) -> Text {
@@ -26,7 +24,7 @@ fn example_of(quirk: Quirk) -> Text {
 
 test "every quirk is shown, with its line" {
   quirk = each(Quirk.all)
-  lines = example_of(quirk).split('|').map(line => Text(line))
+  lines = rule_lines(example_of(quirk))
   expect warned(example_of(quirk))
     .join("\n")
     .contains("WARNING: {quirk.message}\n     line {lines.size}: {lines[lines.size - 1]}")
