@@ -19,10 +19,10 @@ fn advice_in(report: Str, marker: Str) -> List<Advice> {
   })
 }
 
-// `report_on` runs the program, with every list in full. It's run again after each piece of advice
-// has been taken.
-pub fn audit(website: Website, report_on: fn(Website) -> Text) {
-  report = report_on(website)
+// `make_report` runs the program, with every list in full. It's run again after each piece of
+// advice has been taken.
+pub fn audit(website: Website, make_report: fn(Website) -> Text) {
+  report = make_report(website)
   expect report.lines()[0] == summary(website)
 
   suggested = advice_in(report, " brings back ")
@@ -35,14 +35,14 @@ pub fn audit(website: Website, report_on: fn(Website) -> Text) {
     guarded = guarded_by(website, advice.name)
     expect advice.listed == brought_back(website, changed)
       .map(file => if guarded.has(file) { file } else { "{file} (has another way in)" })
-    expect report_on(changed).lines()[0] == summary(changed)
+    expect make_report(changed).lines()[0] == summary(changed)
   }
 
   deep = advice_in(report, " is barrier ")
   for advice in deep {
     check_verdict(website, advice)
     changed = take_deep_advice(website, deep, advice)
-    expect report_on(changed).lines()[0] == summary(changed)
+    expect make_report(changed).lines()[0] == summary(changed)
   }
 
   // Each stranded page is in just one section.

@@ -1,18 +1,10 @@
 import random
 import system
 import ./findings { Findings }
-import ./html_links { Found, HtmlLinks }
-import ./saved_copy { SavedPage }
+import ./html_links { HtmlLinks }
+import ./saved_copy { SavedCopy, SavedPage }
+import ./saved_pages { map_of, outlined, saved_page }
 import ./wandering { generated_pages, wander }
-
-fn page(name: Str, references: Str = "", base: Str? = none) -> SavedPage {
-  found = Found {
-    base: base.map(text => Text(text)),
-    references: references.words().map(word => Text(word)),
-  }
-
-  SavedPage { name, found }
-}
 
 // The stranded pages, if the addresses that begin with `blocked` are blocked.
 fn stranded(
@@ -21,96 +13,94 @@ fn stranded(
   start: Str = "/",
   hosts: [Text] = [],
 ) -> Text {
-  map = LinkMap.of(SavedCopy { pages, other_files: [] }, [start], hosts)
+  map = map_of(pages, [start], hosts)
   answers = map.addresses().map(address => not address.starts_with(blocked))
   Findings.of(map, answers).stranded.map(number => map.names[number]).join(" ")
 }
 
 test "the rules apply to the address that a link uses" {
-  rest = [page("/a/index.html", "#top ./ ../b.html"), page("/b.html")]
-  expect stranded([page("/index.html", "a/")] + rest, blocked: "/a/index") == ""
-  expect stranded([page("/index.html", "a/index.html")] + rest, blocked: "/a/index") == "/b.html"
-  expect stranded([page("/index.html", "a/index.html a/")] + rest, blocked: "/a/index") == ""
+  rest = outlined(["a/index.html #top ./ ../b.html", "b.html"])
+  expect stranded(outlined(["index.html a/"]) + rest, blocked: "/a/index") == ""
+  expect stranded(outlined(["index.html a/index.html"]) + rest, blocked: "/a/index") == "/b.html"
+  expect stranded(outlined(["index.html a/index.html a/"]) + rest, blocked: "/a/index") == ""
 }
 
 test "an allowed page is stranded if its only link has a blocked query" {
-  expect stranded([page("/index.html", "a.html?x"), page("/a.html")], blocked: "/a.html?")
-    == "/a.html"
+  expect stranded(outlined(["index.html a.html?x", "a.html"]), blocked: "/a.html?") == "/a.html"
 }
 
 test "both ends of a redirect have to be allowed, and links are read from its end" {
-  pages = [page("/index.html", "a"), page("/a/index.html", "../b/c.html"), page("/b/c.html")]
+  pages = outlined(["index.html a", "a/index.html ../b/c.html", "b/c.html"])
   expect stranded(pages) == ""
   expect stranded(pages, blocked: "/a/") == "/b/c.html"
 }
 
 test "a link that's only a query keeps the path that its page was reached at" {
-  rest = [page("/a/index.html", "?p=2"), page("/a/index.html?p=2", "/b.html"), page("/b.html")]
-  expect stranded([page("/index.html", "a/index.html")] + rest, blocked: "/a/?") == ""
-  expect stranded([page("/index.html", "a/")] + rest, blocked: "/a/?") == "/b.html"
+  rest = outlined(["a/index.html ?p=2", "a/index.html?p=2 /b.html", "b.html"])
+  expect stranded(outlined(["index.html a/index.html"]) + rest, blocked: "/a/?") == ""
+  expect stranded(outlined(["index.html a/"]) + rest, blocked: "/a/?") == "/b.html"
 }
 
 test "a page's link to another of its addresses leads to the links that it has there" {
-  rest = [
-    page("/a/index.html", "?p=2 index.html"),
-    page("/a/index.html?p=2", "/b.html"),
-    page("/b.html"),
-  ]
-  expect stranded([page("/index.html", "a/")] + rest, blocked: "/a/?") == ""
+  rest = outlined(["a/index.html ?p=2 index.html", "a/index.html?p=2 /b.html", "b.html"])
+  expect stranded(outlined(["index.html a/"]) + rest, blocked: "/a/?") == ""
 }
 
 test "a blocked page isn't allowed by a link of its own" {
-  pages = [page("/a.html", "a"), page("/b.html"), page("/index.html", "a.html")]
+  pages = outlined(["a.html a", "b.html", "index.html a.html"])
   expect stranded(pages, blocked: "/a.html") == "/b.html"
 }
 
 test "a base changes where links lead" {
-  expect stranded([page("/index.html", "b.html", base: "a/"), page("/a/b.html"), page("/b.html")])
-    == "/b.html"
-  expect stranded([page("/index.html", "#top", base: "b.html"), page("/b.html")]) == ""
+  in_folder = saved_page("/index.html", ["b.html"], base: "a/")
+  expect stranded([in_folder, saved_page("/a/b.html"), saved_page("/b.html")]) == "/b.html"
+
+  at_page = saved_page("/index.html", ["#top"], base: "b.html")
+  expect stranded([at_page, saved_page("/b.html")]) == ""
 }
 
 test "a link with a host is only followed if that's the site's own" {
-  pages = [page("/index.html", "https://example.com/a.html"), page("/a.html")]
+  pages = outlined(["index.html https://example.com/a.html", "a.html"])
   expect stranded(pages) == "/a.html"
   expect stranded(pages, hosts: ["example.com"]) == ""
   expect stranded(pages, start: "http://example.com") == ""
 }
 
 test "links that could make ever longer addresses come to an end" {
-  expect stranded([page("/index.html", ".// ./%2e/ ?a ?b")]) == ""
+  expect stranded(outlined(["index.html .// ./%2e/ ?a ?b"])) == ""
 }
 
 test "a start has to be a saved page" {
-  expect stranded([page("/a.html")], start: each("/", "mailto:a")) fails UnknownStart { .. }
+  expect stranded(outlined(["a.html"]), start: each("/", "mailto:a")) fails UnknownStart { .. }
 }
 
 test "a link to a saved picture isn't a link to the page whose script made it" {
-  pages = [page("/gallery.php"), page("/index.html", "gallery.php?photo=1")]
+  pages = outlined(["gallery.php", "index.html gallery.php?photo=1"])
   map = LinkMap.of(SavedCopy { pages, other_files: ["/gallery.php?photo=1"] }, ["/"], [])
   expect map.visits.all(visit => visit.hops.is_empty()) and map.missing.is_empty()
 }
 
 test "a page that wget saved with an escaped slash is found by its link" {
-  expect stranded([page("/AC%2FDC.html"), page("/index.html", "AC%2FDC")]) == ""
+  expect stranded(outlined(["AC%2FDC.html", "index.html AC%2FDC"])) == ""
 }
 
 test "a blocked page isn't called stranded for the escaped slash in its name" {
-  pages = [page("/index.html", "login?next=/a"), page("/login?next=%2Fa")]
+  pages = outlined(["index.html login?next=/a", "login?next=%2Fa"])
   expect stranded(pages, blocked: "/login?next=/") == ""
 }
 
 test "a link to a place in a page keeps that page's query, however it's spelled" {
-  rest = [page("/a.html"), page("/index.html", "a.html?p=2")]
-  spaced = SavedPage { name: "/a.html?p=2", found: Found { base: none, references: [" #top"] } }
-  expect stranded([each(spaced, page("/a.html?p=2", "#top", base: ""))] + rest) == "/a.html"
+  rest = outlined(["a.html", "index.html a.html?p=2"])
+  spaced = saved_page("/a.html?p=2", [" #top"])
+  with_base = saved_page("/a.html?p=2", ["#top"], base: "")
+  expect stranded([each(spaced, with_base)] + rest) == "/a.html"
 }
 
 test "what's reached and promised is what a crawler of whole addresses gets" (seed: u64) {
   var rng = random.new(seed)
   for _ in 0..20 {
     pages = generated_pages(edit rng)
-    map = LinkMap.of(SavedCopy { pages }, ["/"], [])
+    map = map_of(pages)
     blocked = map.addresses().filter(_ => rng.chance(0.25))
     answers = map.addresses().map(address => not blocked.has(address))
     found = Findings.of(map, answers)
@@ -158,12 +148,12 @@ test "a query asks for what a browser sends, and gets that file, its UTF-8 one o
   saved = Set.of(best_first[each(0..3)..]).keys()
 
   // The other start has the same address spelled out, which has to lead to the same page.
-  pages = saved.map(name => page(name)) + [
-    page("/a.html", "é?{query.sent}"),
+  pages = saved.map(name => saved_page(name)) + [
+    saved_page("/a.html", ["é?{query.sent}"]),
     SavedPage { name: "/index.html", found: HtmlLinks.find(home, is_xhtml: false) },
   ]
 
-  map = LinkMap.of(SavedCopy { pages }, ["/a.html", "/"], [])
+  map = map_of(pages, ["/a.html", "/"])
   for start in map.starts {
     expect map.visits[start.to].hops.map(hop => (map.addresses()[hop.asked], map.page_at(hop)))
       == [("/%C3%A9?{query.sent}", 0)]

@@ -1,20 +1,18 @@
 import ./audit { audit }
-import ./html_links { Found }
 import ./line_audit { LineModel }
 import ./link_map { LinkMap }
 import ./permissions
-import ./saved_copy { SavedCopy, SavedPage }
+import ./saved_pages { map_of, outlined, saved_page }
 import ./websites { Website, files }
 
-// Each page is its name and then its links. The first is the start. Addresses are blocked by how
-// they begin, or `exactly`.
-fn report_on(sketch: [Text], blocked: [Text], full_count: Size = 10, exactly: [Text] = []) -> Text {
-  saved = sketch.map(line => {
-    words = line.split(' ').map(word => Text(word))
-    SavedPage { name: "/{words[0]}", found: Found { base: none, references: words[1..] } }
-  })
-
-  map = LinkMap.of(SavedCopy { pages: saved }, [saved[0].name], [])
+// The start is /home. Addresses are blocked by how they begin, or `exactly`.
+fn report_on_outline(
+  outline: [Text],
+  blocked: [Text],
+  full_count: Size = 10,
+  exactly: [Text] = [],
+) -> Text {
+  map = map_of(outlined(outline), ["/home"])
   answers = map.addresses().map(address => {
     not exactly.has(address) and not blocked.any(prefix => address.starts_with(prefix))
   })
@@ -24,13 +22,13 @@ fn report_on(sketch: [Text], blocked: [Text], full_count: Size = 10, exactly: [T
 }
 
 test "a site with nothing stranded has only a summary" {
-  expect report_on(["home a", "a"], ["/a"])
+  expect report_on_outline(["home a", "a"], ["/a"])
     == "2 pages for Ant: 1 reachable, 0 stranded, 1 blocked\n"
 }
 
 test "every stranded page is under a suggestion, behind several barriers or an orphan" {
-  sketch: List<Text> = ["home x1 x2", "x1 a b x3", "x2 b", "x3 c", "a", "b", "c", "d"]
-  expect report_on(sketch, ["/x"]) == """
+  outline: List<Text> = ["home x1 x2", "x1 a b x3", "x2 b", "x3 c", "a", "b", "c", "d"]
+  expect report_on_outline(outline, ["/x"]) == """
     8 pages for Ant: 1 reachable, 4 stranded, 3 blocked
 
     PAGES TO OPEN, BEST FIRST
@@ -68,41 +66,38 @@ test "every stranded page is under a suggestion, behind several barriers or an o
 }
 
 test "later suggestions don't repeat pages, but still name new ones" {
-  sketch: List<Text> = ["home x1 x2", "x1 a b c", "x2 a b d", "a", "b", "c", "d"]
-  expect report_on(sketch, ["/x"], full_count: 1)
+  outline: List<Text> = ["home x1 x2", "x1 a b c", "x2 a b d", "a", "b", "c", "d"]
+  expect report_on_outline(outline, ["/x"], full_count: 1)
     .ends_with("crosses it.\n     /d\n     2 pages listed above\n")
 }
 
 test "the address to allow is one that the crawler comes across" {
-  sketch: List<Text> = ["home x?long x?b", "orphan x", "x a", "a x"]
-  expect report_on(sketch, ["/x"]).contains("To open it, allow /x?b\n")
+  outline: List<Text> = ["home x?long x?b", "orphan x", "x a", "a x"]
+  expect report_on_outline(outline, ["/x"]).contains("To open it, allow /x?b\n")
 }
 
 test "a page with a blocked link, and an allowed link from a blocked page, has both suggested" {
-  report = report_on(["home x a?x", "x a", "a"], ["/x", "/a?"])
+  report = report_on_outline(["home x a?x", "x a", "a"], ["/x", "/a?"])
   expect report.contains("1. /x brings back 1 page\n   To open it, allow /x\n")
   expect report.contains("2. /a brings back 1 page\n   To open it, allow /a?x\n")
 }
 
 test "both ends of a blocked redirect have to be allowed" {
-  expect report_on(["home x", "x/index.html /a", "a"], ["/x"]).contains("allow /x and /x/\n")
+  expect report_on_outline(["home x", "x/index.html /a", "a"], ["/x"])
+    .contains("allow /x and /x/\n")
 }
 
 test "a file's name can't forge a line" {
-  expect report_on(["home", "a\nb\u{1b}"], []).ends_with("     /a\u{fffd}b\u{fffd}\n")
+  expect report_on_outline(["home", "a\nb\u{1b}"], []).ends_with("     /a\u{fffd}b\u{fffd}\n")
 }
 
-fn map_of(website: Website) -> LinkMap {
-  saved = files().map(name => {
-    SavedPage { name, found: Found { base: none, references: website.references(name) } }
-  })
-
-  starts = website.starts.map(url => Text(url.text))
-  LinkMap.of(SavedCopy { pages: saved }, starts, []) catch _ { panic("each start is saved") }
+fn map_of_website(website: Website) -> LinkMap {
+  pages = files().map(name => saved_page(name, website.references(name)))
+  map_of(pages, website.starts.map(url => Text(url.text))) catch _ { panic("each start is saved") }
 }
 
 fn report_on_website(website: Website) -> Text {
-  map = map_of(website)
+  map = map_of_website(website)
   found = Findings.of(map, map.addresses().map(address => not website.blocked.has(address)))
   text([summary(found, "Ant")] + lines(found, 99))
 }
@@ -147,12 +142,12 @@ test "those sites often have a page that's listed twice, and their reports are t
 }
 
 test "a barrier that comes after one of a page's two versions says which" {
-  sketch: List<Text> = [
+  outline: List<Text> = [
     "home a a.html", "a.html ?p=2 ?p=3", "a.html?p=2 x1", "a.html?p=3 x2", "x1 b", "x2 c", "b", "c",
   ]
 
   blocked: List<Text> = ["/x", "/a?p=3", "/a.html?p=2"]
-  report = report_on(sketch, blocked, exactly: ["/a", "/a.html"])
+  report = report_on_outline(outline, blocked, exactly: ["/a", "/a.html"])
   expect report.contains("/x1 is barrier 2, after /a.html at /a\n")
   expect report.contains("/x2 is barrier 2, after /a.html at /a.html\n")
 }
@@ -162,7 +157,7 @@ test "generated rules often have the hard cases for --lines, and those reports a
   reports = List.filled_by(500, seed => {
     model = LineModel.generated(u64(seed))
     rules = model.file.lines
-    map = map_of(model.website)
+    map = map_of_website(model.website)
     answers = permissions.ask(rules, "Ant", map.addresses())
     found = Findings.of(map, answers)
     trial = Trial.new(rules, map, permissions.explain(rules, "Ant", map.addresses(), answers))

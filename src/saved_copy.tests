@@ -188,7 +188,7 @@ test "a copy is refused just when a file that's named as a page begins as gzip d
   expect is_refused == (named.says_page and start == [0x1f, 0x8b])
 }
 
-fn found_in(name: Str, contents: Str) -> Found {
+fn found_in_file(name: Str, contents: Str) -> Found {
   Fs.files["one/{name}"] = copy contents.bytes
   pages = SavedCopy.load("one").pages
   io.remove("one/{name}")
@@ -233,17 +233,18 @@ test "whatever is in a CDATA section that's text, it neither adds a link nor hid
   for holder in holders {
     sections = List.filled_by(2, _ => "<![CDATA[{code_sample(edit rng)}]]>").join("")
     page = "{setting.start}<a href=a><{holder}>{sections}</{holder}><a href=b></svg><a href=c>"
-    expect (page, found_in(setting.file, page))
+    expect (page, found_in_file(setting.file, page))
       == (page, Found { base: none, references: ["a", "b", "c"] })
   }
 }
 
 test "elsewhere a CDATA section ends at its first >, and all that follows <plaintext> is text" {
   setting = each(Setting.all)
-  expect found_in(setting.file, "{setting.start}<![CDATA[<p><a href=a>]]>").references.is_empty()
+  expect found_in_file(setting.file, "{setting.start}<![CDATA[<p><a href=a>]]>").references
+      .is_empty()
     == setting.is_text
 
   plain = "{each("<plaintext>", "<PlainText/>")}</plaintext><a href=a>"
-  expect found_in(setting.file, "{setting.start}{plain}").references.is_empty()
+  expect found_in_file(setting.file, "{setting.start}{plain}").references.is_empty()
     == not setting.is_text
 }

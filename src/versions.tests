@@ -1,14 +1,7 @@
-import ./html_links { Found }
-import ./saved_copy { SavedCopy, SavedPage }
+import ./saved_pages { map_of, outlined }
 
-// Each page is its name and then its links. The last is the start.
-fn split_in(sketch: [Text], blocked: [Text]) -> List<Bool> {
-  pages = sketch.map(line => {
-    words = line.split(' ').map(word => Text(word))
-    SavedPage { name: "/{words[0]}", found: Found { base: none, references: words[1..] } }
-  })
-
-  map = LinkMap.of(SavedCopy { pages }, [pages[pages.size - 1].name], [])
+fn split_in(outline: [Text], blocked: [Text]) -> List<Bool> {
+  map = map_of(outlined(outline))
   split_pages(map, map.addresses().map(address => not blocked.has(address)))
 }
 
@@ -27,8 +20,12 @@ test "a link that's only a query splits its page if it's blocked at any of that 
 }
 
 test "a page is also split if its addresses lead to different versions of another" {
-  sketch: List<Text> = [
-    "a.html ?p=2", "a.html?p=2 ?p=3", "a.html?p=3 ?p=4", "a.html?p=4", "home a a.html",
+  outline: List<Text> = [
+    "a.html ?p=2",
+    "a.html?p=2 ?p=3",
+    "a.html?p=3 ?p=4",
+    "a.html?p=4",
+    "index.html a a.html",
   ]
-  expect split_in(sketch, ["/a?p=4"]) == [true, true, true, false, false]
+  expect split_in(outline, ["/a?p=4"]) == [true, true, true, false, false]
 }

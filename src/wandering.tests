@@ -3,8 +3,8 @@
 import random
 import ./addresses { Address }
 import ./catalog { Catalog }
-import ./html_links { Found }
 import ./saved_copy { SavedPage }
+import ./saved_pages { saved_page }
 
 const names: List<Text> = [
   "/a/index.html", "/a/index.html?p=2", "/b.html", "/b.html?p=2", "/c.html", "/index.html",
@@ -20,7 +20,7 @@ const bases: List<Text> = ["", " #", "?p=2", "/a/", "mailto:a"]
 pub fn generated_pages(edit rng: random.Rng) -> List<SavedPage> {
   names.map(name => {
     base = if rng.chance(0.2) { rng.choice(bases) } else { none }
-    SavedPage { name, found: Found { base, references: rng.sample(references, 4) } }
+    saved_page(name, rng.sample(references, 4), base)
   })
 }
 

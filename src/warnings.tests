@@ -1,7 +1,6 @@
 import ./findings { Findings }
-import ./html_links { Found }
 import ./rule_files { rule_lines }
-import ./saved_copy { SavedCopy, SavedPage }
+import ./saved_pages { map_of, saved_page }
 
 fn warned(file: Str) -> List<Text> { about_rules(rule_lines(file), "Ant") }
 
@@ -68,11 +67,11 @@ test "if naming a host would reach more pages, that host is pointed out" (
   pages = List.filled_by(names.size, page => {
     references =
       anchors[page].map(link => "{if link.has_host { "//a.example" } else { "" }}{link.to.path}")
-    SavedPage { name: names[page], found: Found { base: none, references } }
+    saved_page(names[page], references)
   })
 
-  map = LinkMap.of(SavedCopy { pages }, [start.path], [])
-  named = LinkMap.of(SavedCopy { pages }, [start.path], ["a.example"])
+  map = map_of(pages, [start.path])
+  named = map_of(pages, [start.path], ["a.example"])
   expect reached(map) == reached(named)
     or about_copy(map, reached(map), []).any(line => line.starts_with("     a.example, "))
 }
@@ -80,9 +79,8 @@ test "if naming a host would reach more pages, that host is pointed out" (
 test "links to other sites' home pages don't crowd out the likeliest host" {
   others = List.filled_by(12, at => "//other{at}.example/")
   own: List<Text> = ["//a.example/", "//a.example/a.html"]
-  pages =
-    names.map(name => SavedPage { name, found: Found { base: none, references: others + own } })
-  map = LinkMap.of(SavedCopy { pages }, ["/en/"], [])
+  pages = names.map(name => saved_page(name, others + own))
+  map = map_of(pages, ["/en/"])
   expect about_copy(map, reached(map), [])[2].starts_with("     a.example, ")
 }
 
@@ -96,12 +94,7 @@ test "a link to a query's file by its name is warned of, and one by its address 
 
   is_converted = each(false, true)
   reference = if is_converted { name.replace("%", "%25").replace("?", "%3F") } else { address }
-  pages = [
-    SavedPage { name: "/index.html", found: Found { base: none, references: [reference] } },
-    SavedPage { name, found: Found { base: none, references: [] } },
-  ]
-
-  map = LinkMap.of(SavedCopy { pages }, ["/"], [])
+  map = map_of([saved_page("/index.html", [reference]), saved_page(name)])
   expect reached(map) == [true, true]
   expect about_copy(map, reached(map), []).is_empty() == not is_converted
 }
