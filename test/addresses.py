@@ -4,14 +4,9 @@ import os
 import subprocess
 from pathlib import Path
 
+from large_sites import save
+
 LIST_PAGES, TAGS = 5_000, 2_000
-
-
-def save(name, links):
-    path = Path("site", name)
-    path.parent.mkdir(parents=True, exist_ok=True)
-    path.write_text("<html>" + "".join(f'<a href="{link}">link</a>\n' for link in links))
-
 
 tags = [f"tags/{tag}{ending}" for tag in range(TAGS) for ending in ("", ".html")]
 save("index.html", ["list/", "list/index.html"] + tags)

@@ -4,14 +4,9 @@ import os
 import subprocess
 from pathlib import Path
 
+from large_sites import save
+
 POSTS, TAGS, ARCHIVE_PAGES = 20_000, 2_000, 2_000
-
-
-def save(name, links):
-    path = Path("site", name)
-    path.parent.mkdir(parents=True, exist_ok=True)
-    path.write_text("".join(f'<a href="{link}">link</a>\n' for link in links))
-
 
 # The posts form a ring, so each tag brings back all of them. That's the worst case for ranking.
 save("index.html", [f"tags/{tag}.html" for tag in range(TAGS)] + ["archive/0.html"])

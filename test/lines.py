@@ -4,13 +4,9 @@ import os
 import subprocess
 from pathlib import Path
 
+from large_sites import save
+
 SECTIONS, POSTS_EACH = 500, 49
-
-
-def save(name, links):
-    path = Path("site", name)
-    path.parent.mkdir(parents=True, exist_ok=True)
-    path.write_text("".join(f'<a href="{link}">link</a>\n' for link in links))
 
 
 def report(kept, *options):

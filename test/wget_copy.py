@@ -44,7 +44,7 @@ def wget(command, address):
     subprocess.run([*command, "--no-config", "--no-proxy", "-q", "-nH", "-P", "site", url], check=True, timeout=20)
 
 
-def save(answers):
+def mirror(answers):
     site.clear()
     site.update(answers)
     shutil.rmtree("site", ignore_errors=True)
@@ -63,10 +63,10 @@ def expect(got, expected):
     assert got == expected, f"expected {expected}, but got {got}, for {site}"
 
 
-save({"/": ["/archive"], "/archive": "/archive/", "/archive/": ["/post.html"], "/post.html": []})
+mirror({"/": ["/archive"], "/archive": "/archive/", "/archive/": ["/post.html"], "/post.html": []})
 expect(listed("/archive/"), (4, ["/post.html"], ""))
 
-save({"/": ["/blog"], "/blog": ["/blog/a"], "/blog/a": []})
+mirror({"/": ["/blog"], "/blog": ["/blog/a"], "/blog/a": []})
 expect(listed("/private/"), (0, [], ""))
 
 # However a section is served and linked, its post is stranded just when the way to it is blocked.
@@ -74,7 +74,7 @@ for (link, served), post in itertools.product(
     [("/a", "/a"), ("/a", "/a/"), ("/a/", "/a/"), ("/a.php", "/a.php"), ("/a?p=2", "/a?p=2"), ("/a?p=2", "/a/?p=2")],
     ["/post", "/a/post"],
 ):
-    save({"/": [link], link: served, served: [post], post: []})
+    mirror({"/": [link], link: served, served: [post], post: []})
     for blocked in ("/private/", "/a/", "/a/?p", "/a?p", "/a."):
         is_stranded = not post.startswith(blocked) and (link.startswith(blocked) or served.startswith(blocked))
         code, pages, messages = listed(blocked)
@@ -87,7 +87,7 @@ def refresh(name, to):
 
 
 # These are the redirects that a copy can't show, with what README.md says to do about each.
-save({"/": ["/old"], "/old": "/new", "/new": ["/post.html"], "/post.html": []})
+mirror({"/": ["/old"], "/old": "/new", "/new": ["/post.html"], "/post.html": []})
 code, pages, messages = listed("/old")
 expect((code, pages, "/old, linked from /index.html" in messages), (0, ["/new.html", "/post.html"], True))
 refresh("old.html", "/new")
@@ -95,13 +95,13 @@ expect(listed("/private/"), (0, [], ""))
 expect(listed("/old"), (4, ["/new.html", "/post.html"], ""))
 expect(listed("/new"), (4, ["/post.html"], ""))
 
-save({"/": "/en/", "/en/": ["post.html"], "/en/post.html": []})
+mirror({"/": "/en/", "/en/": ["post.html"], "/en/post.html": []})
 expect(listed("/private/"), (2, [], "stranded: the start / isn't a page of the saved copy\n"))
 expect(listed("/private/", start="/en/"), (0, [], ""))
 refresh("index.html", "/en/")
 expect(listed("/private/"), (0, [], ""))
 
-save({"/": ["/index.html", "/a.html"], "/index.html": ["/"], "/a.html": ["/post.html"], "/post.html": []})
+mirror({"/": ["/index.html", "/a.html"], "/index.html": ["/"], "/a.html": ["/post.html"], "/post.html": []})
 expect(listed("/a"), (0, ["/post.html"], ""))
 wget(["wget", "-O", "site/index.html"], "/")
 expect(listed("/a"), (4, ["/post.html"], ""))
@@ -110,6 +110,6 @@ expect(listed("/a"), (4, ["/post.html"], ""))
 # catalog.tests, since wget then may leave stray bytes from its memory in the name.
 queries = [f"/s{at}{size}?{'a' * size}{ending}bb" for size in range(226, 233)
            for at, ending in enumerate(["a", "%252F", "%C3%A9", "%E9"])]
-save({"/": queries} | {query: [] for query in queries})
+mirror({"/": queries} | {query: [] for query in queries})
 expect(len(os.listdir("site")), len(queries) + 1)
 expect(listed("/private/"), (0, [], ""))
