@@ -1,15 +1,11 @@
 // Works out which saved file a web server would send for an address. A file's name is its path in
 // the saved copy, such as /blog/index.html.
-import system
-import ./addresses { Address, decoded }
+import ./addresses { Address }
+import ./wget_names { cut_names, escaped, may_be_cut, saved_as, saved_path, with_controls_escaped }
 
 const index_names: List<Text> = [
   "index.html", "index.htm", "index.xhtml", "index.shtml", "index.php",
 ]
-
-// The size of a file's name, without its folders, once wget has cut it.
-const max_name_bytes = 236
-const min_cut_bytes = max_name_bytes - 2
 
 // A file that isn't a page, such as a picture, has no number.
 data File { page: Size? }
@@ -37,7 +33,7 @@ pub fn Catalog.new(
   var files = Map<Text, File>()
   for name in other_files { files[with_controls_escaped(name)] = File { page: none } }
   for page, name in page_names { files[with_controls_escaped(name)] = File { page } }
-  has_long_names = files.any((name, _) => name.size > min_cut_bytes)
+  has_long_names = files.any((name, _) => may_be_cut(name))
 
   var utf8_queries = Map<Text, List<Text>>()
   for (sent, spelled) in reencoded {
@@ -74,7 +70,7 @@ fn Catalog.serve(self, address: Address) -> (File, Address)? {
 // A whole name comes before one that's cut, and then the address before a redirect that adds a
 // slash.
 fn Catalog.search(self, address: Address, suffixes: [Text]) -> (File, Address)? {
-  path = address.path.split('/').map(part => saved_as(part)).join("/")
+  path = saved_path(address.path)
   for is_cut in [false, true] {
     if is_cut and not @has_long_names { break }
     for suffix in suffixes {
@@ -112,39 +108,6 @@ fn plain_names(path: Str) -> List<Text> {
   }
 }
 
-// There are none if the name is short enough. A cut may fall inside a character, but wget 1.21
-// stops short of an escape that it would split.
-fn cut_names(name: Str) -> List<Text> {
-  (folder, some(file)) = name.cut_last('/') else panic("a file's name begins with /")
-  bytes = system.raw_name_bytes(file)
-  if bytes.size <= max_name_bytes { return [] }
-
-  var sizes: List<Size> = [max_name_bytes]
-  for at in min_cut_bytes..max_name_bytes {
-    if bytes[at] == '%' and is_saved_escape(bytes[at..].first_items(3)) { sizes.push(at) }
-  }
-
-  sizes.map(size => "{folder}/{system.decode_file_name(bytes[..size])}")
-}
-
-// wget decodes a query or a part of a path, apart from slashes and control characters.
-fn saved_as(part: [u8]) -> Text {
-  with_controls_escaped(system.decode_file_name(decoded(part))).replace("/", "%2F")
-}
-
-fn with_controls_escaped(name: Str) -> Text {
-  var spelled = ""
-  for char in name.chars {
-    if char < ' ' or char == '\u{7f}' {
-      spelled.add("{char}".percent_encode())
-    } else {
-      spelled.push_char(char)
-    }
-  }
-
-  spelled
-}
-
 // The addresses that a file's name implies, with the usual one first.
 pub fn own_addresses(name: Str) -> List<Address> {
   require name.starts_with("/")
@@ -156,20 +119,4 @@ pub fn own_addresses(name: Str) -> List<Address> {
   exact = Address { path: folder_path + escaped(stem), query }
   if not index_names.has(stem) { return [exact] }
   [Address { path: folder_path, query }, exact]
-}
-
-// In a file's name, % is an ordinary character, unless it begins an escape that `saved_as` leaves.
-fn escaped(name: Str) -> Text {
-  var bytes = List<u8>()
-  raw = system.raw_name_bytes(name)
-  for at, byte in raw {
-    bytes.push(byte)
-    if byte == '%' and not is_saved_escape(raw[at..].first_items(3)) { bytes.extend("25") }
-  }
-
-  addresses.canonical(bytes)
-}
-
-fn is_saved_escape(code: [u8]) -> Bool {
-  code.size == 3 and decoded(code).size == 1 and saved_as(code).bytes == code
 }

@@ -1,3 +1,5 @@
+import system
+
 const names: List<Text> = [
   "/index.html",
   "/about.html",
