@@ -1,7 +1,7 @@
 // Works out which saved file a web server would send for an address. A file's name is its path in
 // the saved copy, such as /blog/index.html.
 import ./addresses { Address }
-import ./wget_names { cut_names, escaped, may_be_cut, saved_as, saved_path, with_controls_escaped }
+import ./wget_names { escaped, may_be_cut, saved_as, saved_path, with_controls_escaped }
 
 const index_names: List<Text> = [
   "index.html", "index.htm", "index.xhtml", "index.shtml", "index.php",
@@ -57,26 +57,36 @@ pub fn Catalog.has_other_file(self, address: Address) -> Bool {
   @serve(address) is some((file, _)) and file.page is none
 }
 
-// wget saves /list?page=2 under that very name. If there's no such file, the query is ignored, as a
-// static server ignores it.
-fn Catalog.serve(self, address: Address) -> (File, Address)? {
-  var tidied = address
-  while tidied.path.contains("//") { tidied.path = tidied.path.replace("//", "/") }
-  query = address.query else return @search(tidied, [""])
-  spellings = [query] + (@utf8_queries.get(query) else [])
-  @search(tidied, spellings.map(text => "?{saved_as(text)}")) else @search(tidied, [""])
+// The kinds of name that an address's file may have, best first. wget saves /list?page=2 under that
+// very name. If there's no such file, the query is ignored, as a static server ignores it.
+table Naming     | has_query: Bool | is_cut: Bool {
+  with_query     | true            | false
+  cut_with_query | true            | true
+  plain          | false           | false
+  cut_plain      | false           | true
 }
 
-// A whole name comes before one that's cut, and then the address before a redirect that adds a
-// slash.
-fn Catalog.search(self, address: Address, suffixes: [Text]) -> (File, Address)? {
-  path = saved_path(address.path)
-  for is_cut in [false, true] {
-    if is_cut and not @has_long_names { break }
-    for suffix in suffixes {
-      if @file_at(path, suffix, is_cut) is some(file) { return (file, address) }
-      if not path.ends_with("/") and @file_at("{path}/", suffix, is_cut) is some(file) {
-        return (file, Address { ..address, path: "{address.path}/" })
+// What a file's name may add to a path, best first. An ending that adds a slash takes a redirect.
+const folder_endings: List<Text> = index_names + [""]
+const file_endings: List<Text> = ["", ".html", ".htm"] + folder_endings.map(ending => "/{ending}")
+
+// **These loops are the whole order of preference:** an address gets the first of these files that
+// was saved. It also gives the address that the file is served at.
+fn Catalog.serve(self, address: Address) -> (File, Address)? {
+  var served_at = address
+  while served_at.path.contains("//") { served_at.path = served_at.path.replace("//", "/") }
+  path = saved_path(served_at.path)
+  endings = if path.ends_with("/") { folder_endings[..] } else { file_endings[..] }
+
+  for naming in Naming.all {
+    if naming.is_cut and not @has_long_names { continue }
+    for query in @saved_queries(address, naming) {
+      for ending in endings {
+        for name in wget_names.names_for(path + ending, query, naming.is_cut) {
+          file = @files.get(name) else continue
+          if ending.starts_with("/") { served_at.path.add("/") }
+          return (file, served_at)
+        }
       }
     }
   }
@@ -84,28 +94,12 @@ fn Catalog.search(self, address: Address, suffixes: [Text]) -> (File, Address)? 
   none
 }
 
-// wget may add .html to a name that has a query or is cut.
-fn Catalog.file_at(self, path: Str, suffix: Str, is_cut: Bool) -> File? {
-  var names = plain_names(path)
-  for edit name in names { name.add(suffix) }
-  if is_cut { names = names.flat_map(name => cut_names(name)) }
-  for edit name in names {
-    if @files.get(name) is some(file) { return file }
-    if suffix.is_empty() and not is_cut { continue }
-    name.add(".html")
-    if @files.get(name) is some(file) { return file }
-  }
-
-  none
-}
-
-// The files that may hold a path, best first.
-fn plain_names(path: Str) -> List<Text> {
-  if path.ends_with("/") {
-    index_names.map(index => path + index) + [Text(path)]
-  } else {
-    [path, "{path}.html", "{path}.htm"]
-  }
+// The query as it's sent comes before its spellings in UTF-8. A plain name has just one choice,
+// which is no query.
+fn Catalog.saved_queries(self, address: Address, naming: Naming) -> List<Text?> {
+  if not naming.has_query { return [none] }
+  sent = address.query else return []
+  ([sent] + (@utf8_queries.get(sent) else [])).map(query => some(saved_as(query)))
 }
 
 // The addresses that a file's name implies, with the usual one first.

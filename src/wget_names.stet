@@ -43,11 +43,26 @@ fn is_saved_escape(code: [u8]) -> Bool {
   code.size == 3 and decoded(code).size == 1 and saved_as(code).bytes == code
 }
 
+// The names that wget may have given a file, best first. Its path and query are already spelled as
+// they're saved. wget may add .html to a name that has a query or is cut.
+pub fn names_for(take path: Text, query: Text?, is_cut: Bool) -> List<Text> {
+  var whole = path
+  if query is some(text) { whole.add("?{text}") }
+  if is_cut { return cut_names(whole).flat_map(name => or_with_html(name)) }
+  if query is none { [whole] } else { or_with_html(whole) }
+}
+
+fn or_with_html(take name: Text) -> List<Text> {
+  with_html = "{name}.html"
+  [name, with_html]
+}
+
 pub fn may_be_cut(name: Str) -> Bool { name.size > min_cut_bytes }
 
 // There are none if the name is short enough. A cut may fall inside a character, but wget 1.21
 // stops short of an escape that it would split.
-pub fn cut_names(name: Str) -> List<Text> {
+fn cut_names(name: Str) -> List<Text> {
+  if not may_be_cut(name) { return [] }
   (folder, some(file)) = name.cut_last('/') else panic("a file's name begins with /")
   bytes = system.raw_name_bytes(file)
   if bytes.size <= max_name_bytes { return [] }
