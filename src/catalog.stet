@@ -1,6 +1,7 @@
 // Works out which saved file a web server would send for an address. A file's name is its path in
 // the saved copy, such as /blog/index.html.
 import ./addresses { Address }
+import ./saved_copy { SavedCopy }
 import ./wget_names { escaped, may_be_cut, saved_as, saved_path, with_controls_escaped }
 
 const index_names: List<Text> = [
@@ -24,25 +25,28 @@ pub type Catalog {
 // A page is `served_at` a different address if the server would redirect there.
 pub data Located { page: Size, served_at: Address }
 
-// `reencoded` pairs links as they're sent with their spellings in UTF-8.
-pub fn Catalog.new(
-  page_names: [Text],
-  other_files: [Text],
-  reencoded: [(Text, Text)] = [],
-) -> Catalog {
+pub fn Catalog.of(saved: SavedCopy) -> Catalog {
   var files = Map<Text, File>()
-  for name in other_files { files[with_controls_escaped(name)] = File { page: none } }
-  for page, name in page_names { files[with_controls_escaped(name)] = File { page } }
-  has_long_names = files.any((name, _) => may_be_cut(name))
+  for name in saved.other_files { files[with_controls_escaped(name)] = File { page: none } }
+  for number, page in saved.pages {
+    files[with_controls_escaped(page.name)] = File { page: number }
+  }
 
-  var utf8_queries = Map<Text, List<Text>>()
-  for (sent, spelled) in reencoded {
-    if query_of(sent) is some(query) and query_of(spelled) is some(in_utf8) {
-      utf8_queries.get_or_insert(query, []).push_unique(in_utf8)
+  has_long_names = files.any((name, _) => may_be_cut(name))
+  Catalog { files, has_long_names, utf8_queries: utf8_queries_in(saved) }
+}
+
+fn utf8_queries_in(saved: SavedCopy) -> Map<Text, List<Text>> {
+  var queries = Map<Text, List<Text>>()
+  for page in saved.pages {
+    for reference in page.found.reencoded {
+      sent = query_of(reference.sent) else continue
+      in_utf8 = query_of(reference.in_utf8) else continue
+      queries.get_or_insert(sent, []).push_unique(in_utf8)
     }
   }
 
-  Catalog { files, has_long_names, utf8_queries }
+  queries
 }
 
 fn query_of(reference: Str) -> Text? { Address {}.resolve(reference)?.query }

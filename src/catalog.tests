@@ -1,4 +1,5 @@
 import system
+import ./saved_pages { saved_page }
 
 const names: List<Text> = [
   "/index.html",
@@ -10,10 +11,14 @@ const names: List<Text> = [
   "/?.html",
 ]
 
+fn catalog_of(page_names: [Text], other_files: [Text] = []) -> Catalog {
+  Catalog.of(SavedCopy { pages: page_names.map(name => saved_page(name)), other_files })
+}
+
 // The file that's sent for a link, and the address that it's sent from.
 fn served(reference: Str) -> Text {
   address = Address {}.resolve(reference) else panic("the tests use web links")
-  located = Catalog.new(names, []).locate(address) else return "none"
+  located = catalog_of(names).locate(address) else return "none"
   "{names[located.page]} at {located.served_at.text()}"
 }
 
@@ -41,7 +46,7 @@ test "an address that names no page isn't found" {
 }
 
 test "a file that isn't a page is told from a missing one" {
-  catalog = Catalog.new([], ["/a.png"])
+  catalog = catalog_of([], ["/a.png"])
   expect catalog.has_other_file(Address { path: "/a.png", query: "v=2" })
   expect not catalog.has_other_file(Address { path: "/b.png" })
 }
@@ -49,13 +54,13 @@ test "a file that isn't a page is told from a missing one" {
 test "a page is found at each of its own addresses" {
   page = each(0..names.size)
   for address in own_addresses(names[page]) {
-    expect Catalog.new(names, []).locate(address) == Located { page, served_at: address }
+    expect catalog_of(names).locate(address) == Located { page, served_at: address }
   }
 }
 
 test "so is a page with any name" (bytes: List<u8>) {
   name = "/{system.decode_file_name(bytes.filter(byte => byte != '/'))}.html"
-  expect Catalog.new([name], []).locate(own_addresses(name)[0])?.page == 0
+  expect catalog_of([name]).locate(own_addresses(name)[0])?.page == 0
 }
 
 test "a question mark in a folder's name doesn't begin a query" {
@@ -79,10 +84,10 @@ test "which file is sent doesn't depend on whether it's a page" (kinds: [Bool?; 
   query: Text? = each(none, "x", "y")
   for path in ["/a", "/a.html", "/a/", "//a", "/a//"] {
     address = Address { path, query }
-    sent = Catalog.new(files, []).locate(address)
+    sent = catalog_of(files).locate(address)
     is_page = sent is some(file) and file.page < pages.size
-    expect Catalog.new(pages, others).locate(address) == if is_page { sent } else { none }
-    expect Catalog.new(pages, others).has_other_file(address) == (sent is not none and not is_page)
+    expect catalog_of(pages, others).locate(address) == if is_page { sent } else { none }
+    expect catalog_of(pages, others).has_other_file(address) == (sent is not none and not is_page)
   }
 }
 
@@ -109,7 +114,7 @@ test "an address finds the file that wget saves for it, whose name gives it back
   var name = "/{[folder, file].map(part => part.map(piece => piece.saved).join("")).join("/")}"
   if query is some(part) { name.add("?{part.map(piece => piece.saved).join("")}") }
 
-  expect Catalog.new([name], []).locate(address) == Located { page: 0, served_at: address }
+  expect catalog_of([name]).locate(address) == Located { page: 0, served_at: address }
   expect own_addresses(name) == [address]
 }
 
@@ -125,7 +130,7 @@ test "whatever its length and wherever it's cut, a name that wget saves beats th
     saved = system.decode_file_name(whole.bytes.first_items(236))
     name = "{folder}{saved}{if has_ending { ".html" } else { "" }}"
     address = Address { path: folder + path, query }
-    expect Catalog.new([name, folder + stem], []).locate(address)
+    expect catalog_of([name, folder + stem]).locate(address)
       == Located { page: 0, served_at: address }
   }
 }
@@ -133,8 +138,8 @@ test "whatever its length and wherever it's cut, a name that wget saves beats th
 test "a long name with no query is found too, whole before cut" {
   address = Address { path: "/{"a".repeat(240)}.html" }
   cut = "/{"a".repeat(236)}{each("", ".html")}"
-  expect Catalog.new([cut], []).locate(address)?.page == 0
-  expect Catalog.new([cut, address.path], []).locate(address)?.page == 1
+  expect catalog_of([cut]).locate(address)?.page == 0
+  expect catalog_of([cut, address.path]).locate(address)?.page == 1
 }
 
 test "an address gets its query's whole name, or else its cut one, or else a plain page" (
@@ -155,7 +160,7 @@ test "an address gets its query's whole name, or else its cut one, or else a pla
     if is_saved[at] { saved.push(name) }
   }
 
-  expect Catalog.new(saved, []).locate(Address { path: "/a", query }) == saved.first().map(name => {
+  expect catalog_of(saved).locate(Address { path: "/a", query }) == saved.first().map(name => {
     Located {
       page: 0,
       served_at: Address { path: if name.starts_with("/a/") { "/a/" } else { "/a" }, query },
@@ -169,6 +174,5 @@ test "a name may end just before an escape that the cut would split, and nowhere
   query = "a".repeat(size - "s?".size)
   address = Address { path: "/s", query: "{query}{piece.in_query}bbbb" }
   is_split = size > 233 and piece.saved.size == 3
-  expect (Catalog.new(["/s?{query}{each("", ".html")}"], []).locate(address) is not none)
-    == is_split
+  expect (catalog_of(["/s?{query}{each("", ".html")}"]).locate(address) is not none) == is_split
 }

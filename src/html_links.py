@@ -3,7 +3,7 @@ import re
 
 from browser_markup import read_tags
 from page_encoding import as_sent, decode
-from stet import Found
+from stet import Found, Reencoded
 
 LINK_ATTRIBUTES = {"a": "href", "area": "href", "frame": "src", "iframe": "src"}
 WANTED_TAGS = {"base", "link", "meta", *LINK_ATTRIBUTES}
@@ -48,5 +48,5 @@ def find(page, is_xhtml):
     read_tags(text, is_xhtml, links.add_tag)
     sent = {link: as_sent(link, encoding) for link in [links.base or "", *links.references]}
     references = dict.fromkeys(sent[reference] for reference in links.references)
-    reencoded = [(sent[link], link) for link in sent if sent[link] != link]
+    reencoded = [Reencoded(sent[link], link) for link in sent if sent[link] != link]
     return Found(links.base and sent[links.base], list(references), reencoded)

@@ -30,7 +30,7 @@ test "odd markup doesn't hide the links after it" {
 
 test "the first base and the first of a repeated attribute count" {
   expect found_in("<base target=x><base href=/a/><base href=/b/><a href=c href=d>")
-    == Found { base: "/a/", references: ["c"] }
+    == Found { base: "/a/", references: ["c"], reencoded: [] }
 }
 
 test "character references are read as browsers read them" {
@@ -226,7 +226,8 @@ test "the base is the first that's outside every iframe, noframes, noembed and t
     if rng.chance(0.2) { page.add("</template>") }
   }
 
-  expect (page, found_in(page)) == (page, Found { base: first, references: ["0", "1", "2"] })
+  expect (page, found_in(page))
+    == (page, Found { base: first, references: ["0", "1", "2"], reencoded: [] })
 }
 
 test "a base in an svg's title counts, unless the svg is in a template" {

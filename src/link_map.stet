@@ -54,15 +54,7 @@ pub fn LinkMap.of(saved: SavedCopy, starts: [Text], hosts: [Text]) -> LinkMap {
   claim if succeeds { result.names == saved.pages.map(page => page.name) }
 
   names = saved.pages.map(page => page.name)
-  var mapper = Mapper {
-    map: LinkMap { names },
-    catalog: Catalog.new(
-      names,
-      saved.other_files,
-      saved.pages.flat_map(page => page.found.reencoded),
-    ),
-    hosts: Set.of(hosts),
-  }
+  var mapper = Mapper { map: LinkMap { names }, catalog: Catalog.of(saved), hosts: Set.of(hosts) }
 
   for start in starts { mapper.add_start(start) }
   mapper.visit_waiting(saved)

@@ -234,7 +234,7 @@ test "whatever is in a CDATA section that's text, it neither adds a link nor hid
     sections = List.filled_by(2, _ => "<![CDATA[{code_sample(edit rng)}]]>").join("")
     page = "{setting.start}<a href=a><{holder}>{sections}</{holder}><a href=b></svg><a href=c>"
     expect (page, found_in_file(setting.file, page))
-      == (page, Found { base: none, references: ["a", "b", "c"] })
+      == (page, Found { base: none, references: ["a", "b", "c"], reencoded: [] })
   }
 }
 

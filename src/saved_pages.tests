@@ -4,7 +4,7 @@ import ./link_map { LinkMap }
 import ./saved_copy { SavedCopy, SavedPage }
 
 pub fn saved_page(name: Str, references: [Text] = [], base: Text? = none) -> SavedPage {
-  SavedPage { name, found: Found { base, references } }
+  SavedPage { name, found: Found { base, references, reencoded: [] } }
 }
 
 // An outline has a line for each page, with its name and then its links, as in "a.html b.html

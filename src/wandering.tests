@@ -3,7 +3,7 @@
 import random
 import ./addresses { Address }
 import ./catalog { Catalog }
-import ./saved_copy { SavedPage }
+import ./saved_copy { SavedCopy, SavedPage }
 import ./saved_pages { saved_page }
 
 const names: List<Text> = [
@@ -26,7 +26,7 @@ pub fn generated_pages(edit rng: random.Rng) -> List<SavedPage> {
 
 // Whether a crawler that starts at / gets to each page.
 pub fn wander(pages: [SavedPage], blocked: [Text]) -> List<Bool> {
-  catalog = Catalog.new(names, [])
+  catalog = Catalog.of(SavedCopy { pages })
   var is_reached = List.filled(pages.size, false), asked = Set<Text>()
   var waiting: List<Address> = [Address {}]
   while waiting.pop() is some(address) {
