@@ -2,6 +2,7 @@ import random
 import system
 import ./findings { Findings }
 import ./html_links { HtmlLinks }
+import ./recrawl
 import ./saved_copy { SavedCopy, SavedPage }
 import ./saved_pages { map_of, outlined, saved_page }
 import ./wandering { generated_pages, wander }
@@ -105,7 +106,7 @@ test "what's reached and promised is what a crawler of whole addresses gets" (se
     answers = map.addresses().map(address => not blocked.has(address))
     found = Findings.of(map, answers)
     expect found.crawl.is_reached[..pages.size] == wander(pages, blocked)
-    expect map.reached_pages(answers) == wander(pages, blocked)
+    expect recrawl.reached_pages(map, answers) == wander(pages, blocked)
     for suggestion in found.suggestions {
       advice = found.ways_in[suggestion.page]
       after = wander(pages, blocked.filter(address => not advice.has(address)))

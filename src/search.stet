@@ -1,4 +1,5 @@
-// Follows a site's allowed links.
+// Follows a site's allowed links. What's stranded, the pages to open and the barriers all come from
+// this search. Only the lines to drop don't, since recrawl.stet tries those.
 import ./site { Length, Link, Site, has_no_repeats, leads_to }
 
 part proofs/routes

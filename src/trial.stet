@@ -1,6 +1,7 @@
 // Tries the rules with some of their lines dropped.
 import ./blockers { Blockers }
 import ./link_map { LinkMap }
+import ./recrawl { reached_pages }
 import ./site { has_no_repeats }
 
 // `blockers` are for the lines in `rules`, and the map's addresses. `stranded` and `blocked` are
@@ -39,7 +40,7 @@ pub fn Trial.new(take rules: List<Text>, take map: LinkMap, take blockers: Block
   claim identical(result.map, old map) and identical(result.blockers, old blockers)
 
   answers = blockers.answers_without([])
-  is_reached = map.reached_pages(answers)
+  is_reached = reached_pages(map, answers)
   is_allowed = map.allowed_pages(answers)
   pages = List<Size>.filled_by(map.names.size, page => page)
   stranded = pages.filter(page => is_allowed[page] and not is_reached[page])
@@ -53,14 +54,14 @@ pub fn Trial.brought_back(self, dropped: [Size]) -> List<Size> {
   claim every page: Size { result.has(page) == @comes_back(page, dropped) }
   claim has_no_repeats(result)
 
-  is_reached = @map.reached_pages(@blockers.answers_without(dropped))
+  is_reached = reached_pages(@map, @blockers.answers_without(dropped))
   @stranded.filter(page => is_reached[page])
 }
 
 pub fn Trial.reaches_all(self, pages: [Size], dropped: [Size]) -> Bool {
   claim result == every page in pages { @reaches(page, dropped) }
 
-  is_reached = @map.reached_pages(@blockers.answers_without(dropped))
+  is_reached = reached_pages(@map, @blockers.answers_without(dropped))
   pages.all(page => is_reached[page])
 }
 

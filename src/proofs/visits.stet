@@ -80,21 +80,6 @@ pub proof fn closed_set_has_every_visit(map: LinkMap, answers: [Bool], is_marked
   }
 }
 
-proof fn starts_are_visited(map: LinkMap, answers: [Bool]) {
-  claim every to in 0..map.visits.size {
-    if lead_to(map.starts, to, answers) { map.can_visit(to, answers) }
-  }
-}
-
-proof fn hops_are_visited(map: LinkMap, answers: [Bool], from: Int) {
-  require 0 <= from < map.visits.size, map.can_visit(from, answers)
-  claim every to in 0..map.visits.size {
-    if lead_to(map.visits[from].hops, to, answers) { map.can_visit(to, answers) }
-  }
-
-  visited_is_closed(map, answers)
-}
-
 // **Allowing more addresses never loses a page.**
 pub proof fn more_answers_lose_nothing(map: LinkMap, answers: [Bool], changed: [Bool]) {
   require changed.size == answers.size
