@@ -3,7 +3,7 @@
 part of link_map
 
 pub spec fn lead_to(hops: [Hop], visit: Int, answers: [Bool]) -> Bool {
-  any hop in hops { hop.to == visit and hop.is_open(answers) }
+  any hop in hops { hop.to == visit and hop.request.is_open(answers) }
 }
 
 // Whether a route of this length leads to the visit by allowed addresses, following only the links
@@ -33,7 +33,7 @@ spec fn LinkMap.has_open_name(self, page: Int, answers: [Bool]) -> Bool {
 
 pub spec fn LinkMap.has_open_hop(self, hops: [Hop], page: Int, answers: [Bool]) -> Bool {
   any hop in hops {
-    hop.to < @visits.size and @visits[hop.to].page == page and hop.is_open(answers)
+    hop.to < @visits.size and @visits[hop.to].page == page and hop.request.is_open(answers)
   }
 }
 
@@ -74,6 +74,8 @@ fn LinkMap.mark_open(self, hops: [Hop], from: Size?, answers: [Bool], edit is_al
   }
 
   for hop in hops {
-    if hop.is_allowed(answers) and from != @page_at(hop) { is_allowed[@page_at(hop)] = true }
+    if hop.request.is_allowed(answers) and from != @page_at(hop) {
+      is_allowed[@page_at(hop)] = true
+    }
   }
 }

@@ -3,49 +3,59 @@ import ./crawl { Crawl }
 import ./crossings {
   Crossing, are_last_crossings, barrier_of, can_come_to, depth_of, earlier_of, is_found,
 }
-import ./hop_graph { HopGraph }
-import ./link_map { Hop }
+import ./link_map { Request }
+import ./place_graph { AddressedLink, PlaceGraph }
 import ./search { are_followed, is_closed, reachable }
 import ./site { Link, Site }
 
 part proofs/promises
 
 // Whether the crawler has this link by the time that it has passed the barriers before its page.
-pub spec fn is_entrance(graph: HopGraph, crawl: Crawl, crossings: [Crossing?], hop: Hop) -> Bool {
-  barrier_of(crossings, hop.to) is not none
-    and ((earlier_of(crossings, hop.to) is none and graph.starts.has(hop))
-      or any from, hops in graph.hops {
+pub spec fn is_entrance(
+  graph: PlaceGraph,
+  crawl: Crawl,
+  crossings: [Crossing?],
+  link: AddressedLink,
+) -> Bool {
+  barrier_of(crossings, link.to) is not none
+    and ((earlier_of(crossings, link.to) is none and graph.starts.has(link))
+      or any from, links in graph.links {
         is_found(crawl, crossings, from)
-          and barrier_of(crossings, from) == earlier_of(crossings, hop.to)
-          and hops.has(hop)
+          and barrier_of(crossings, from) == earlier_of(crossings, link.to)
+          and links.has(link)
       })
 }
 
 // Whether `advice` has the blocked addresses of this link, and no other of the graph's.
-pub spec fn are_blocked_ends(advice: [Text], hop: Hop, graph: HopGraph, answers: [Bool]) -> Bool {
-  hop.asked < answers.size
-    and hop.served < answers.size
+pub spec fn are_blocked_ends(
+  advice: [Text],
+  link: AddressedLink,
+  graph: PlaceGraph,
+  answers: [Bool],
+) -> Bool {
+  link.request.asked < answers.size
+    and link.request.served < answers.size
     and every number, address in graph.addresses {
-      advice.has(address) == (hop.has_address(number) and answers.get(number) == false)
+      advice.has(address) == (link.request.has_address(number) and answers.get(number) == false)
     }
 }
 
 pub spec fn are_ways_in(
   ways: Map<Size, List<Text>>,
-  graph: HopGraph,
+  graph: PlaceGraph,
   answers: [Bool],
   crawl: Crawl,
   crossings: [Crossing?],
 ) -> Bool {
   (every page, advice in ways {
-    any hop: Hop {
-      hop.to == page
-        and is_entrance(graph, crawl, crossings, hop)
-        and are_blocked_ends(advice, hop, graph, answers)
+    any link: AddressedLink {
+      link.to == page
+        and is_entrance(graph, crawl, crossings, link)
+        and are_blocked_ends(advice, link, graph, answers)
     }
   })
-    and every hop: Hop {
-      if is_entrance(graph, crawl, crossings, hop) { ways.has(hop.to) }
+    and every link: AddressedLink {
+      if is_entrance(graph, crawl, crossings, link) { ways.has(link.to) }
     }
 }
 
@@ -53,7 +63,7 @@ pub spec fn are_ways_in(
 pub spec fn is_taken(
   ways: Map<Size, List<Text>>,
   barriers: [Int],
-  graph: HopGraph,
+  graph: PlaceGraph,
   answers: [Bool],
   changed: [Bool],
 ) -> Bool {
@@ -68,7 +78,7 @@ pub spec fn is_taken(
 
 // For each barrier, the addresses that have to be allowed to get past it.
 pub fn ways_in(
-  graph: HopGraph,
+  graph: PlaceGraph,
   answers: [Bool],
   crawl: Crawl,
   crossings: [Crossing?],
@@ -78,44 +88,48 @@ pub fn ways_in(
 
   var ways = Map<Size, List<Text>>()
   chosen = entrances(graph, crawl, crossings)
-  for page, hop in chosen {
+  for page, link in chosen {
     invariant every done, _ in chosen { _rest.has(done) or ways.has(done) }
     invariant every done, advice in ways {
       chosen.has(done) and are_blocked_ends(advice, chosen[done], graph, answers)
     }
 
-    ways[page] = blocked_ends(hop, graph.addresses, answers)
+    ways[page] = blocked_ends(link.request, graph.addresses, answers)
   }
 
   ways
 }
 
-fn blocked_ends(hop: Hop, addresses: [Text], answers: [Bool]) -> List<Text> {
+fn blocked_ends(request: Request, addresses: [Text], answers: [Bool]) -> List<Text> {
+  Request { asked, served } = request
   var blocked = List<Text>()
-  if not answers[hop.asked] { blocked.push(addresses[hop.asked]) }
-  if not answers[hop.served] and hop.served != hop.asked { blocked.push(addresses[hop.served]) }
+  if not answers[asked] { blocked.push(addresses[asked]) }
+  if not answers[served] and served != asked { blocked.push(addresses[served]) }
   blocked
 }
 
 // Picks a link to each barrier, from a page that the crawler has by the time it gets there.
 // Allowing an address that only an orphan uses would bring nothing back.
-fn entrances(graph: HopGraph, crawl: Crawl, crossings: [Crossing?]) -> Map<Size, Hop> {
+fn entrances(graph: PlaceGraph, crawl: Crawl, crossings: [Crossing?]) -> Map<Size, AddressedLink> {
   require crossings.size == crawl.site.pages.size
-  claim every page, hop in result { hop.to == page and is_entrance(graph, crawl, crossings, hop) }
-  claim every hop: Hop {
-    if is_entrance(graph, crawl, crossings, hop) { result.has(hop.to) }
+  claim every page, link in result {
+    link.to == page and is_entrance(graph, crawl, crossings, link)
   }
 
-  var chosen = Map<Size, Hop>()
+  claim every link: AddressedLink {
+    if is_entrance(graph, crawl, crossings, link) { result.has(link.to) }
+  }
+
+  var chosen = Map<Size, AddressedLink>()
   offer(edit chosen, graph.starts, none, graph.addresses, crossings)
-  for from, hops in graph.hops {
-    invariant every page, hop in chosen {
-      hop.to == page and is_entrance(graph, crawl, crossings, hop)
+  for from, links in graph.links {
+    invariant every page, link in chosen {
+      link.to == page and is_entrance(graph, crawl, crossings, link)
     }
 
     behind = crossings[from]?.barrier
     if behind is none and not crawl.is_reached[from] { continue }
-    offer(edit chosen, hops, behind, graph.addresses, crossings)
+    offer(edit chosen, links, behind, graph.addresses, crossings)
   }
 
   chosen
@@ -124,28 +138,28 @@ fn entrances(graph: HopGraph, crawl: Crawl, crossings: [Crossing?]) -> Map<Size,
 // A page that the crawler sees now can be opened now, even if it also lies behind another barrier.
 // Such a page comes after none, just as the links that lead to it are behind none.
 fn offer(
-  edit chosen: Map<Size, Hop>,
-  hops: [Hop],
+  edit chosen: Map<Size, AddressedLink>,
+  links: [AddressedLink],
   behind: Size?,
   addresses: [Text],
   crossings: [Crossing?],
 ) {
-  claim are_offered(hops, behind, crossings, chosen)
+  claim are_offered(links, behind, crossings, chosen)
   claim every page, _ in old chosen { chosen.has(page) }
-  claim every page, hop in chosen {
-    (old chosen).get(page) == hop
-      or (hop.to == page and hops.has(hop) and comes_after(crossings, page, behind))
+  claim every page, link in chosen {
+    (old chosen).get(page) == link
+      or (link.to == page and links.has(link) and comes_after(crossings, page, behind))
   }
 
-  for hop in hops {
-    crossing = crossings[hop.to] else continue
+  for link in links {
+    crossing = crossings[link.to] else continue
     if crossing.after != behind { continue }
-    edit best = chosen.get_or_insert(hop.to, hop)
-    if awkwardness(hop, addresses) < awkwardness(best, addresses) { best = hop }
+    edit best = chosen.get_or_insert(link.to, link)
+    if awkwardness(link, addresses) < awkwardness(best, addresses) { best = link }
   }
 }
 
 // A short address that isn't redirected is the likeliest to be the page's usual one.
-fn awkwardness(hop: Hop, addresses: [Text]) -> (Bool, Int) {
-  (hop.asked != hop.served, addresses[hop.asked].size)
+fn awkwardness(link: AddressedLink, addresses: [Text]) -> (Bool, Int) {
+  (link.request.asked != link.request.served, addresses[link.request.asked].size)
 }

@@ -7,7 +7,7 @@ import ./crossings {
   way_leads_to_page, way_to,
 }
 import ./drops
-import ./hop_graph { HopGraph }
+import ./place_graph { AddressedLink, PlaceGraph }
 import ./link_map { LinkMap }
 import ./ranking { Suggestion }
 import ./search
@@ -18,7 +18,7 @@ part proofs/outcomes
 
 pub type Findings {
   pub readonly names: List<Text>,
-  pub readonly graph: HopGraph,
+  pub readonly graph: PlaceGraph,
   pub readonly crawl: Crawl,
   pub readonly barriers: Barriers,
   pub readonly stranded: List<Int>,
@@ -48,7 +48,7 @@ pub fn Findings.of(map: LinkMap, answers: [Bool]) -> Findings {
   claim result.is_about(map, answers)
   claim result.suggestions == ranking.suggestions(result.crawl, result.ways_in)
 
-  graph = HopGraph.of(map, answers)
+  graph = PlaceGraph.of(map, answers)
   graph.check_addresses()
   crawl = Crawl.of(graph.site(map.allowed_pages(answers), answers))
   barriers = Barriers.of(crawl)

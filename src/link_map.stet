@@ -7,9 +7,20 @@ import ./site { Length }
 
 part mapper, access, proofs/visits
 
-// A link before the rules are applied. `asked` and `served` are numbers of addresses, which differ
-// if the server redirects. The crawler has to be allowed both. In the map, it leads `to` a visit.
-pub data Hop { to: Size, asked: Size, served: Size }
+// The numbers of the address that a link uses, and of the one that it's served at. They differ if
+// the server redirects, and the crawler has to be allowed both.
+pub data Request { asked: Size, served: Size }
+
+pub spec fn Request.has_address(self, number: Int) -> Bool { @asked == number or @served == number }
+
+pub spec fn Request.is_open(self, answers: [Bool]) -> Bool {
+  answers.get(@asked) == true and answers.get(@served) == true
+}
+
+pub fn Request.is_allowed(self, answers: [Bool]) -> Bool { answers[@asked] and answers[@served] }
+
+// It leads `to` a visit.
+pub data Hop { to: Size, request: Request }
 
 // A page at one of the paths that it's served at. Its relative links depend on both.
 pub data Visit { page: Size, path: Text, hops: List<Hop> = [] }
@@ -45,11 +56,3 @@ pub fn LinkMap.address_number(self, address: Str) -> Size {
 }
 
 pub fn LinkMap.page_at(self, hop: Hop) -> Size { @visits[hop.to].page }
-
-pub spec fn Hop.has_address(self, number: Int) -> Bool { @asked == number or @served == number }
-
-pub spec fn Hop.is_open(self, answers: [Bool]) -> Bool {
-  answers.get(@asked) == true and answers.get(@served) == true
-}
-
-pub fn Hop.is_allowed(self, answers: [Bool]) -> Bool { answers[@asked] and answers[@served] }

@@ -156,7 +156,8 @@ test "a query asks for what a browser sends, and gets that file, its UTF-8 one o
 
   map = map_of(pages, ["/a.html", "/"])
   for start in map.starts {
-    expect map.visits[start.to].hops.map(hop => (map.addresses()[hop.asked], map.page_at(hop)))
-      == [("/%C3%A9?{query.sent}", 0)]
+    expect map.visits[start.to].hops.map(
+      hop => (map.addresses()[hop.request.asked], map.page_at(hop))
+    ) == [("/%C3%A9?{query.sent}", 0)]
   }
 }

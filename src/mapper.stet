@@ -81,15 +81,14 @@ fn Mapper.hop_to(edit self, address: Address) -> Hop? {
     none => result is none
     some(located) => result is some(hop)
       and @map.is_visit(hop.to, located.page, located.served_at.path)
-      and @map.addresses().get(hop.asked) == address.text()
-      and @map.addresses().get(hop.served) == located.served_at.text()
+      and @map.addresses().get(hop.request.asked) == address.text()
+      and @map.addresses().get(hop.request.served) == located.served_at.text()
   }
 
   located = try @catalog.locate(address)
   Hop {
     to: @plan_visit(located.page, located.served_at),
-    asked: @map.number_of(address),
-    served: @map.number_of(located.served_at),
+    request: Request { asked: @map.number_of(address), served: @map.number_of(located.served_at) },
   }
 }
 

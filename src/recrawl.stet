@@ -60,7 +60,7 @@ fn take_hops(hops: [Hop], answers: [Bool], edit is_visited: List<Bool>, edit fou
   claim stay_in(hops, answers, is_visited)
 
   for hop in hops {
-    if not is_visited[hop.to] and hop.is_allowed(answers) {
+    if not is_visited[hop.to] and hop.request.is_allowed(answers) {
       is_visited[hop.to] = true
       found.push(hop.to)
     }

@@ -75,7 +75,8 @@ fn Splits.compare(edit self, map: LinkMap, visit: Visit, others: [Hop], answers:
   claim @add_to(old self) and @have_noted(map, visit, others, answers)
 
   own = Set.of(visit.hops)
-  reached = Set.of(visit.hops.filter(hop => hop.is_allowed(answers)).map(hop => map.page_at(hop)))
+  reached =
+    Set.of(visit.hops.filter(hop => hop.request.is_allowed(answers)).map(hop => map.page_at(hop)))
   for at, hop in others {
     invariant @add_to(old self) and @have_noted(map, visit, others[..at], answers)
 

@@ -19,7 +19,7 @@ pub proof fn reach_is_exact(found: Findings, map: LinkMap, answers: [Bool]) {
         == (map.is_allowed(page, answers) and not map.can_reach(page, answers))
   }
 
-  hop_graph.graph_reaches_the_same(found.graph, map, answers, answers, found.crawl.site)
+  place_graph.graph_reaches_the_same(found.graph, map, answers, answers, found.crawl.site)
 }
 
 // **Allowing a suggestion's addresses brings back exactly the pages promised,** and loses none.
@@ -53,7 +53,7 @@ pub proof fn suggestion_keeps_its_promise(
     found.ways_in, found.graph, answers, found.crawl, crossings, opened, changed, after,
   )
   search.opening_loses_nothing(found.crawl.site, [], opened)
-  hop_graph.graph_reaches_the_same(found.graph, map, answers, changed, after)
+  place_graph.graph_reaches_the_same(found.graph, map, answers, changed, after)
 }
 
 // **Allowing the addresses of a page's barrier, and of those before that, brings it back.**
@@ -90,7 +90,7 @@ pub proof fn deep_advice_keeps_its_promise(
   advice.advice_opens_its_barriers(
     found.ways_in, found.graph, answers, found.crawl, crossings, way, changed, after,
   )
-  hop_graph.graph_reaches_the_same(found.graph, map, answers, changed, after)
+  place_graph.graph_reaches_the_same(found.graph, map, answers, changed, after)
 }
 
 // **No address is suggested twice.**
@@ -116,29 +116,29 @@ pub proof fn no_opening_is_missed(
   found: Findings,
   map: LinkMap,
   answers: [Bool],
-  hop: link_map.Hop,
+  link: AddressedLink,
   changed: [Bool],
   after: Site,
 ) {
-  require found.is_about(map, answers), found.graph.has_hop(hop)
+  require found.is_about(map, answers), found.graph.has_link(link)
   require changed.size == answers.size, found.graph.has_site(after, changed)
   require every number, is_allowed in changed {
-    is_allowed == (answers[number] or hop.has_address(number))
+    is_allowed == (answers[number] or link.request.has_address(number))
   }
 
   claim every page in found.stranded {
-    if map.can_reach(page, changed) { found.crawl.site.comes_back(page, hop.to) }
+    if map.can_reach(page, changed) { found.crawl.site.comes_back(page, link.to) }
   }
 
-  prove every other: link_map.Hop {
-    if found.graph.has_hop(other) {
-      other.is_open(changed) == other.is_open(answers)
-        or (other.is_open(changed) and other.to == hop.to)
+  prove every other: AddressedLink {
+    if found.graph.has_link(other) {
+      other.request.is_open(changed) == other.request.is_open(answers)
+        or (other.request.is_open(changed) and other.to == link.to)
     }
   }
 
-  advice.nothing_more_comes_back(found.crawl.site, after, [hop.to])
-  hop_graph.graph_reaches_the_same(found.graph, map, answers, changed, after)
+  advice.nothing_more_comes_back(found.crawl.site, after, [link.to])
+  place_graph.graph_reaches_the_same(found.graph, map, answers, changed, after)
 }
 
 // **No crawler reaches an orphan,** whatever else is allowed.
@@ -151,14 +151,14 @@ pub proof fn orphan_stays_out_of_reach(
   after: Site,
 ) {
   require found.is_about(map, answers), found.crawl.site.is_orphan(page)
-  require hop_graph.allows_more(changed, answers), found.graph.has_site(after, changed)
+  require place_graph.allows_more(changed, answers), found.graph.has_site(after, changed)
   claim not map.can_reach(page, changed)
 
   site = found.crawl.site
   all = range_list(0, site.pages.size)
   prove every each in 0..all.size { all[each] == each and all.has(each) }
   advice.nothing_more_comes_back(site, after, all)
-  hop_graph.graph_reaches_the_same(found.graph, map, answers, changed, after)
+  place_graph.graph_reaches_the_same(found.graph, map, answers, changed, after)
 }
 
 // **The set of lines brings back every stranded page but the orphans.** Here `after` is the site
@@ -179,7 +179,7 @@ pub proof fn set_leaves_only_orphans(found: Findings, trial: Trial, dropped: [Si
   site = found.crawl.site
   reach_is_exact(found, trial.map, answers)
   open_site_has_every_route(found.graph, answers, site, changed, after)
-  hop_graph.graph_reaches_the_same(found.graph, trial.map, answers, changed, after)
+  place_graph.graph_reaches_the_same(found.graph, trial.map, answers, changed, after)
   dropping_loses_nothing(trial, dropped, trial.blockers.droppable)
   prove every page in found.stranded {
     if site.is_orphan(page) { not trial.map.can_reach(page, changed) }
@@ -190,7 +190,7 @@ pub proof fn set_leaves_only_orphans(found: Findings, trial: Trial, dropped: [Si
 
 // Once every address is allowed, a crawler can take any route.
 proof fn open_site_has_every_route(
-  graph: HopGraph,
+  graph: PlaceGraph,
   answers: [Bool],
   site: Site,
   changed: [Bool],

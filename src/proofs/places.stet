@@ -1,57 +1,68 @@
 // Why a crawl of the graph reaches the same pages as a crawler that keeps every address apart.
-part of hop_graph
+part of place_graph
 
-// Whether the graph's hop is the map's, but for leading to its visit's place.
-spec fn is_copy(placed: Hop, hop: Hop, places: [Size]) -> Bool {
-  places.get(hop.to) == placed.to and placed.asked == hop.asked and placed.served == hop.served
+// Whether the link is made from the hop, and leads to the place of that hop's visit.
+spec fn is_copy(link: AddressedLink, hop: Hop, places: [Size]) -> Bool {
+  places.get(hop.to) == link.to and link.request == hop.request
 }
 
-spec fn are_copied(hops: [Hop], placed: [Hop], places: [Size]) -> Bool {
+spec fn are_copied(hops: [Hop], links: [AddressedLink], places: [Size]) -> Bool {
   every hop in hops {
-    any each in placed { is_copy(each, hop, places) }
+    any link in links { is_copy(link, hop, places) }
   }
 }
 
-// Whether each place has the hops of its visits among the first `count`, and no others.
-spec fn are_gathered(hops: [List<Hop>], map: LinkMap, places: [Size], count: Int) -> Bool {
+// Whether each place has a link for each hop of its visits among the first `count`, and no others.
+spec fn are_gathered(
+  links: [List<AddressedLink>],
+  map: LinkMap,
+  places: [Size],
+  count: Int,
+) -> Bool {
   0 <= count <= map.visits.size
     and places.size == map.visits.size
     and (every at in 0..count {
-      places[at] < hops.size and are_copied(map.visits[at].hops, hops[places[at]], places)
+      places[at] < links.size and are_copied(map.visits[at].hops, links[places[at]], places)
     })
-    and every place in 0..hops.size {
-      every placed in hops[place] {
+    and every place in 0..links.size {
+      every link in links[place] {
         any at in 0..count {
-          places[at] == place and any hop in map.visits[at].hops { is_copy(placed, hop, places) }
+          places[at] == place and any hop in map.visits[at].hops { is_copy(link, hop, places) }
         }
       }
     }
 }
 
-// Whether these hops get a crawler as far as the graph's do: by the same addresses, or by allowed
+// Whether these hops get a crawler as far as the links do: by the same addresses, or by allowed
 // ones, unless it's at that place already.
-spec fn go_as_far(hops: [Hop], placed: [Hop], place: Int, places: [Size], answers: [Bool]) -> Bool {
-  every each in placed {
-    each.to == place or any hop in hops {
-      is_copy(each, hop, places) or (places.get(hop.to) == each.to and hop.is_open(answers))
+spec fn go_as_far(
+  hops: [Hop],
+  links: [AddressedLink],
+  place: Int,
+  places: [Size],
+  answers: [Bool],
+) -> Bool {
+  every link in links {
+    link.to == place or any hop in hops {
+      is_copy(link, hop, places) or (places.get(hop.to) == link.to and hop.request.is_open(answers))
     }
   }
 }
 
-pub spec fn HopGraph.is_for(self, map: LinkMap, answers: [Bool]) -> Bool {
+pub spec fn PlaceGraph.is_for(self, map: LinkMap, answers: [Bool]) -> Bool {
   @addresses == map.addresses()
     and @places.size == map.visits.size
-    and map.names.size <= @hops.size
+    and map.names.size <= @links.size
     and (every place, whole in @version_of { (whole is none) == (place < map.names.size) })
     and are_copied(map.starts, @starts, @places)
     and go_as_far(map.starts, @starts, -1, @places, answers)
     and every at, visit in map.visits {
       place = @places[at]
-      place < @hops.size
+      place < @links.size
         and (place == visit.page
-          or (@version_of[place] == visit.page and @hops[visit.page].size == 0))
-        and are_copied(visit.hops, @hops[place], @places)
-        and go_as_far(visit.hops, @hops[place], place, @places, answers)
+          or (@version_of[place] == visit.page and @links[visit.page].size == 0))
+        and are_copied(visit.hops, @links[place], @places)
+        and go_as_far(visit.hops, @links[place], place, @places, answers)
     }
 }
 
@@ -63,7 +74,7 @@ pub spec fn allows_more(changed: [Bool], answers: [Bool]) -> Bool {
 // **The graph reaches just the pages that a crawler does,** however many more addresses are
 // allowed.
 pub proof fn graph_reaches_the_same(
-  graph: HopGraph,
+  graph: PlaceGraph,
   map: LinkMap,
   answers: [Bool],
   changed: [Bool],
@@ -77,7 +88,7 @@ pub proof fn graph_reaches_the_same(
 }
 
 proof fn graph_loses_nothing(
-  graph: HopGraph,
+  graph: PlaceGraph,
   map: LinkMap,
   answers: [Bool],
   changed: [Bool],
@@ -94,7 +105,7 @@ proof fn graph_loses_nothing(
 }
 
 proof fn graph_lends_nothing(
-  graph: HopGraph,
+  graph: PlaceGraph,
   map: LinkMap,
   answers: [Bool],
   changed: [Bool],
@@ -110,7 +121,7 @@ proof fn graph_lends_nothing(
   search.closed_set_has_every_route(site, site.starts, [], is_marked)
 }
 
-spec fn is_visited(graph: HopGraph, map: LinkMap, answers: [Bool], place: Int) -> Bool {
+spec fn is_visited(graph: PlaceGraph, map: LinkMap, answers: [Bool], place: Int) -> Bool {
   any at in 0..map.visits.size {
     map.can_visit(at, answers) and (graph.places.get(at) == place or map.visits[at].page == place)
   }

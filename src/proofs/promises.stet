@@ -6,26 +6,26 @@ spec fn comes_after(crossings: [Crossing?], page: Int, behind: Size?) -> Bool {
 }
 
 spec fn are_offered(
-  hops: [Hop],
+  links: [AddressedLink],
   behind: Size?,
   crossings: [Crossing?],
-  chosen: Map<Size, Hop>,
+  chosen: Map<Size, AddressedLink>,
 ) -> Bool {
-  every hop in hops {
-    if comes_after(crossings, hop.to, behind) { chosen.has(hop.to) }
+  every link in links {
+    if comes_after(crossings, link.to, behind) { chosen.has(link.to) }
   }
 }
 
 // All that's known of the advice for a site.
 pub spec fn is_advice(
   ways: Map<Size, List<Text>>,
-  graph: HopGraph,
+  graph: PlaceGraph,
   answers: [Bool],
   crawl: Crawl,
   crossings: [Crossing?],
 ) -> Bool {
   graph.has_site(crawl.site, answers)
-    and graph.has_one_page_per_address()
+    and graph.has_one_place_per_address()
     and are_last_crossings(crawl, crossings)
     and are_ways_in(ways, graph, answers, crawl, crossings)
 }
@@ -51,7 +51,7 @@ pub spec fn are_in_reach(barriers: [Int], crawl: Crawl, crossings: [Crossing?]) 
 
 pub proof fn barrier_has_advice(
   ways: Map<Size, List<Text>>,
-  graph: HopGraph,
+  graph: PlaceGraph,
   answers: [Bool],
   crawl: Crawl,
   crossings: [Crossing?],
@@ -73,7 +73,7 @@ pub proof fn barrier_has_advice(
       if link.to == barrier
           and is_found(crawl, crossings, from)
           and barrier_of(crossings, from) == earlier_of(crossings, barrier) {
-        is_entrance(graph, crawl, crossings, graph.hops[from][at])
+        is_entrance(graph, crawl, crossings, graph.links[from][at])
       }
     }
   }
@@ -96,7 +96,7 @@ spec fn site_opens_only(before: Site, after: Site, opened: [Int]) -> Bool {
 
 proof fn advice_opens_only_its_barriers(
   ways: Map<Size, List<Text>>,
-  graph: HopGraph,
+  graph: PlaceGraph,
   answers: [Bool],
   crawl: Crawl,
   crossings: [Crossing?],
@@ -109,9 +109,10 @@ proof fn advice_opens_only_its_barriers(
   require graph.has_site(after, changed)
   claim site_opens_only(crawl.site, after, opened)
 
-  prove every hop: Hop {
-    if graph.has_hop(hop) {
-      hop.is_open(changed) == hop.is_open(answers) or (hop.is_open(changed) and opened.has(hop.to))
+  prove every link: AddressedLink {
+    if graph.has_link(link) {
+      link.request.is_open(changed) == link.request.is_open(answers)
+        or (link.request.is_open(changed) and opened.has(link.to))
     }
   }
 }
@@ -137,7 +138,7 @@ pub proof fn nothing_more_comes_back(before: Site, after: Site, opened: [Int]) {
 
 proof fn barrier_is_passed(
   ways: Map<Size, List<Text>>,
-  graph: HopGraph,
+  graph: PlaceGraph,
   answers: [Bool],
   crawl: Crawl,
   crossings: [Crossing?],
@@ -177,8 +178,10 @@ proof fn barrier_is_passed(
   }
 
   barrier_has_advice(ways, graph, answers, crawl, crossings, barrier)
-  prove any hop: Hop {
-    hop.to == barrier and is_entrance(graph, crawl, crossings, hop) and hop.is_open(changed)
+  prove any link: AddressedLink {
+    link.to == barrier
+      and is_entrance(graph, crawl, crossings, link)
+      and link.request.is_open(changed)
   }
 
   search.reachable_is_closed(after, [])
@@ -187,7 +190,7 @@ proof fn barrier_is_passed(
 // Taking the advice for some barriers does the same as opening every link to them.
 pub proof fn advice_opens_its_barriers(
   ways: Map<Size, List<Text>>,
-  graph: HopGraph,
+  graph: PlaceGraph,
   answers: [Bool],
   crawl: Crawl,
   crossings: [Crossing?],

@@ -3,7 +3,7 @@ part of link_map
 
 pub spec fn stay_in(hops: [Hop], answers: [Bool], is_marked: [Bool]) -> Bool {
   every hop in hops {
-    if hop.is_open(answers) { hop.to < is_marked.size and is_marked[hop.to] }
+    if hop.request.is_open(answers) { hop.to < is_marked.size and is_marked[hop.to] }
   }
 }
 
@@ -47,7 +47,9 @@ pub proof fn visited_is_closed(map: LinkMap, answers: [Bool]) {
 
   prove every from in 0..map.visits.size {
     every hop in map.visits[from].hops {
-      if map.can_visit(from, answers) and hop.is_open(answers) { map.can_visit(hop.to, answers) }
+      if map.can_visit(from, answers) and hop.request.is_open(answers) {
+        map.can_visit(hop.to, answers)
+      }
     }
   } by {
     one_more_hop(map, answers, from, hop.to)
