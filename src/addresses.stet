@@ -36,7 +36,7 @@ pub fn Address.resolve(self, reference: Str) -> Address? {
 }
 
 // Whether the link, such as #top, resolves to whatever address it's on, with that one's query.
-pub fn stays_in_place(reference: Str) -> Bool {
+pub fn keeps_address(reference: Str) -> Bool {
   without_web_scheme(without_fragment(reference)) == ""
 }
 

@@ -115,16 +115,16 @@ fn check_verdict(website: Website, advice: Advice) {
 
 // Opens the barriers before this one, and then this one, which is what brings its pages back.
 fn take_deep_advice(website: Website, deep: [Advice], advice: Advice) -> Website {
-  (place, earlier_name) = advice.heading.cut_text(", after ")
+  (numbered, earlier_name) = advice.heading.cut_text(", after ")
 
   // The heading has to name just one of the barriers that are a step nearer.
   matches = deep.filter(each => {
-    depth(each.heading) == depth(place) - 1
+    depth(each.heading) == depth(numbered) - 1
       and (earlier_name == each.name or earlier_name == "{each.name} at {each.addresses[0]}")
   })
 
   expect matches.size == if earlier_name is none { 0 } else { 1 }
-  expect (depth(place) == 1) == (earlier_name is none)
+  expect (depth(numbered) == 1) == (earlier_name is none)
 
   earlier = matches.first()
   before = if earlier is some(each) { take_deep_advice(website, deep, each) } else { website }

@@ -79,7 +79,7 @@ pub fn Barriers.guarded_count(self, crawl: Crawl, barrier: Size) -> Size {
 }
 
 // The pages that have a route, each before those that it dominates. For each, it also gives the
-// place where the pages below its gate end.
+// position where the pages below its gate end.
 fn dominator_order(site: Site) -> (List<Size>, List<Size>) {
   page_count = site.pages.size
   tree = graph_with_gates(site).dominators(root(page_count)).tree

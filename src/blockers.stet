@@ -57,6 +57,6 @@ pub fn Blockers.blocking(self, addresses: [Size]) -> List<Size> {
   @droppable.filter(line => needed.has(line))
 }
 
-// Whether a bare Disallow: has to take these lines' place. The parser forgets a group that has no
+// Whether a bare Disallow: has to replace these lines. The parser forgets a group that has no
 // rules, or joins it to the next, and the crawler would then obey another.
 pub fn Blockers.empties_group(self, dropped: [Size]) -> Bool { dropped.size == @rule_count }

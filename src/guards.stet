@@ -4,15 +4,15 @@ import ./search
 import ./site { Link, Site, has_no_repeats }
 
 // The pages are in an order in which those that a barrier guards are together, and begin with the
-// barrier itself. So the page at place `at` guards `order[at..ends[at]]`.
-pub type Guards { order: List<Size>, ends: List<Size>, places: List<Size?> }
+// barrier itself. So the page at position `at` guards `order[at..ends[at]]`.
+pub type Guards { order: List<Size>, ends: List<Size>, positions: List<Size?> }
   claim @ends.size == @order.size and every at, end in @ends { at <= end <= @order.size }
-  claim are_places(@places, @order)
+  claim are_positions(@positions, @order)
 
-spec fn are_places(places: [Size?], order: [Size]) -> Bool {
-  (every at, page in order { page < places.size and places[page] == at })
-    and every page, place in places {
-      if place is some(at) { at < order.size and order[at] == page }
+spec fn are_positions(positions: [Size?], order: [Size]) -> Bool {
+  (every at, page in order { page < positions.size and positions[page] == at })
+    and every page, position in positions {
+      if position is some(at) { at < order.size and order[at] == page }
     }
 }
 
@@ -20,7 +20,7 @@ spec fn are_places(places: [Size?], order: [Size]) -> Bool {
 pub spec fn Guards.behind(self, barrier: Int) -> [Size] {
   claim has_no_repeats(result)
 
-  if 0 <= barrier < @places.size and @places[barrier] is some(at) {
+  if 0 <= barrier < @positions.size and @positions[barrier] is some(at) {
     @order[at..@ends[at]]
   } else {
     []
@@ -28,7 +28,7 @@ pub spec fn Guards.behind(self, barrier: Int) -> [Size] {
 }
 
 pub spec fn Guards.hold_on(self, site: Site) -> Bool {
-  @places.size == site.pages.size and every barrier in 0..site.pages.size {
+  @positions.size == site.pages.size and every barrier in 0..site.pages.size {
     every page in @behind(barrier) { site.must_cross(barrier, page) }
   }
 }
@@ -50,8 +50,8 @@ pub fn Guards.checked(site: Site, take order: List<Size>, take ends: List<Size>)
     if not at <= end <= order.size { return none }
   }
 
-  places = try places_in(order, site.pages.size)
-  guards = Guards { order, ends, places }
+  positions = try positions_in(order, site.pages.size)
+  guards = Guards { order, ends, positions }
   spans = enclosing_spans(guards.ends)
   if not guards.admit(site.starts, outside, spans) { return none }
   for at, page in guards.order {
@@ -70,44 +70,46 @@ pub fn Guards.checked(site: Site, take order: List<Size>, take ends: List<Size>)
 pub fn Guards.pages_behind(self, barrier: Size) -> [Size] {
   claim result == @behind(barrier)
 
-  if @places[barrier] is some(at) { @order[at..@ends[at]] } else { [] }
+  if @positions[barrier] is some(at) { @order[at..@ends[at]] } else { [] }
 }
 
 // For each barrier, how many stranded pages it guards.
 pub fn Guards.stranded_counts(self, crawl: Crawl) -> List<Size> {
-  require @places.size == crawl.site.pages.size
+  require @positions.size == crawl.site.pages.size
   claim @are_counted(crawl.site, result)
 
   var before: List<Size> = [0]
   for at, page in @order {
-    invariant before.size == at + 1 and every place in 0..at + 1 {
-      before[place] == @order[..place].count(each => crawl.site.is_stranded(each))
+    invariant before.size == at + 1 and every position in 0..at + 1 {
+      before[position] == @order[..position].count(each => crawl.site.is_stranded(each))
     }
 
     before.push(before[at] + if crawl.is_stranded(page) { 1 } else { 0 })
   }
 
-  @places.map(place => if place is some(at) { before[@ends[at]] - before[at] } else { 0 })
+  @positions.map(position => if position is some(at) { before[@ends[at]] - before[at] } else { 0 })
 }
 
-fn places_in(order: [Size], page_count: Size) -> List<Size?>? {
-  claim if result is some(places) { places.size == page_count and are_places(places, order) }
-
-  var places = List<Size?>.filled(page_count, none)
-  for at, page in order {
-    if page >= page_count or places[page] is not none { return none }
-    places[page] = at
+fn positions_in(order: [Size], page_count: Size) -> List<Size?>? {
+  claim if result is some(positions) {
+    positions.size == page_count and are_positions(positions, order)
   }
 
-  places
+  var positions = List<Size?>.filled(page_count, none)
+  for at, page in order {
+    if page >= page_count or positions[page] is not none { return none }
+    positions[page] = at
+  }
+
+  positions
 }
 
-// The place that the starts lead from, which no barrier guards.
+// The position that the starts lead from, which no barrier guards.
 const outside = -1
 
 data Span { first: Int, end: Int }
 
-// Whether each span is inside those of all the earlier barriers that guard its place.
+// Whether each span is inside those of all the earlier barriers that guard its position.
 spec fn are_enclosed(spans: [Span], ends: [Size]) -> Bool {
   spans.size <= ends.size and every at, span in spans {
     outside <= span.first < at and every barrier in 0..at {
@@ -124,7 +126,7 @@ fn enclosing_spans(ends: [Size]) -> List<Span> {
   for at in 0..ends.size {
     var first = at - 1
     while first != outside and ends[first] <= at {
-      // No barrier that's jumped over guards this place.
+      // No barrier that's jumped over guards this position.
       invariant outside <= first < at and every passed in first + 1..at { ends[passed] <= at }
 
       first = spans[first].first
@@ -137,10 +139,11 @@ fn enclosing_spans(ends: [Size]) -> List<Span> {
   spans
 }
 
-// Whether these links, from this place, only get in among a barrier's pages by its blocked links.
+// Whether these links, from this position, only get in among a barrier's pages by its blocked
+// links.
 spec fn Guards.keep_out(self, links: [Link], from: Int) -> Bool {
   every link in links {
-    link.to < @places.size and @places[link.to] is some(to) and every barrier, end in @ends {
+    link.to < @positions.size and @positions[link.to] is some(to) and every barrier, end in @ends {
       if barrier <= to < end and (link.is_allowed or barrier != to) { barrier <= from < end }
     }
   }
@@ -151,7 +154,7 @@ fn Guards.admit(self, links: [Link], from: Int, spans: [Span]) -> Bool {
   claim if result { @keep_out(links, from) }
 
   links.all(link => {
-    to = @places[link.to] else return false
+    to = @positions[link.to] else return false
     is_own_guard = to < @ends[to]
     spans[to].first <= from < spans[to].end
       and (not link.is_allowed or not is_own_guard or to <= from < @ends[to])
@@ -160,14 +163,15 @@ fn Guards.admit(self, links: [Link], from: Int, spans: [Span]) -> Bool {
 
 // While the barrier is shut, a crawler can never leave the pages that it doesn't guard.
 proof fn no_way_round(guards: Guards, site: Site, barrier: Int) {
-  require guards.places.size == site.pages.size, 0 <= barrier < site.pages.size
+  require guards.positions.size == site.pages.size, 0 <= barrier < site.pages.size
   require guards.keep_out(site.starts, outside)
   require every at, page in guards.order { guards.keep_out(site.pages[page].links, at) }
   claim every page in guards.behind(barrier) { site.must_cross(barrier, page) }
 
-  if guards.places[barrier] is some(first) {
-    is_around =
-      guards.places.map(place => place is some(at) and not first <= at < guards.ends[first])
+  if guards.positions[barrier] is some(first) {
+    is_around = guards.positions.map(
+      position => position is some(at) and not first <= at < guards.ends[first]
+    )
     prove every opened: List<Int> {
       if not opened.has(barrier) {
         every page in guards.behind(barrier) { not site.can_reach(page, opened) }

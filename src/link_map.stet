@@ -1,6 +1,17 @@
 // The map of a saved site, which has the links of each page at each of its addresses. mapper.stet
 // builds it, and access.stet says which of its pages are allowed and reachable.
-import ./addresses { Address, stays_in_place }
+//
+// These words have the same meanings throughout the program:
+// - A *link* sends a crawler to an address. A start is one too.
+// - A *visit* is a page at one of the paths that it's served at, such as /a/ or /a/index.html. A
+//   link such as ?p=2 sends a crawler to a different address from each. The map is made of visits.
+// - A *hop* is the step to a visit that a crawler makes by following a link. Only the map has hops.
+// - A *version* stands for one visit of a page, where it matters which a crawler has. It has that
+//   visit's links, and one to the page itself. versions.stet decides which pages to split in this
+//   way.
+// - A *place* is a page or a version. The graph and the Site that's made from it have places and
+//   not visits, so their links lead to places.
+import ./addresses { Address, keeps_address }
 import ./catalog { Catalog, own_addresses }
 import ./saved_copy { SavedCopy }
 import ./site { Length }
@@ -19,10 +30,9 @@ pub spec fn Request.is_open(self, answers: [Bool]) -> Bool {
 
 pub fn Request.is_allowed(self, answers: [Bool]) -> Bool { answers[@asked] and answers[@served] }
 
-// It leads `to` a visit.
+// `to` is the number of a visit.
 pub data Hop { to: Size, request: Request }
 
-// A page at one of the paths that it's served at. Its relative links depend on both.
 pub data Visit { page: Size, path: Text, hops: List<Hop> = [] }
 
 pub type LinkMap {

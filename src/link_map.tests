@@ -90,7 +90,7 @@ test "a blocked page isn't called stranded for the escaped slash in its name" {
   expect stranded(pages, blocked: "/login?next=/") == ""
 }
 
-test "a link to a place in a page keeps that page's query, however it's spelled" {
+test "a link to a fragment of a page keeps that page's query, however it's spelled" {
   rest = outlined(["a.html", "index.html a.html?p=2"])
   spaced = saved_page("/a.html?p=2", [" #top"])
   with_base = saved_page("/a.html?p=2", ["#top"], base: "")

@@ -53,10 +53,10 @@ fn Mapper.visit_waiting(edit self, saved: SavedCopy) {
     found = saved.pages[@map.visits[visit].page].found
     here = Address { path: @map.visits[visit].path }
     declared = found.base else ""
-    base = if stays_in_place(declared) { none } else { here.resolve(declared) }
+    base = if keeps_address(declared) { none } else { here.resolve(declared) }
     for reference in found.references {
-      // A link to a place in this page leads nowhere new, and `here` lacks the query to resolve it.
-      if base is none and stays_in_place(reference) { continue }
+      // A link such as #top leads nowhere new, and `here` lacks the query to resolve it.
+      if base is none and keeps_address(reference) { continue }
       if (base else here).resolve(reference) is some(address) { @add_link(visit, address) }
     }
   }

@@ -1,4 +1,5 @@
 // Turns the map's visits into the places of a graph, and applies the parser's answers to its links.
+// link_map.stet explains these words.
 import ./link_map { Hop, LinkMap, Request }
 import ./search
 import ./site { Link, Page, Site }
@@ -6,7 +7,7 @@ import ./versions
 
 part proofs/places
 
-// It leads `to` a place.
+// `to` is the number of a place.
 pub data AddressedLink { to: Size, request: Request }
 
 // It's a Site whose links still have their addresses. `links` has those of each place. The places

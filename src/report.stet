@@ -157,16 +157,16 @@ fn deep_lines(found: Findings, trial: Trial?) -> List<Text> {
   for barrier in nearest_first { namesakes.increment(heading_of(found, barrier)) }
 
   for barrier in nearest_first {
-    var place = ""
+    var suffix = ""
     if found.barriers.crossings[barrier]?.after is some(earlier) {
-      place.add(", after {found.name(earlier)}")
+      suffix.add(", after {found.name(earlier)}")
       if namesakes[heading_of(found, earlier)] > 1 {
-        place.add(" at {found.addresses(earlier)[0]}")
+        suffix.add(" at {found.addresses(earlier)[0]}")
       }
     }
 
     out.push("")
-    out.push("{found.name(barrier)} is barrier {found.depth(barrier)}{place}")
+    out.push("{found.name(barrier)} is barrier {found.depth(barrier)}{suffix}")
     out.extend(barrier_lines(found.addresses(barrier), guarded[barrier], trial))
     for page in groups[barrier] { out.push("     {found.names[page]}") }
   }

@@ -195,7 +195,7 @@ fn found_in_file(name: Str, contents: Str) -> Found {
   pages[0].found
 }
 
-// Where a CDATA section is text, and some places that are nearly the same.
+// Where a CDATA section is text, and some settings that are nearly the same.
 table Setting   | file: Str      | start: Str                       | is_text: Bool {
   svg           | "a.html"       | "<svg><g>"                       | true
   svg_in_svg    | "a.html"       | "<SVG><svg/><svg></svg>"         | true
@@ -229,7 +229,7 @@ test "whatever is in a CDATA section that's text, it neither adds a link nor hid
   seed: u64,
 ) {
   var rng = random.new(seed)
-  setting = rng.choice(Setting.all.filter(place => place.is_text)) else panic("there are some")
+  setting = rng.choice(Setting.all.filter(each => each.is_text)) else panic("there are some")
   for holder in holders {
     sections = List.filled_by(2, _ => "<![CDATA[{code_sample(edit rng)}]]>").join("")
     page = "{setting.start}<a href=a><{holder}>{sections}</{holder}><a href=b></svg><a href=c>"

@@ -1,14 +1,12 @@
 // A website as a graph, and what it means for a crawler to reach one of its pages.
 
 // The rules apply to addresses, and a page may have several. So one link to a page can be allowed
-// while another is blocked.
+// while another is blocked. `to` is the number of a place.
 pub data Link { to: Size, is_allowed: Bool }
 
+// There's one for each place, as link_map.stet explains, since a search takes a version for one
+// more page. But only the page itself is counted, and that's reached if any of its versions is.
 // `is_allowed` says whether crawlers may read the page at some address.
-//
-// A page may have different links at different addresses. It's then split into *versions*, which
-// have those links, and a link to the page itself. A search takes a version for one more page, but
-// only the page itself is counted, and that's reached if any of its versions is.
 pub data Page { is_allowed: Bool, links: List<Link>, version_of: Size? = none }
 
 pub fn Page.may_be_stranded(self) -> Bool { @is_allowed and @version_of is none }

@@ -1,4 +1,4 @@
-// Decides which pages have to be split into versions.
+// Decides which pages have to be split into versions, which link_map.stet explains.
 //
 // Most pages that have several addresses can stay whole, because it makes no difference which of
 // those a crawler has. Such a page is one barrier, and costs no more than any other.
@@ -7,7 +7,7 @@ import ./link_map { Hop, LinkMap, Visit }
 part proofs/splits
 
 // Whether a crawler that's at this visit loses nothing by it, if only another visit has the hop. It
-// may have its own allowed link to the same page, but that only helps if that page is whole too.
+// may have its own allowed hop to the same page, but that only helps if that page is whole too.
 pub spec fn does_without(
   map: LinkMap,
   visit: Visit,
