@@ -4,9 +4,6 @@
 // to the starts. An allowed link leads to its page, and a blocked link leads to that page's gate.
 // So a blocked page is on every route to another if its gate dominates the other. The library's
 // dominators aren't proved, so they're checked against the site's links on every run.
-//
-// A page with versions has a gate for each. Every route may cross one of those though none
-// dominates, so such a barrier takes a search of its own.
 import graph { Graph }
 import ./crawl { Crawl }
 import ./crossings { Crossing, are_last_crossings, last_crossings }
@@ -14,43 +11,65 @@ import ./guards { Guards }
 import ./site { Link, Site, has_no_repeats }
 
 pub type Barriers {
-  pub readonly guards: Guards,
+  guards: Guards,
 
-  // For each page, how many stranded pages its gate dominates.
-  pub readonly guarded_counts: List<Size>,
+  // For each gate, how many stranded pages it dominates. `guarded_count` is the answer for a
+  // barrier.
+  dominated_counts: List<Size>,
 
   // For each page, its last crossing. There's none if it's reached, or if no route leads to it.
   pub readonly crossings: List<Crossing?>,
 }
 
+// Whether the dominators hold on this site, and their counts are right.
+pub spec fn Barriers.hold_on(self, site: Site) -> Bool {
+  @guards.hold_on(site) and @guards.are_counted(site, @dominated_counts)
+}
+
 pub fn Barriers.of(crawl: Crawl) -> Barriers {
   claim are_last_crossings(crawl, result.crossings)
-  claim result.guards.hold_on(crawl.site)
-    and result.guards.are_counted(crawl.site, result.guarded_counts)
+  claim result.hold_on(crawl.site)
 
   (order, ends) = dominator_order(crawl.site)
   checked = Guards.checked(crawl.site, order, ends) else panic("a route goes round a dominator")
   Barriers {
     guards: checked,
-    guarded_counts: checked.stranded_counts(crawl),
+    dominated_counts: checked.stranded_counts(crawl),
     crossings: last_crossings(crawl),
   }
 }
 
 // The stranded pages that have the barrier's page on every route.
 pub fn Barriers.guarded(self, crawl: Crawl, barrier: Size) -> List<Size> {
-  proved require @guards.hold_on(crawl.site)
-  claim every page in result {
-    crawl.site.is_stranded(page) and crawl.site.must_cross(barrier, page)
-  }
-
-  claim has_no_repeats(result)
+  proved require @hold_on(crawl.site)
+  claim are_guarded(result, crawl.site, barrier)
   claim crawl.site.is_version(barrier)
     or result.size == @guards.behind(barrier).count(page => crawl.site.is_stranded(page))
 
-  if crawl.site.pages[barrier].version_of is none {
-    return @guards.pages_behind(barrier).filter(page => crawl.is_stranded(page))
-  }
+  @found_by_search(crawl, barrier)
+    else @guards.pages_behind(barrier).filter(page => crawl.is_stranded(page))
+}
+
+// Listing the pages for each of a long row of barriers would take quadratic time.
+pub fn Barriers.guarded_count(self, crawl: Crawl, barrier: Size) -> Size {
+  proved require @hold_on(crawl.site)
+  claim result == @guarded(crawl, barrier).size
+
+  @found_by_search(crawl, barrier)?.size else @dominated_counts[barrier]
+}
+
+spec fn are_guarded(pages: [Size], site: Site, barrier: Size) -> Bool {
+  has_no_repeats(pages)
+    and every page in pages { site.is_stranded(page) and site.must_cross(barrier, page) }
+}
+
+// The guarded pages, or none if the dominators have them. They don't for a version, since each has
+// its own gate, and every route may cross one of a page's gates though none of them dominates.
+fn Barriers.found_by_search(self, crawl: Crawl, barrier: Size) -> List<Size>? {
+  claim (result is not none) == crawl.site.is_version(barrier)
+  claim if result is some(pages) { are_guarded(pages, crawl.site, barrier) }
+
+  if crawl.site.pages[barrier].version_of is none { return none }
 
   var guarded = List<Size>()
   for page, is_around in crawl.around(barrier) {
@@ -62,20 +81,6 @@ pub fn Barriers.guarded(self, crawl: Crawl, barrier: Size) -> List<Size> {
   }
 
   guarded
-}
-
-// Listing the pages for each of a long row of barriers would take quadratic time.
-pub fn Barriers.guarded_count(self, crawl: Crawl, barrier: Size) -> Size {
-  proved require @guards.hold_on(crawl.site) and @guards.are_counted(crawl.site, @guarded_counts)
-  claim result
-    == if crawl.site.is_version(barrier) {
-      @guarded(crawl, barrier).size
-    } else {
-      @guards.behind(barrier).count(page => crawl.site.is_stranded(page))
-    }
-
-  if crawl.site.pages[barrier].version_of is none { return @guarded_counts[barrier] }
-  @guarded(crawl, barrier).size
 }
 
 // The pages that have a route, each before those that it dominates. For each, it also gives the

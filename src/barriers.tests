@@ -14,14 +14,14 @@ fn guarded_in(site: Site, barrier: Size) -> Text {
 test "both of two barriers in a row are on every route" {
   site = sketch(5, "ab bc bd de", blocked: "bd")
   barriers = barriers_in(site)
-  expect barriers.guarded_counts == [0, 2, 0, 1, 0]
+  expect barriers.dominated_counts == [0, 2, 0, 1, 0]
   expect guarded_in(site, 1) == "ce" and guarded_in(site, 3) == "e"
   expect barriers.crossings[4] == Crossing { barrier: 3, depth: 2, after: 1 }
 }
 
 test "neither of two barriers side by side is on every route" {
   site = sketch(4, "ab ac bd cd", blocked: "bc")
-  expect barriers_in(site).guarded_counts == [0, 0, 0, 0]
+  expect barriers_in(site).dominated_counts == [0, 0, 0, 0]
   expect guarded_in(site, 1) == "" and guarded_in(site, 2) == ""
 }
 
@@ -42,7 +42,7 @@ test "the route with the fewest barriers wins over the shortest" {
 
 test "nothing guards an orphan, even one that a blocked orphan links to" {
   barriers = barriers_in(sketch(4, "ab cd", blocked: "bc"))
-  expect barriers.crossings[3] is none and barriers.guarded_counts == [0, 0, 0, 0]
+  expect barriers.crossings[3] is none and barriers.dominated_counts == [0, 0, 0, 0]
 }
 
 const every_page: List<Int> = [0, 1, 2, 3, 4, 5, 6]
@@ -55,7 +55,7 @@ test "a page is guarded if opening all the others doesn't bring it back" (random
     guarded = model_stranded(site)
       .filter(page => model_reached(site, every_page).has(page) and not around.has(page))
     expect guarded_in(site, barrier) == letters(guarded)
-    expect barriers.guarded_counts[barrier] == guarded.size
+    expect barriers.dominated_counts[barrier] == guarded.size
   }
 }
 

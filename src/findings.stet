@@ -28,8 +28,7 @@ pub type Findings {
   pub readonly ways_in: Map<Size, List<Text>>,
 }
   claim are_last_crossings(@crawl, @barriers.crossings)
-  claim @barriers.guards.hold_on(@crawl.site)
-  claim @barriers.guards.are_counted(@crawl.site, @barriers.guarded_counts)
+  claim @barriers.hold_on(@crawl.site)
   claim every page: Int { @stranded.has(page) == @crawl.site.is_stranded(page) }
   claim @stranded
     == range_list(0, @crawl.site.pages.size).filter(page => @crawl.site.is_stranded(page))
