@@ -27,6 +27,13 @@ type Crawler = Text
 type Host = Text where not it.is_blank() and not it.has('/'), "has to be a name such as example.com"
 type Starts = List<Text> where it.size > 0
 
+// Each N that --full is given, of which the last counts. Options are read so that a
+// second --crawler or --rules is refused, and then only one that's a list can take a value more
+// than once.
+type FullCounts = List<Size>
+
+const default_full_count = 10
+
 // Finds pages that a crawler may read but can't reach, and the blocked pages in the way.
 data Options {
   site: cli.File,     // the folder that holds the saved copy
@@ -34,7 +41,7 @@ data Options {
   rules: cli.File,    // the robots.txt to try
   crawler: Crawler,   // the crawler's name, such as Googlebot
   hosts: List<Host>,  // follow links that name this host, as well as a start's
-  full: List<Size>,   // how many suggestions list pages that are already listed (10 by default)
+  full: FullCounts,   // how many suggestions list pages that are already listed (10 by default)
   lines: Bool,        // also say which Disallow lines to drop, and which block each page to open
   list: Bool,         // print only the stranded pages, and exit with 4 if any isn't an orphan
 }
@@ -49,6 +56,8 @@ Options is cli.Cli {
   lines as "--lines",
   list as "--list"
 }
+
+fn Options.full_count(self) -> Size { @full.last() else default_full_count }
 
 // A list has nothing but pages, so its warnings are kept apart.
 type Output = report(Text) | list(found: Findings, cautions: List<Text>)
@@ -103,8 +112,7 @@ fn run(options: Options) -> Output {
     trial = Trial.new(rules, map, blockers)
   }
 
-  full = options.full.last() else 10
-  :report(report.text([summary] + cautions + report.lines(found, full, trial)))
+  :report(report.text([summary] + cautions + report.lines(found, options.full_count(), trial)))
 }
 
 fn print_report(text: Str) -> u8 {
@@ -145,7 +153,7 @@ fn main() -> u8 {
   claim every print_list(_, _) returned code { result == code }
   claim result != 4 or print_list called
 
-  // A second --crawler or --rules would replace the first. Flags and Lists can still be repeated.
+  // A second --crawler or --rules would replace the first.
   options = cli.read<Options>("stranded", reject_repeats: true) catch e { return cli.report(e) }
   if options.list and options.lines { return stop(2, "--list and --lines can't be used together") }
 
