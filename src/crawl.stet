@@ -2,7 +2,7 @@
 import ./search { are_followed, closed_set_has_every_route, explore, is_closed, way_into }
 import ./site { Link, Site, has_link, has_no_repeats }
 
-part proofs/openings
+part proofs/openings, proofs/detours
 
 pub type Crawl { pub readonly site: Site, pub readonly is_reached: List<Bool>, is_seen: List<Bool> }
   // A page is reached if, and only if, an allowed route leads to it.

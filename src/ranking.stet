@@ -1,4 +1,5 @@
-// Ranks blocked pages by how many stranded pages come back if each is opened.
+// Ranks the pages to open, by how many stranded pages come back with each. Most are blocked, but an
+// allowed or even a reachable one is suggested too, if opening another of its addresses helps.
 import ./crawl { Crawl }
 import ./site { Site }
 

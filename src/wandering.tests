@@ -1,5 +1,5 @@
 // Generated sites whose links depend on the address of the page that they're on, and a crawler
-// that keeps every whole address apart, where the map has only pages.
+// that keeps every whole address apart, where the map's visits have only a path and no query.
 import random
 import ./addresses { Address }
 import ./catalog { Catalog }
