@@ -43,19 +43,25 @@ pub fn Barriers.of(crawl: Crawl) -> Barriers {
 pub fn Barriers.guarded(self, crawl: Crawl, barrier: Size) -> List<Size> {
   proved require @hold_on(crawl.site)
   claim are_guarded(result, crawl.site, barrier)
-  claim crawl.site.is_version(barrier)
-    or result.size == @guards.behind(barrier).count(page => crawl.site.is_stranded(page))
+  claim result.size
+    == (@found_by_search(crawl, barrier)?.size else @dominated_count(crawl.site, barrier))
 
   @found_by_search(crawl, barrier)
     else @guards.pages_behind(barrier).filter(page => crawl.is_stranded(page))
 }
 
-// Listing the pages for each of a long row of barriers would take quadratic time.
+// How many pages `guarded` has. Listing them for each of a long row of barriers would take
+// quadratic time.
 pub fn Barriers.guarded_count(self, crawl: Crawl, barrier: Size) -> Size {
   proved require @hold_on(crawl.site)
-  claim result == @guarded(crawl, barrier).size
+  claim result
+    == (@found_by_search(crawl, barrier)?.size else @dominated_count(crawl.site, barrier))
 
   @found_by_search(crawl, barrier)?.size else @dominated_counts[barrier]
+}
+
+spec fn Barriers.dominated_count(self, site: Site, barrier: Size) -> Int {
+  @guards.behind(barrier).count(page => site.is_stranded(page))
 }
 
 spec fn are_guarded(pages: [Size], site: Site, barrier: Size) -> Bool {

@@ -35,7 +35,7 @@ fn matches(pattern: [u8], address: [u8]) -> Bool {
   var rest = address.strip_prefix(first) else return false
   pieces = after_star else return rest.is_empty() or not is_anchored
 
-  // Taking each piece at its first place leaves the most room for the others.
+  // Taking each piece at its first match leaves the most room for the others.
   for piece in pieces.split('*') {
     at = rest.find_bytes(piece) else return false
     rest = rest[at + piece.size..]

@@ -137,6 +137,7 @@ pub proof fn no_opening_is_missed(
     }
   }
 
+  advice.site_follows_graph(found.graph, answers, found.crawl.site, changed, after, [link.to])
   advice.nothing_more_comes_back(found.crawl.site, after, [link.to])
   place_graph.graph_reaches_the_same(found.graph, map, answers, changed, after)
 }

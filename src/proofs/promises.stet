@@ -94,6 +94,34 @@ spec fn site_opens_only(before: Site, after: Site, opened: [Int]) -> Bool {
     and every at, page in before.pages { opens_only(page.links, after.pages[at].links, opened) }
 }
 
+// A site's links are the graph's, so it's enough to know which of those have become allowed.
+pub proof fn site_follows_graph(
+  graph: PlaceGraph,
+  answers: [Bool],
+  before: Site,
+  changed: [Bool],
+  after: Site,
+  opened: [Int],
+) {
+  require graph.has_site(before, answers), graph.has_site(after, changed)
+  require every link: AddressedLink {
+    if graph.has_link(link) {
+      link.request.is_open(changed) == link.request.is_open(answers)
+        or (link.request.is_open(changed) and opened.has(link.to))
+    }
+  }
+
+  claim site_opens_only(before, after, opened)
+
+  prove every at in 0..graph.starts.size { graph.has_link(graph.starts[at]) }
+  prove opens_only(before.starts, after.starts, opened)
+  prove every place, links in graph.links {
+    opens_only(before.pages[place].links, after.pages[place].links, opened)
+  } by {
+    prove every at in 0..links.size { graph.has_link(links[at]) }
+  }
+}
+
 proof fn advice_opens_only_its_barriers(
   ways: Map<Size, List<Text>>,
   graph: PlaceGraph,
