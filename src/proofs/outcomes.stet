@@ -130,13 +130,6 @@ pub proof fn no_opening_is_missed(
     if map.can_reach(page, changed) { found.crawl.site.comes_back(page, link.to) }
   }
 
-  prove every other: AddressedLink {
-    if found.graph.has_link(other) {
-      other.request.is_open(changed) == other.request.is_open(answers)
-        or (other.request.is_open(changed) and other.to == link.to)
-    }
-  }
-
   advice.site_follows_graph(found.graph, answers, found.crawl.site, changed, after, [link.to])
   advice.nothing_more_comes_back(found.crawl.site, after, [link.to])
   place_graph.graph_reaches_the_same(found.graph, map, answers, changed, after)

@@ -113,8 +113,6 @@ pub proof fn site_follows_graph(
 
   claim site_opens_only(before, after, opened)
 
-  prove every at in 0..graph.starts.size { graph.has_link(graph.starts[at]) }
-  prove opens_only(before.starts, after.starts, opened)
   prove every place, links in graph.links {
     opens_only(before.pages[place].links, after.pages[place].links, opened)
   } by {
