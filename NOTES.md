@@ -71,8 +71,6 @@
 **The command**
 - A start that's blocked is a barrier like any other, and one that isn't in the copy is an error.
 - A crawler's name can't have a slash, since the parser would read a whole User-Agent header as Mozilla.
-- If `--full` is repeated, the last one counts.
-- A report whose reader closes the pipe early gives 141.
 
 **The advice**
 - A page is named by its path in the saved copy, with U+FFFD for a control character or an invalid byte.
