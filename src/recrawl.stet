@@ -1,6 +1,6 @@
 // Crawls the map again, for each set of lines that --lines tries dropping.
 //
-// Every other answer comes from search.stet, which needs a Site that's built for one set of
+// The rest of the report crawls by search.stet, which needs a Site that's built for one set of
 // answers. This goes straight over the map's visits, so it's cheap to try many sets. Both are
 // proved to reach the pages that `LinkMap.can_reach` defines.
 import ./link_map { Hop, LinkMap, closed_set_has_every_visit, lead_to, stay_in, visited_is_closed }

@@ -1,5 +1,5 @@
-// Follows a site's allowed links. What's stranded, the pages to open and the barriers all come from
-// this search. Only the lines to drop don't, since recrawl.stet tries those.
+// Follows a site's allowed links. This search finds what's stranded, what each opening brings back
+// and what's behind each barrier. What dropping a line brings back is found by recrawl.stet.
 import ./site { Length, Link, Site, has_no_repeats, leads_to }
 
 part proofs/routes
